@@ -1,0 +1,1 @@
+// Turns marked text into numbered braille pages, for an embosser's C firmware.
