@@ -1,0 +1,62 @@
+import ./fixtures { practice, practice_after, practice_without }
+
+fn refusal(lines: Str) -> Text {
+  _ = practice_after(lines) catch e { return "{e.line}: {e.message}" }
+  "accepted"
+}
+
+test "a rule keeps its letters, parts, cells and line" {
+  first = practice_after("# mine\n  middle+end ful 56-321  # a comment").contractions[0]
+  expect first.letters == ['f', 'u', 'l'] and first.parts == [:middle, :end]
+  expect first.rule == Rule { cells: [0b110000, 0b000111], line: 2 }
+}
+
+test "# can be defined, though it begins comments" {
+  expect practice().characters.get('#')?.rule.cells == [0b111000, 0b111001]
+}
+
+test "a table saved with a byte order mark and CR LF gives its lines back" {
+  table = practice_after("\u{feff}word as 1356\r\n# two\r")
+  expect table.line(1) == "word as 1356" and table.line(2) == "# two"
+  expect table.line(each(Int.min_value(), 0, 1000)) is none
+}
+
+test "a mistake is reported with its line" {
+  expect refusal("\nsometimes ab 1") == "2: \"sometimes\" isn't a kind of rule"
+  expect refusal("start+ ab 1") == "1: \"start+\" isn't a kind of rule"
+  expect refusal("word ab") == "1: write: word LETTERS DOTS"
+  expect refusal("word ab 1 2") == "1: write: word LETTERS DOTS"
+  expect refusal("sign @") == "1: write: sign CHARACTER DOTS"
+  expect refusal("capital_sign") == "1: write: capital_sign DOTS"
+  expect refusal("sign ... 1") == "1: \"...\" isn't one character"
+  expect refusal("letter Ñ 1") == "1: define the small letter, since its capital is made from it"
+  expect refusal(each("digit x 1", "sign 7 1")) == "1: 0 to 9 are the digits, and nothing else is"
+  expect refusal("digit 7 1-2") == "1: a digit has to be one cell"
+  expect refusal("word año 1") == "1: \"ñ\" isn't a small letter that the table defines"
+  expect refusal("word The 1") == "1: \"T\" isn't a small letter that the table defines"
+  expect refusal("word a.m 1") == "1: \".\" isn't a small letter that the table defines"
+  expect Table.parse(concat(["#\n#", [u8(0xff)]])) fails BadTable { line: 2, .. }
+}
+
+test "no rule can have a blank or misspelled cell" {
+  dots = each("0", "7", "11", "1-", "-1", "1--2", "-", "a")
+  expect refusal("word ab {dots}").starts_with("1: \"{dots}\" isn't dots")
+}
+
+test "a rule that could never be used is refused" {
+  expect refusal("sign @ 1\nsign @ 2") == "2: line 1 already defines \"@\""
+  expect refusal("number_sign 1\nnumber_sign 2") == "2: line 1 already defines number_sign"
+  expect refusal("anywhere ab 1\nend ab 2") == "2: line 1 already has these letters as end"
+  expect refusal("start ab 1\nend ab 2") == "accepted"
+}
+
+test "a table needs every digit and indicator" {
+  keyword = each("digit 4", "capital_sign", "unknown_sign", "bad_byte_sign")
+  expect practice_without(keyword) fails BadTable { line: 0, message }
+    and message == "the table has no {keyword}"
+}
+
+test "any line is either accepted or explained" (bytes: List<u8>, line: Text) {
+  expect Table.parse(bytes) fails BadTable { .. }
+  _ = refusal(line)
+}
