@@ -1,0 +1,105 @@
+// Turns bytes into characters and the gaps between them, and finds the headings and paragraphs.
+
+import unicode
+
+// A position in the source. `offset` counts bytes from 0. `line` and `column` count from 1, and a
+// column is a character.
+pub data Place { offset: Size = 0, line: Size = 1, column: Size = 1 }
+
+pub type Style = paragraph | heading
+
+// A whole run of spacing and heading marks, however long it is.
+pub type Gap = between_words | opens(Style) | ends_text
+
+pub type Symbol = char(Char) | bad_byte(u8) | gap(Gap)
+
+// `to` is the offset after the token, and `style` is that of the block that was open before it.
+pub data Token { from: Place, to: Size, style: Style, symbol: Symbol }
+
+// Enough for any UTF-8 character, and to see what follows a # or a carriage return.
+const lookahead = 4
+
+type OpenGap { from: Place, opens: Style? = none }
+
+pub type Reader { unread: List<u8> = [], place: Place, style: Style, gap: OpenGap? }
+
+// Starts at the beginning of the text, or where an earlier reader's token began.
+pub fn Reader.new(place: Place, style: Style) -> Reader {
+  gap: OpenGap? = if place.offset == 0 { OpenGap { from: place, opens: :paragraph } } else { none }
+  Reader { place, style, gap }
+}
+
+// The offset of the next byte to push.
+pub fn Reader.wanted(self) -> Int { @place.offset + @unread.size }
+
+pub fn Reader.push(edit self, byte: u8) { @unread.push(byte) }
+
+// Returns the next token, or none until more bytes are pushed. `is_last` says that none will be.
+pub fn Reader.next(edit self, is_last: Bool) -> Token? {
+  while @unread.size >= lookahead or (is_last and @unread.size > 0) {
+    if @skip_spacing() { continue }
+    if @gap is none { return @read_symbol() }
+    return @close_gap(if @gap?.opens is some(style) { :opens(style) } else { :between_words })
+  }
+
+  if is_last { @close_gap(:ends_text) } else { none }
+}
+
+fn Reader.read_symbol(edit self) -> Token {
+  var symbol = Symbol.bad_byte(@unread[0]), size = 1
+  if @unread.decode_char(0) is some((char, char_size)) { (symbol, size) = (:char(char), char_size) }
+  from = @place
+  @advance(size, from.line, from.column + 1)
+  Token { from, to: @place.offset, style: @style, symbol }
+}
+
+fn Reader.close_gap(edit self, kind: Gap) -> Token? {
+  gap = try @gap.take()
+  token = Token { from: gap.from, to: @place.offset, style: @style, symbol: :gap(kind) }
+  if kind is :opens(style) { @style = style }
+  token
+}
+
+type Spacing = space | line_end | heading_mark | byte_order_mark
+
+// Adds the next character to the gap, or returns false if it isn't spacing.
+fn Reader.skip_spacing(edit self) -> Bool {
+  (spacing, size) = spacing_at(@unread, @place) else return false
+  var gap = @gap else OpenGap { from: @place }
+  match spacing {
+    :space => @advance(size, @place.line, @place.column + 1)
+    :byte_order_mark => @advance(size, @place.line, @place.column)
+    :heading_mark => {
+      gap.opens = :heading
+      @advance(size, @place.line, @place.column + 1)
+    }
+    :line_end => {
+      // A heading ends with its line, and a paragraph with a blank one.
+      is_blank_line = @place.line > gap.from.line
+      if is_blank_line or @style == :heading or gap.opens is not none { gap.opens = :paragraph }
+      @advance(size, @place.line + 1, 1)
+    }
+  }
+
+  @gap = gap
+  true
+}
+
+// Returns the spacing that `bytes` begin with, and its size.
+fn spacing_at(bytes: [u8], place: Place) -> (Spacing, Size)? {
+  (char, size) = try bytes.decode_char(0)
+  match char {
+    '\r' if bytes.get(1) == '\n' => (:line_end, 2)
+    '\r' | '\n' => (:line_end, size)
+    '#' if place.column == 1 and bytes.get(1) is some(' ' | '\t') => (:heading_mark, size)
+    '\u{feff}' if place.offset == 0 => (:byte_order_mark, size)
+    else => if is_space(char) { (:space, size) } else { none }
+  }
+}
+
+fn is_space(char: Char) -> Bool { char == '\t' or unicode.category(char) == :space_separator }
+
+fn Reader.advance(edit self, size: Size, line: Size, column: Size) {
+  @unread.remove_range(0, size)
+  @place = Place { offset: @place.offset + size, line, column }
+}
