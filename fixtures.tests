@@ -1,6 +1,6 @@
 // Tables and helpers that the tests share.
 
-import ./rules { Table }
+import ./rules { Dots, Table }
 
 const practice_bytes: [u8] = embed "practice.table"
 
@@ -14,3 +14,10 @@ pub fn practice_without(keyword: Str) -> Table {
   text = practice_bytes.utf8_lossy()
   Table.parse(text.lines().filter(line => not line.starts_with(keyword)).join("\n"))
 }
+
+// Shows cells as Unicode braille, with a space for a blank one.
+pub fn shown(cells: [Dots]) -> Text {
+  cells.map(dots => if dots == 0 { " " } else { "{pattern(0x2800 + u32(dots))}" }).join("")
+}
+
+fn pattern(code: u32) -> Char { Char.of(code) else panic("a braille pattern is a character") }

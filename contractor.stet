@@ -1,0 +1,168 @@
+// Turns tokens into cells. It holds back only as many characters as the longest rule needs.
+
+import ./reader { Gap, Place, Style, Token }
+import ./rules { Dots, Rule, Table }
+import ./words { Glyph }
+
+// Why a cell is on the page.
+pub type Cause =
+  | letter
+  | digit
+  | sign
+  | contraction
+  | unknown_character
+  | bad_byte
+  | capital_sign
+  | number_sign
+  | letter_sign
+  | continuation_sign
+  | space
+  | indent
+  | centering
+  | page_number
+  | blank
+
+// `rule_line` is the line of the table that gave the dots, or 0 for a blank cell.
+pub data Cell { dots: Dots = 0, cause: Cause, rule_line: Size = 0 }
+
+// What the previous character was part of.
+pub type Context = outside_word | in_word | in_number
+
+// All that's needed to translate the text from some point on.
+pub data Cursor {
+  place: Place = Place {},
+  style: Style = :paragraph,
+  context: Context = :outside_word,
+}
+
+// One character, contraction or gap, with its cells. A line never ends inside a unit. A gap keeps
+// no print, because it can be any length.
+pub data Unit { start: Cursor, to: Size, print: List<u8>, cells: List<Cell>, gap: Gap? = none }
+
+pub type Contractor { run: List<Glyph> = [], context: Context, lookahead: Int }
+
+pub fn Contractor.new(table: Table, context: Context) -> Contractor {
+  Contractor { context, lookahead: words.lookahead(table.contractions) }
+}
+
+// Takes the next token, and adds the units that no later token can change.
+pub fn Contractor.push(edit self, table: Table, token: Token, edit units: List<Unit>) {
+  if token.symbol is :gap(gap) {
+    @flush(table, edit units)
+    units.push(gap_unit(token, gap))
+    @context = :outside_word
+  } else {
+    @run.push(words.classify(table, token))
+    if @run.size >= @lookahead { units.push(@take_unit(table)) }
+  }
+}
+
+// Adds the units that were held back, when no more characters follow them.
+pub fn Contractor.flush(edit self, table: Table, edit units: List<Unit>) {
+  while not @run.is_empty() { units.push(@take_unit(table)) }
+}
+
+fn gap_unit(token: Token, gap: Gap) -> Unit {
+  cells: List<Cell> = if gap == :between_words { [Cell { cause: :space }] } else { [] }
+  Unit {
+    start: Cursor { place: token.from, style: token.style },
+    to: token.to,
+    print: [],
+    cells,
+    gap,
+  }
+}
+
+fn Contractor.take_unit(edit self, table: Table) -> Unit {
+  first = @run[0]
+  var cells = List<Cell>(), size = 1
+  if first.is_capital {
+    add_rule(edit cells, table.indicators.capital, :capital_sign)
+  }
+
+  if is_digit(first) and @context != :in_number {
+    add_rule(edit cells, table.indicators.number, :number_sign)
+  }
+
+  if words.choose(table.contractions, @run, @context == :outside_word) is some(index) {
+    size = table.contractions[index].letters.size
+    add_rule(edit cells, table.contractions[index].rule, :contraction)
+  } else {
+    add_glyph(edit cells, table, first)
+  }
+
+  // Without the letter sign, "3a" would be read as "31".
+  if @context == :in_number and not is_digit(first) and reads_as_digit(table, cells[0]) {
+    cells = rule_cells(table.indicators.letter, :letter_sign) + cells
+  }
+
+  start = Cursor { place: first.token.from, style: first.token.style, context: @context }
+  unit = Unit { start, to: @run[size - 1].token.to, print: print_of(@run[..size]), cells }
+  @context = context_after(@run, @context)
+  @run.remove_range(0, size)
+  unit
+}
+
+// The context after the unit that `run` begins with. A contraction is all letters, so its first
+// glyph decides too.
+fn context_after(run: [Glyph], before: Context) -> Context {
+  if is_digit(run[0]) { return :in_number }
+  is_inside = run[0].role == :in_word or (before != :outside_word and words.word_goes_on(run, 0))
+  if is_inside { :in_word } else { :outside_word }
+}
+
+fn is_digit(glyph: Glyph) -> Bool { glyph.token.symbol is :char(char) and char.is_digit() }
+
+fn reads_as_digit(table: Table, cell: Cell) -> Bool {
+  table.digits.any(digit => digit.cells[0] == cell.dots)
+}
+
+fn add_glyph(edit cells: List<Cell>, table: Table, glyph: Glyph) {
+  match glyph.token.symbol {
+    :char(char) => if table.characters.get(glyph.letter else char) is some(known) {
+      add_rule(edit cells, known.rule, cause_of(known.kind))
+    } else {
+      add_code(edit cells, table, table.indicators.unknown, Int(char), :unknown_character)
+    }
+    :bad_byte(byte) => add_code(edit cells, table, table.indicators.bad_byte, byte, :bad_byte)
+    :gap(_) => panic("a gap is never part of a run")
+  }
+}
+
+table cause_of(kind: rules.Kind) -> Cause {
+  :letter          => :letter
+  :digit           => :digit
+  :joiner or :sign => :sign
+}
+
+// Shows what has no rule by its number, between two signs.
+fn add_code(edit cells: List<Cell>, table: Table, sign: Rule, code: Size, cause: Cause) {
+  add_rule(edit cells, sign, cause)
+  add_digits(edit cells, table, code, cause)
+  add_rule(edit cells, sign, cause)
+}
+
+pub fn add_digits(edit cells: List<Cell>, table: Table, number: Size, cause: Cause) {
+  for digit in "{number}".bytes { add_rule(edit cells, table.digits[digit - '0'], cause) }
+}
+
+fn add_rule(edit cells: List<Cell>, rule: Rule, cause: Cause) {
+  for dots in rule.cells { cells.push(Cell { dots, cause, rule_line: rule.line }) }
+}
+
+pub fn rule_cells(rule: Rule, cause: Cause) -> List<Cell> {
+  rule.cells.map(dots => Cell { dots, cause, rule_line: rule.line })
+}
+
+fn print_of(glyphs: [Glyph]) -> List<u8> {
+  var print = List<u8>()
+  for glyph in glyphs {
+    match glyph.token.symbol {
+      :char(char) => print.extend("{char}")
+      :bad_byte(byte) => print.push(byte)
+      :gap(_) => panic("a gap is never part of a run")
+    }
+  }
+
+  print
+}

@@ -1,0 +1,68 @@
+import ./fixtures { practice, practice_after, shown }
+import ./reader { Reader }
+
+fn units_of(table: Table, text: [u8]) -> List<Unit> {
+  var source = Reader(Place {}, :paragraph), contractor = Contractor(table, :outside_word)
+  var units = List<Unit>()
+  for byte in text { source.push(byte) }
+  while source.next(true) is some(token) { contractor.push(table, token, edit units) }
+  contractor.flush(table, edit units)
+  units
+}
+
+// Puts brackets around the letters that were contracted.
+fn contracted(text: [u8], table: Table = practice()) -> Text {
+  units_of(table, text)
+    .map(unit => match unit.cells.last()?.cause {
+      some(:contraction) => "[{unit.print.utf8_lossy()}]"
+      some(:space) => " "
+      else => unit.print.utf8_lossy()
+    })
+    .join("")
+}
+
+fn braille(text: [u8]) -> Text {
+  shown(units_of(practice(), text).flat_map(unit => unit.cells.map(cell => cell.dots)))
+}
+
+test "a contraction is used only in the parts of a word that it names" {
+  expect contracted("can cans scan (can) can-do") == "[can] cans scan ([can]) [can]-[do]"
+  expect contracted("con cone bacon icons") == "con [con]e bacon icons"
+  expect contracted("ea eat sea seat") == "ea eat sea s[ea]t"
+  expect contracted("ing ingot king kings") == "[in]g [in]got k[ing] k[ing]s"
+}
+
+test "the leftmost contraction wins, and then the longest" {
+  expect contracted("thin then there smother") == "[th][in] [the]n [there] s[mother]"
+  expect contracted("asthma mishaps") == "a[st]hma [mishap]s"
+  expect contracted("ab abc", practice_after("anywhere ab 1\nword abc 2")) == "[ab] [abc]"
+}
+
+test "an apostrophe inside a word doesn't end it" {
+  expect contracted("can't can’t 'can' can''t") == "can't can’t '[can]' [can]''[t]"
+  expect contracted("knowledge's knowledge' o'can") == "kn[ow]l[ed]ge's [knowledge]' o'can"
+}
+
+test "a digit, or a letter that the table lacks, doesn't end a word" {
+  inside = each("2", "ç", "\u{301}", "\u{ad}z", "中")
+  expect contracted("can{inside} z{inside}can") == "can{inside} z{inside}can"
+  expect contracted(concat(["can", [u8(0xe7)]])) == "can\u{fffd}"
+  expect contracted("can…") == "[can]…"
+}
+
+test "no contraction swallows a capital" {
+  expect braille("The tHe É") == "⠠⠮ ⠞⠠⠓⠑ ⠠⠘⠌⠑"
+  expect contracted("CAN THe") == "CAN THe"
+}
+
+test "a number is marked, and so is what could be taken for more of it" {
+  expect braille("31 3a 3A 3k 3.1") == "⠼⠉⠁ ⠼⠉⠰⠁ ⠼⠉⠠⠁ ⠼⠉⠅ ⠼⠉⠲⠼⠁"
+  expect braille("c can") == "⠰⠉ ⠉"
+}
+
+test "what the table doesn't know is shown by its number" {
+  expect braille("@") == "⠈⠿⠋⠙⠈⠿"
+  expect braille("\u{0}") == "⠈⠿⠚⠈⠿"
+  expect braille("\u{212a}") == "⠈⠿⠓⠙⠊⠚⠈⠿"  // The Kelvin sign, whose small form is k.
+  expect braille([0xff]) == "⠘⠿⠃⠑⠑⠘⠿"
+}

@@ -1,0 +1,87 @@
+// Decides where words begin and end, and which contraction is used where.
+
+import unicode
+import ./reader { Token }
+import ./rules { Character, Contraction, Part, Table }
+
+// A joiner is part of a word only if it has a word's characters on both sides.
+pub type Role = in_word | joiner | outside_word
+
+// A character or a bad byte, with what the table knows of it. `letter` is its small form, if it's
+// one of the table's letters.
+pub data Glyph { token: Token, role: Role, letter: Char? = none, is_capital: Bool = false }
+
+pub fn classify(table: Table, token: Token) -> Glyph {
+  // A bad byte is most likely an accented letter in another encoding.
+  :char(char) = token.symbol else return Glyph { token, role: :in_word }
+  if table.characters.get(char) is some(known) {
+    if known.kind == :letter { return Glyph { token, role: :in_word, letter: char } }
+    if known.kind == :joiner { return Glyph { token, role: :joiner } }
+  } else {
+    // The way back is tested too, or the Kelvin sign would silently become a K.
+    small = unicode.lower_char(char)
+    if table.characters.get(small)?.kind == :letter and unicode.upper_char(small) == char {
+      return Glyph { token, role: :in_word, letter: small, is_capital: true }
+    }
+  }
+
+  Glyph { token, role: unicode_role(char) }
+}
+
+// A letter that the table lacks is still part of its word, so "can" isn't a word in "cançó".
+fn unicode_role(char: Char) -> Role {
+  match unicode.category(char) {
+    :uppercase_letter | :lowercase_letter | :titlecase_letter | :modifier_letter => :in_word
+    :other_letter | :nonspacing_mark | :spacing_mark | :enclosing_mark | :decimal_number => :in_word
+    :format => :joiner  // Such as a soft hyphen.
+    else => :outside_word
+  }
+}
+
+// Returns true if a word that reaches `run[at]` goes on there.
+pub fn word_goes_on(run: [Glyph], at: Size) -> Bool {
+  next = run.get(at) else return false
+  match next.role {
+    :in_word => true
+    :joiner => run.get(at + 1)?.role == :in_word
+    :outside_word => false
+  }
+}
+
+table part_of_word(starts_word: Bool, goes_on: Bool) -> Part {
+  true  | false => :word
+  true  | true  => :start
+  false | true  => :middle
+  false | false => :end
+}
+
+// Only the first letter may be a capital, since there's nowhere to put a later one's capital sign.
+fn fits(contraction: Contraction, run: [Glyph], starts_word: Bool) -> Bool {
+  size = contraction.letters.size
+  if size > run.size { return false }
+  for at, letter in contraction.letters {
+    if run[at].letter != letter or (at > 0 and run[at].is_capital) { return false }
+  }
+
+  contraction.parts.has(part_of_word(starts_word, word_goes_on(run, size)))
+}
+
+// Returns the index of the longest contraction that's allowed at the start of `run`. There's never
+// a tie, since a table can't have two rules for the same letters in the same part of a word.
+pub fn choose(contractions: [Contraction], run: [Glyph], starts_word: Bool) -> Size? {
+  var best: Size? = none, best_size = 0
+  for index, contraction in contractions {
+    if contraction.letters.size > best_size and fits(contraction, run, starts_word) {
+      (best, best_size) = (index, contraction.letters.size)
+    }
+  }
+
+  best
+}
+
+// How many glyphs `choose` may look at: the longest contraction, a joiner, and what follows that.
+pub fn lookahead(contractions: [Contraction]) -> Int {
+  var longest = 1
+  for contraction in contractions { longest = max(longest, contraction.letters.size) }
+  longest + 2
+}
