@@ -1,14 +1,4 @@
-import ./fixtures { practice, practice_after, shown }
-import ./reader { Reader }
-
-fn units_of(table: Table, text: [u8]) -> List<Unit> {
-  var source = Reader(Place {}, :paragraph), contractor = Contractor(table, :outside_word)
-  var units = List<Unit>()
-  for byte in text { source.push(byte) }
-  while source.next(true) is some(token) { contractor.push(table, token, edit units) }
-  contractor.flush(table, edit units)
-  units
-}
+import ./fixtures { practice, practice_after, shown, units_of }
 
 // Puts brackets around the letters that were contracted.
 fn contracted(text: [u8], table: Table = practice()) -> Text {

@@ -1,5 +1,7 @@
 // Tables and helpers that the tests share.
 
+import ./contractor { Contractor, Unit }
+import ./reader { Place, Reader }
 import ./rules { Dots, Table }
 
 const practice_bytes: [u8] = embed "practice.table"
@@ -21,3 +23,12 @@ pub fn shown(cells: [Dots]) -> Text {
 }
 
 fn pattern(code: u32) -> Char { Char.of(code) else panic("a braille pattern is a character") }
+
+pub fn units_of(table: Table, text: [u8]) -> List<Unit> {
+  var source = Reader(Place {}, :paragraph), contractor = Contractor(table, :outside_word)
+  var units = List<Unit>()
+  for byte in text { source.push(byte) }
+  while source.next(true) is some(token) { contractor.push(table, token, edit units) }
+  contractor.flush(table, edit units)
+  units
+}
