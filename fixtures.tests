@@ -1,6 +1,8 @@
 // Tables and helpers that the tests share.
 
 import ./contractor { Contractor, Unit }
+import ./lines { Breaker, Line }
+import ./page { Page }
 import ./reader { Place, Reader }
 import ./rules { Dots, Table }
 
@@ -31,4 +33,17 @@ pub fn units_of(table: Table, text: [u8]) -> List<Unit> {
   while source.next(true) is some(token) { contractor.push(table, token, edit units) }
   contractor.flush(table, edit units)
   units
+}
+
+pub fn lines_of(text: [u8], width: Size, table: Table = practice()) -> List<Line> {
+  var breaker = Breaker(table, width), lines = List<Line>()
+  for unit in units_of(table, text) { breaker.push(unit, edit lines) }
+  breaker.flush(edit lines)
+  lines
+}
+
+pub fn picture(page: Page) -> List<Text> {
+  var rows = List<Text>()
+  while page.row(rows.size) is some(cells) { rows.push(shown(cells)) }
+  rows
 }

@@ -86,7 +86,7 @@ fn division(units: [Unit], room: Int) -> Size {
   panic("a line has room for any one unit")
 }
 
-fn take_first(edit units: List<Unit>, count: Size) -> List<Unit> {
-  rest = units.split_off(count)
-  replace(edit units, rest)
+pub fn take_first<T>(edit items: List<T>, count: Size) -> List<T> {
+  rest = items.split_off(count)
+  replace(edit items, rest)
 }

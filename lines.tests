@@ -1,11 +1,4 @@
-import ./fixtures { practice, practice_after, units_of }
-
-fn lines_of(text: [u8], width: Size, table: Table = practice()) -> List<Line> {
-  var breaker = Breaker(table, width), lines = List<Line>()
-  for unit in units_of(table, text) { breaker.push(unit, edit lines) }
-  breaker.flush(edit lines)
-  lines
-}
+import ./fixtures { lines_of, practice_after }
 
 // Each line's print, with _ for a gap and ~ where a word is divided.
 fn broken(text: Str) -> List<Text> {

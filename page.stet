@@ -1,0 +1,127 @@
+// A finished page, and where each of its cells came from.
+
+import ./contractor { Cause, Cell, Cursor, Unit }
+import ./lines { Line }
+import ./reader { Place }
+import ./rules { Dots, Table }
+
+// The paper's size: cells in a row, and rows on a page. The last row holds the page's number.
+pub data Layout { width: Int, height: Int }
+
+// The source bytes from `from.offset` up to `to`. `print` is those bytes, but is empty for spacing
+// and heading marks. It's borrowed from the page.
+pub data Source { from: Place, to: Size, print: [u8] }
+
+// `source` is none for a cell that only the layout put there, such as the page's number.
+pub data Trace { cell: Cell, source: Source? = none }
+
+// A row has `margin` blank cells, then its units' cells, then `tail`, and is blank after that.
+type Row {
+  margin: Size = 0,
+  margin_cause: Cause = :blank,
+  units: List<Unit> = [],
+  tail: List<Cell> = [],
+}
+
+fn Row.trace(self, column: Size) -> Trace {
+  if column < @margin {
+    // The margin comes from the gap that opened the block, if that's in this row.
+    var trace = Trace { cell: Cell { cause: @margin_cause } }
+    if @units.first()?.gap is some(:opens(_)) { trace.source = source_of(@units[0]) }
+    return trace
+  }
+
+  var left = column - @margin
+  for unit in @units[lines.first_shown(@units)..] {
+    if left < unit.cells.size {
+      return Trace { cell: unit.cells[left], source: source_of(unit) }
+    }
+
+    left -= unit.cells.size
+  }
+
+  Trace { cell: @tail.get(left) else Cell { cause: :blank } }
+}
+
+fn source_of(unit: Unit) -> Source {
+  Source { from: unit.start.place, to: unit.to, print: unit.print }
+}
+
+fn text_row(table: Table, width: Int, take line: Line) -> Row {
+  var tail = List<Cell>()
+  if line.is_divided {
+    tail = contractor.rule_cells(table.indicators.continuation, :continuation_sign)
+  }
+
+  if line.style() == :heading {
+    margin = (width - lines.width_of(line.units) - tail.size) / 2
+    return Row { margin, margin_cause: :centering, units: line.units, tail }
+  }
+
+  Row { margin: lines.indent(line.units), margin_cause: :indent, units: line.units, tail }
+}
+
+fn number_row(table: Table, width: Int, number: Size) -> Row {
+  var tail = contractor.rule_cells(table.indicators.number, :page_number)
+  contractor.add_digits(edit tail, table, number, :page_number)
+  Row { margin: width - tail.size, tail }
+}
+
+// A width that has room for any page's number, since a Size has at most 17 digits.
+pub fn narrowest(table: Table) -> Int { table.indicators.number.cells.size + 17 }
+
+// A heading has a blank row above it, except at the top of a page.
+pub fn has_blank_above(line: Line, index: Size) -> Bool {
+  index > 0 and line.opens_block() and line.style() == :heading
+}
+
+// One page of braille. It doesn't depend on the job or the table that made it.
+pub type Page {
+  layout: Layout,
+  number: Size,
+  start: Cursor,
+  to: Size,
+  rows: List<Row>,
+  dots: List<List<Dots>>,
+}
+
+// `text` has to fit above the page's number.
+pub fn Page.new(table: Table, layout: Layout, number: Size, take text: List<Line>) -> Page {
+  require text.size > 0
+
+  start = text[0].units[0].start
+  last_units = text[text.size - 1].units
+  to = last_units[last_units.size - 1].to
+  var rows = List<Row>()
+  for index, line in take text {
+    if has_blank_above(line, index) { rows.push(Row {}) }
+    rows.push(text_row(table, layout.width, line))
+  }
+
+  rows.grow_to(layout.height - 1, Row {})
+  rows.push(number_row(table, layout.width, number))
+
+  // The dots are read from the traces, so that the two can't disagree.
+  dots = rows.map(row => List.filled_by(layout.width, column => row.trace(column).cell.dots))
+  Page { layout, number, start, to, rows, dots }
+}
+
+// The page's number, counting from 1.
+export fn Page.number(self) -> Size { @number }
+
+// The cells to emboss in a row, counting from 0, or none past the last. Each row has the full
+// width.
+export fn Page.row(self, row: Int) -> [Dots]? { (try @dots.get(row))[..] }
+
+// Says where a cell came from, or returns none if it's off the page. Both numbers count from 0.
+export fn Page.trace(self, row: Int, column: Int) -> Trace? {
+  if not 0 <= column < @layout.width { return none }
+  (try @rows.get(row)).trace(column)
+}
+
+// How many characters and bad bytes had no rule, and so are shown by their numbers.
+export fn Page.unknown_count(self) -> Int {
+  @rows.sum(row => row.units.count(unit => unit.cells.any(is_unknown)))
+}
+
+fn is_unknown(cell: Cell) -> Bool { cell.cause is :unknown_character | :bad_byte }

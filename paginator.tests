@@ -1,0 +1,26 @@
+import ./fixtures { lines_of, picture, practice }
+
+// Each page's rows without their margins, with / between them.
+fn paged(text: Str, height: Int) -> List<Text> {
+  table = practice()
+  var paginator = Paginator(Layout { width: 18, height }, 1), pages = Deque<Page>()
+  for line in lines_of(text, 18) { paginator.push(table, line, edit pages) }
+  paginator.flush(table, edit pages)
+  pages.map(made => picture(made).map(row => row.trim()).join("/"))
+}
+
+test "pages are filled and numbered in order" {
+  expect paged("a\n\na\n\na\n\na", 3) == ["⠁/⠁/⠼⠁", "⠁/⠁/⠼⠃"]
+  expect paged("a\n\na\n\na", 3) == ["⠁/⠁/⠼⠁", "⠁//⠼⠃"]
+  expect paged("", 3).is_empty()
+}
+
+test "a heading isn't left at the foot of a page" {
+  expect paged("a\n# z\na", 5) == ["⠁//⠵/⠁/⠼⠁"]
+  expect paged("a\n# z\na", 4) == ["⠁///⠼⠁", "⠵/⠁//⠼⠃"]
+  expect paged("a\n# z\n# o\na", 6) == ["⠁/////⠼⠁", "⠵//⠕/⠁//⠼⠃"]
+}
+
+test "a page of nothing but headings still ends" {
+  expect paged("# z\n# o\na", 2) == ["⠵/⠼⠁", "⠕/⠼⠃", "⠁/⠼⠉"]
+}
