@@ -1,5 +1,117 @@
 // Turns marked text into numbered braille pages, for an embosser's C firmware.
+//
+// Text goes through four stages, each of which holds back only what it can't yet decide:
+// bytes -> reader -> tokens -> contractor -> units -> breaker -> lines -> paginator -> pages.
 
-import ./rules
+import ./contractor { Contractor, Cursor, Unit }
+import ./lines { Breaker, Line }
+import ./page { Layout, Page }
+import ./paginator { Paginator }
+import ./reader { Reader }
+import ./rules { Table }
 
-pub type Table = rules.Table
+// The most cells in a row, or rows on a page. That's over six meters of paper, so more is a
+// mistake, and would take the memory of a page that size.
+export const max_side = 1000
+
+// One row of text, and one for the page's number.
+const min_height = 2
+
+// Why a call was refused. `too_narrow` and `too_short` hold the least that would do, and
+// `wrong_offset` holds the offset that the job wants.
+pub type Problem =
+  | too_narrow(Int)
+  | too_short(Int)
+  | too_large
+  | wrong_offset(Int)
+  | already_finished
+
+// Says what went wrong, in words for the transcriber.
+export fn Problem.message(self) -> Text {
+  match self {
+    :too_narrow(width) => "this table needs rows of at least {width} cells"
+    :too_short(height) => "a page needs at least {height} rows"
+    :too_large => "a page can't have more than {max_side} rows, or cells in a row"
+    :wrong_offset(wanted) => "text was skipped or repeated: the next byte should be number {wanted}"
+    :already_finished => "the text has already ended"
+  }
+}
+
+// One text on its way to becoming pages. It has its own copy of the table.
+pub type Job {
+  table: Table,
+  reader: Reader,
+  contractor: Contractor,
+  breaker: Breaker,
+  paginator: Paginator,
+  ready: Deque<Page> = Deque(),
+  is_finished: Bool = false,
+}
+
+// Starts at the beginning of a text.
+export fn Job.new(table: Table, layout: Layout) -> Job fails Problem {
+  start_at(table, layout, 1, Cursor {})
+}
+
+fn start_at(table: Table, layout: Layout, number: Size, start: Cursor) -> Job fails Problem {
+  narrowest = max(lines.narrowest(table), page.narrowest(table))
+  if layout.width < narrowest { fail :too_narrow(narrowest) }
+  if layout.height < min_height { fail :too_short(min_height) }
+  if layout.width > max_side or layout.height > max_side { fail :too_large }
+
+  Job {
+    table,
+    reader: Reader(start.place, start.style),
+    contractor: Contractor(table, start.context),
+    breaker: Breaker(table, layout.width),
+    paginator: Paginator(layout, number),
+  }
+}
+
+// The offset in the text of the next byte to feed.
+export fn Job.wanted(self) -> Int { @reader.wanted() }
+
+// Takes a piece of the text, which may be cut anywhere, even inside a character. `offset` is where
+// the piece lies in the text, and has to be `wanted`, so that no byte is lost or doubled unnoticed.
+//
+// Returns how many bytes it took. It stops as soon as a page is ready, so that pages never pile up.
+// Then call `next_page` until it gives none, and feed the rest.
+export fn Job.feed(edit self, offset: Int, piece: [u8]) -> Size fails Problem {
+  @check_offset(offset)
+  for taken, byte in piece {
+    if not @ready.is_empty() { return taken }
+    @reader.push(byte)
+    @advance(is_last: false)
+  }
+
+  piece.size
+}
+
+// Ends the text, whose whole size is `size` bytes. Then `next_page` gives the last pages.
+export fn Job.finish(edit self, size: Int) fails Problem {
+  @check_offset(size)
+  @advance(is_last: true)
+  @is_finished = true
+}
+
+// Hands over the next finished page, or none if there isn't one yet.
+export fn Job.next_page(edit self) -> Page? { @ready.pop_front() }
+
+fn Job.check_offset(self, offset: Int) fails Problem {
+  if @is_finished { fail :already_finished }
+  if offset != @wanted() { fail :wrong_offset(@wanted()) }
+}
+
+// Runs each stage as far as it can go.
+fn Job.advance(edit self, is_last: Bool) {
+  var units = List<Unit>()
+  while @reader.next(is_last) is some(token) { @contractor.push(@table, token, edit units) }
+  if is_last { @contractor.flush(@table, edit units) }
+
+  var text = List<Line>()
+  for unit in take units { @breaker.push(unit, edit text) }
+  if is_last { @breaker.flush(edit text) }
+
+  for line in take text { @paginator.push(@table, line, edit @ready) }
+  if is_last { @paginator.flush(@table, edit @ready) }
+}

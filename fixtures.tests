@@ -1,5 +1,6 @@
 // Tables and helpers that the tests share.
 
+import ./braille { Job }
 import ./contractor { Contractor, Unit }
 import ./lines { Breaker, Line }
 import ./page { Page }
@@ -46,4 +47,18 @@ pub fn picture(page: Page) -> List<Text> {
   var rows = List<Text>()
   while page.row(rows.size) is some(cells) { rows.push(shown(cells)) }
   rows
+}
+
+// Feeds a job the rest of `text`, in pieces whose sizes go round `sizes`, and returns its pages.
+pub fn run(take job: Job, text: [u8], sizes: [Int] = [1 << 30]) -> List<Page> {
+  var pages = List<Page>(), turn = 0
+  while job.wanted() < text.size {
+    _ = job.feed(job.wanted(), text[job.wanted()..].first_items(sizes[turn % sizes.size]))
+    turn += 1
+    while job.next_page() is some(page) { pages.push(page) }
+  }
+
+  job.finish(text.size)
+  while job.next_page() is some(page) { pages.push(page) }
+  pages
 }

@@ -1,0 +1,173 @@
+// An embosser's firmware, with simulated paper feed and pins. Finished sheets go to standard output
+// as Unicode braille.
+#include <errno.h>
+#include <inttypes.h>
+#include <stdarg.h>
+#include <stdio.h>
+#include <stdlib.h>
+#include <unistd.h>
+#include "braille.h"
+
+static const char usage[] =
+  "usage: embosser [OPTION]... TABLE TEXT\n"
+  "  -w CELLS  cells in a row (32)\n"
+  "  -h ROWS   rows on a page (25)\n"
+  "  -b BYTES  size of the pieces that the text is fed in (256)\n"
+  "  -t PAGE   emboss nothing, and trace this page's cells";
+
+static struct {
+  braille_Layout layout;
+  int64_t piece_size, traced_page;
+} options = {.layout = {.width = 32, .height = 25}, .piece_size = 256};
+
+static _Noreturn void die(const char *format, ...) {
+  va_list arguments;
+  va_start(arguments, format);
+  vfprintf(stderr, format, arguments);
+  va_end(arguments);
+  fputc('\n', stderr);
+  exit(1);
+}
+
+static _Noreturn void refuse(const braille_Problem *problem) {
+  braille_Text message = braille_Problem_message(problem);
+  die("%.*s", (int)message.size, message.data);
+}
+
+// ---- The simulated hardware ----
+
+static void strike_pins(uint8_t dots) { printf("\xe2\xa0%c", 0x80 | dots); }
+static void feed_row(void) { putchar('\n'); }
+static void eject_sheet(void) { fputs("\f\n", stdout); }
+
+// ---- What the firmware does with a page ----
+
+static void emboss(const braille_Page *page) {
+  int64_t unknown = braille_Page_unknown_count(page);
+  if (unknown > 0) {
+    fprintf(stderr, "page %" PRId64 ": characters that the table doesn't know: %" PRId64 "\n",
+            braille_Page_number(page), unknown);
+  }
+
+  for (int64_t row = 0; row < options.layout.height; row++) {
+    braille_Bytes cells = braille_Page_row(page, row).value;
+    for (size_t column = 0; column < cells.size; column++) strike_pins(cells.data[column]);
+    feed_row();
+  }
+  eject_sheet();
+}
+
+// Lists each cell that has dots: its row and column, where it came from, and the table's line.
+static void proofread(const braille_Page *page, const braille_Table *table) {
+  for (int64_t row = 0; row < options.layout.height; row++) {
+    for (int64_t column = 0; column < options.layout.width; column++) {
+      braille_Trace trace = braille_Page_trace(page, row, column).value;
+      if (trace.cell.dots == 0) continue;
+
+      printf("%" PRId64 ",%" PRId64 "\t", row + 1, column + 1);
+      strike_pins(trace.cell.dots);
+      if (trace.source.is_some) {
+        braille_Source source = trace.source.value;
+        printf("\ttext %" PRId64 ":%" PRId64 " \"%.*s\"", source.from.line, source.from.column,
+               (int)source.print.size, (const char *)source.print.data);
+      } else {
+        fputs("\tlayout", stdout);
+      }
+      braille_Str rule = braille_Table_line(table, trace.cell.rule_line).value;
+      printf("\ttable %" PRId64 ": %.*s\n", trace.cell.rule_line, (int)rule.size, rule.data);
+    }
+  }
+}
+
+// ---- Driving the library ----
+
+static void take_pages(braille_Job *job, const braille_Table *table) {
+  for (braille_PageOrNone next; (next = braille_Job_next_page(job)).is_some;) {
+    braille_Page *page = &next.value;
+    if (options.traced_page == 0) emboss(page);
+    else if (braille_Page_number(page) == options.traced_page) proofread(page, table);
+    braille_drop_Page(page);
+  }
+}
+
+static void run(const braille_Table *table, FILE *text) {
+  braille_JobOrProblem made = braille_Job_new(table, &options.layout);
+  if (made.kind == braille_JobOrProblem_failed) refuse(&made.failed);
+  braille_Job *job = &made.ok;
+  uint8_t *piece = malloc(options.piece_size);
+  if (!piece) die("out of memory");
+
+  for (bool is_finished = false; !is_finished;) {
+    int64_t offset = braille_Job_wanted(job);
+    if (fseeko(text, offset, SEEK_SET) != 0) die("can't seek in the text");
+    size_t size = fread(piece, 1, options.piece_size, text);
+    if (ferror(text)) die("can't read the text");
+
+    is_finished = size == 0;
+    if (is_finished) {
+      braille_NothingOrProblem ended = braille_Job_finish(job, offset);
+      if (ended.kind == braille_NothingOrProblem_failed) refuse(&ended.failed);
+    } else {
+      // Whatever isn't taken is read again next time round.
+      braille_IntOrProblem fed = braille_Job_feed(job, offset, (braille_Bytes){piece, size});
+      if (fed.kind == braille_IntOrProblem_failed) refuse(&fed.failed);
+    }
+    take_pages(job, table);
+  }
+
+  free(piece);
+  braille_drop_Job(job);
+}
+
+static FILE *open_file(const char *path) {
+  FILE *file = fopen(path, "rb");
+  if (!file) die("can't open %s", path);
+  return file;
+}
+
+static braille_Table load_table(const char *path) {
+  FILE *file = open_file(path);
+  uint8_t *bytes = NULL;
+  size_t size = 0;
+  while (!feof(file)) {
+    if (!(bytes = realloc(bytes, size + BUFSIZ))) die("out of memory");
+    size += fread(bytes + size, 1, BUFSIZ, file);
+    if (ferror(file)) die("can't read %s", path);
+  }
+  fclose(file);
+
+  braille_TableOrBadTable parsed = braille_Table_parse((braille_Bytes){bytes, size});
+  free(bytes);
+  if (parsed.kind == braille_TableOrBadTable_ok) return parsed.ok;
+  braille_Text message = parsed.failed.message;
+  if (parsed.failed.line == 0) die("%s: %.*s", path, (int)message.size, message.data);
+  die("%s:%" PRId64 ": %.*s", path, parsed.failed.line, (int)message.size, message.data);
+}
+
+static int64_t positive(const char *text) {
+  char *end;
+  errno = 0;
+  long long number = strtoll(text, &end, 10);
+  if (errno || *end || number < 1) die("\"%s\" isn't a positive number", text);
+  return number;
+}
+
+int main(int argc, char **argv) {
+  for (int option; (option = getopt(argc, argv, "w:h:b:t:")) != -1;) {
+    switch (option) {
+      case 'w': options.layout.width = positive(optarg); break;
+      case 'h': options.layout.height = positive(optarg); break;
+      case 'b': options.piece_size = positive(optarg); break;
+      case 't': options.traced_page = positive(optarg); break;
+      default: die(usage);
+    }
+  }
+  if (argc - optind != 2) die(usage);
+
+  braille_Table table = load_table(argv[optind]);
+  FILE *text = open_file(argv[optind + 1]);
+  run(&table, text);
+  fclose(text);
+  braille_drop_Table(&table);
+  if (fflush(stdout) != 0 || ferror(stdout)) die("can't write the pages");
+}

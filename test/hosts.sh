@@ -1,0 +1,44 @@
+#!/bin/sh
+# Builds the library for C, and drives it through the simulated embosser.
+set -eu
+
+work=$(mktemp -d)
+trap 'rm -rf "$work"' EXIT
+stet build --lib c braille.stet -o "$work/c"
+compile() {
+  cc -O2 -Wall -Wextra -Werror -iquote "$work/c" "hosts/c/$1.c" "$work/c/braille_rt.c" \
+    "$work/c/libbraille.a" -pthread -o "$work/$1"
+}
+compile embosser
+
+text=hosts/c/reading.txt
+emboss() { "$work/embosser" -h 8 "$@" 2> "$work/log"; }
+logged() { grep -qxF "$1" "$work/log"; }
+refused() {
+  status=0
+  emboss "$@" || status=$?
+  test "$status" = 1
+}
+
+echo "The pages are right, in pieces of any size"
+for size in 1 2 7 256 100000; do
+  emboss -b "$size" practice.table "$text" > "$work/pages"
+  cmp "$work/pages" hosts/c/reading.braille
+  logged "page 3: characters that the table doesn't know: 1"
+done
+
+echo "A cell is traced to its source and its rule"
+emboss -t 1 practice.table "$text" > "$work/trace"
+line=$(grep -n '^anywhere mother' practice.table | cut -d: -f1)
+grep -qxF "$(printf '2,5\t⠍\ttext 3:1 "Mother"\ttable %s: anywhere mother 5-134' "$line")" "$work/trace"
+
+echo "An edit to the table is used, and a mistake in it is pointed out"
+{ echo 'letter ñ 45-12456-1345'; cat practice.table; } > "$work/edited"
+emboss "$work/edited" "$text" > "$work/pages"
+grep -qF '⠠⠝⠊⠘⠻⠝⠁' "$work/pages"
+test ! -s "$work/log"
+{ echo 'word'; cat practice.table; } > "$work/edited"
+refused "$work/edited" "$text"
+logged "$work/edited:1: write: word LETTERS DOTS"
+refused -w 10 practice.table "$text"
+logged "this table needs rows of at least 18 cells"
