@@ -5,7 +5,7 @@
 
 import ./contractor { Contractor, Cursor, Unit }
 import ./lines { Breaker, Line }
-import ./page { Layout, Page }
+import ./page { Bookmark, Layout, Page }
 import ./paginator { Paginator }
 import ./reader { Reader }
 import ./rules { Table }
@@ -25,6 +25,8 @@ pub type Problem =
   | too_large
   | wrong_offset(Int)
   | already_finished
+  | table_changed
+  | page_changed
 
 // Says what went wrong, in words for the transcriber.
 export fn Problem.message(self) -> Text {
@@ -34,8 +36,13 @@ export fn Problem.message(self) -> Text {
     :too_large => "a page can't have more than {max_side} rows, or cells in a row"
     :wrong_offset(wanted) => "text was skipped or repeated: the next byte should be number {wanted}"
     :already_finished => "the text has already ended"
+    :table_changed => "the table has been edited since this page was made"
+    :page_changed => "the text has changed since this page was made, or its bookmark is damaged"
   }
 }
+
+// While a job is `checking`, the next page has to have that bookmark, or the job is `refused`.
+type Stage = checking(Bookmark) | running | finished | refused
 
 // One text on its way to becoming pages. It has its own copy of the table.
 pub type Job {
@@ -45,12 +52,24 @@ pub type Job {
   breaker: Breaker,
   paginator: Paginator,
   ready: Deque<Page> = Deque(),
-  is_finished: Bool = false,
+  stage: Stage = :running,
 }
 
 // Starts at the beginning of a text.
 export fn Job.new(table: Table, layout: Layout) -> Job fails Problem {
   start_at(table, layout, 1, Cursor {})
+}
+
+// Starts at the top of a page that was made before, as after a jam. Feed the same text, from
+// `wanted` on, and the job makes that page and those after it.
+//
+// If that first page doesn't come out as it did before, `feed` or `finish` fails with
+// `page_changed`, and the job gives no page at all.
+export fn Job.reprint(table: Table, bookmark: Bookmark) -> Job fails Problem {
+  if table.fingerprint != bookmark.table_fingerprint { fail :table_changed }
+  var job = start_at(table, bookmark.layout, bookmark.number, bookmark.start)
+  job.stage = :checking(bookmark)
+  job
 }
 
 fn start_at(table: Table, layout: Layout, number: Size, start: Cursor) -> Job fails Problem {
@@ -82,6 +101,7 @@ export fn Job.feed(edit self, offset: Int, piece: [u8]) -> Size fails Problem {
     if not @ready.is_empty() { return taken }
     @reader.push(byte)
     @advance(is_last: false)
+    @check_reprint(is_last: false)
   }
 
   piece.size
@@ -91,15 +111,28 @@ export fn Job.feed(edit self, offset: Int, piece: [u8]) -> Size fails Problem {
 export fn Job.finish(edit self, size: Int) fails Problem {
   @check_offset(size)
   @advance(is_last: true)
-  @is_finished = true
+  @check_reprint(is_last: true)
+  @stage = :finished
 }
 
 // Hands over the next finished page, or none if there isn't one yet.
 export fn Job.next_page(edit self) -> Page? { @ready.pop_front() }
 
 fn Job.check_offset(self, offset: Int) fails Problem {
-  if @is_finished { fail :already_finished }
+  if @stage is :finished { fail :already_finished }
+  if @stage is :refused { fail :page_changed }
   if offset != @wanted() { fail :wrong_offset(@wanted()) }
+}
+
+fn Job.check_reprint(edit self, is_last: Bool) fails Problem {
+  :checking(original) = @stage else return
+  if @ready.first()?.bookmark() == original {
+    @stage = :running
+  } else if is_last or not @ready.is_empty() {
+    @ready.clear()
+    @stage = :refused
+    fail :page_changed
+  }
 }
 
 // Runs each stage as far as it can go.

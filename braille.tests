@@ -1,4 +1,4 @@
-import ./fixtures { picture, practice, run }
+import ./fixtures { picture, practice, practice_after, run }
 
 const small = Layout { width: 18, height: 3 }
 
@@ -47,4 +47,44 @@ test "paper of an impossible size is refused" {
   expect Job(practice(), Layout { width: 18, height: each(-1, 1) }) fails :too_short(2)
   expect Job(practice(), Layout { width: 1001, height: 2 }) fails :too_large
   expect Job(practice(), Layout { width: 18, height: 1001 }) fails :too_large
+}
+
+test "a reprint from any page gives that page and the rest, traces and all" {
+  text =
+    story + "# One\n# Two\n" + "can'" + "1".repeat(60) + "seating'can".repeat(9) + "\n\n" + story
+  pages = run(Job(practice(), Layout { width: 18, height: each(2, 3, 6) }), text)
+  for index, made in pages {
+    expect run(Job.reprint(practice(), made.bookmark()), text, [5]) == pages[index..]
+  }
+}
+
+fn second_bookmark() -> Bookmark { run(Job(practice(), small), story)[1].bookmark() }
+
+test "a reprint is refused after the table was edited" {
+  expect Job.reprint(practice_after("word price 1234"), second_bookmark()) fails :table_changed
+}
+
+test "a reprint is refused if the page's text has changed, moved or gone" {
+  bookmark = second_bookmark()
+  text = each(story.replace("but", "not"), "x" + story, story[..bookmark.start.place.offset])
+  expect run(Job.reprint(practice(), bookmark), text) fails :page_changed
+}
+
+test "a reprint is refused if its bookmark is damaged" {
+  var bookmark = second_bookmark()
+  match each(0..3) {
+    0 => bookmark.number += 1
+    1 => bookmark.layout.width += 1
+    else => bookmark.start.place.offset += 2
+  }
+
+  expect run(Job.reprint(practice(), bookmark), story) fails :page_changed
+}
+
+test "a refused reprint stays refused, and gives no page" {
+  var job = Job.reprint(practice(), second_bookmark())
+  expect job.feed(job.wanted(), story.repeat(2)) fails :page_changed
+  expect job.next_page() is none
+  expect job.feed(job.wanted(), story) fails :page_changed
+  expect job.finish(job.wanted()) fails :page_changed
 }

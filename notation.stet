@@ -3,6 +3,7 @@
 part of rules
 
 import unicode
+import xxh
 
 // Why a table was refused. `line` counts from 1, and is 0 if the trouble is a missing line.
 pub data BadTable { line: Size, message: Text }
@@ -32,6 +33,7 @@ export fn Table.parse(bytes: [u8]) -> Table fails BadTable {
     },
     contractions: draft.contractions,
     source,
+    fingerprint: xxh.xxh64(bytes),
   }
 }
 

@@ -1,5 +1,6 @@
 // A finished page, and where each of its cells came from.
 
+import xxh { Xxh64 }
 import ./contractor { Cause, Cell, Cursor, Unit }
 import ./lines { Line }
 import ./reader { Place }
@@ -75,15 +76,19 @@ pub fn has_blank_above(line: Line, index: Size) -> Bool {
   index > 0 and line.opens_block() and line.style() == :heading
 }
 
-// One page of braille. It doesn't depend on the job or the table that made it.
-pub type Page {
-  layout: Layout,
+// All that's needed to make a page again. It's plain data, so firmware can keep one for each page.
+// The page holds the source from `start.place.offset` up to `to`, where the next page starts.
+pub data Bookmark {
   number: Size,
+  layout: Layout,
   start: Cursor,
   to: Size,
-  rows: List<Row>,
-  dots: List<List<Dots>>,
+  table_fingerprint: u64,
+  cells_fingerprint: u64,
 }
+
+// One page of braille. It doesn't depend on the job or the table that made it.
+pub type Page { bookmark: Bookmark, rows: List<Row>, dots: List<List<Dots>> }
 
 // `text` has to fit above the page's number.
 pub fn Page.new(table: Table, layout: Layout, number: Size, take text: List<Line>) -> Page {
@@ -103,11 +108,29 @@ pub fn Page.new(table: Table, layout: Layout, number: Size, take text: List<Line
 
   // The dots are read from the traces, so that the two can't disagree.
   dots = rows.map(row => List.filled_by(layout.width, column => row.trace(column).cell.dots))
-  Page { layout, number, start, to, rows, dots }
+  bookmark = Bookmark {
+    number,
+    layout,
+    start,
+    to,
+    table_fingerprint: table.fingerprint,
+    cells_fingerprint: fingerprint(dots),
+  }
+
+  Page { bookmark, rows, dots }
 }
 
+fn fingerprint(dots: [List<Dots>]) -> u64 {
+  var hash = Xxh64()
+  for row in dots { hash.add(row) }
+  hash.digest()
+}
+
+// What `Job.reprint` needs to make this page again.
+export fn Page.bookmark(self) -> Bookmark { @bookmark }
+
 // The page's number, counting from 1.
-export fn Page.number(self) -> Size { @number }
+export fn Page.number(self) -> Size { @bookmark.number }
 
 // The cells to emboss in a row, counting from 0, or none past the last. Each row has the full
 // width.
@@ -115,7 +138,7 @@ export fn Page.row(self, row: Int) -> [Dots]? { (try @dots.get(row))[..] }
 
 // Says where a cell came from, or returns none if it's off the page. Both numbers count from 0.
 export fn Page.trace(self, row: Int, column: Int) -> Trace? {
-  if not 0 <= column < @layout.width { return none }
+  if not 0 <= column < @bookmark.layout.width { return none }
   (try @rows.get(row)).trace(column)
 }
 

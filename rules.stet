@@ -35,6 +35,7 @@ pub type Table {
   pub readonly indicators: Indicators,
   pub readonly contractions: List<Contraction>,
   pub readonly source: Text,
+  pub readonly fingerprint: u64,
 } where digits.size == 10
 
 // Returns a line of the table as the transcriber wrote it, counting from 1.

@@ -27,6 +27,13 @@ for size in 1 2 7 256 100000; do
   logged "page 3: characters that the table doesn't know: 1"
 done
 
+echo "A jam on any page changes nothing"
+for page in 1 2 3; do
+  emboss -j "$page" practice.table "$text" > "$work/pages"
+  cmp "$work/pages" hosts/c/reading.braille
+  grep -q "^page $page: jammed" "$work/log"
+done
+
 echo "A cell is traced to its source and its rule"
 emboss -t 1 practice.table "$text" > "$work/trace"
 line=$(grep -n '^anywhere mother' practice.table | cut -d: -f1)

@@ -13,11 +13,12 @@ static const char usage[] =
   "  -w CELLS  cells in a row (32)\n"
   "  -h ROWS   rows on a page (25)\n"
   "  -b BYTES  size of the pieces that the text is fed in (256)\n"
+  "  -j PAGE   jam the paper on this page, and restart from its bookmark\n"
   "  -t PAGE   emboss nothing, and trace this page's cells";
 
 static struct {
   braille_Layout layout;
-  int64_t piece_size, traced_page;
+  int64_t piece_size, jammed_page, traced_page;
 } options = {.layout = {.width = 32, .height = 25}, .piece_size = 256};
 
 static _Noreturn void die(const char *format, ...) {
@@ -36,13 +37,23 @@ static _Noreturn void refuse(const braille_Problem *problem) {
 
 // ---- The simulated hardware ----
 
+// The paper jams once, as this page is fed in.
+static bool feed_sheet(int64_t page) {
+  if (page != options.jammed_page) return true;
+  options.jammed_page = 0;
+  return false;
+}
+
 static void strike_pins(uint8_t dots) { printf("\xe2\xa0%c", 0x80 | dots); }
 static void feed_row(void) { putchar('\n'); }
 static void eject_sheet(void) { fputs("\f\n", stdout); }
 
 // ---- What the firmware does with a page ----
 
-static void emboss(const braille_Page *page) {
+// Returns false if the paper jammed.
+static bool emboss(const braille_Page *page) {
+  if (!feed_sheet(braille_Page_number(page))) return false;
+
   int64_t unknown = braille_Page_unknown_count(page);
   if (unknown > 0) {
     fprintf(stderr, "page %" PRId64 ": characters that the table doesn't know: %" PRId64 "\n",
@@ -55,6 +66,7 @@ static void emboss(const braille_Page *page) {
     feed_row();
   }
   eject_sheet();
+  return true;
 }
 
 // Lists each cell that has dots: its row and column, where it came from, and the table's line.
@@ -81,23 +93,29 @@ static void proofread(const braille_Page *page, const braille_Table *table) {
 
 // ---- Driving the library ----
 
-static void take_pages(braille_Job *job, const braille_Table *table) {
-  for (braille_PageOrNone next; (next = braille_Job_next_page(job)).is_some;) {
+// Returns false if the paper jammed. `last` is left as the bookmark of the last page taken.
+static bool take_pages(braille_Job *job, const braille_Table *table, braille_Bookmark *last) {
+  bool is_clear = true;
+  for (braille_PageOrNone next; is_clear && (next = braille_Job_next_page(job)).is_some;) {
     braille_Page *page = &next.value;
-    if (options.traced_page == 0) emboss(page);
-    else if (braille_Page_number(page) == options.traced_page) proofread(page, table);
+    *last = braille_Page_bookmark(page);
+    if (options.traced_page == 0) is_clear = emboss(page);
+    else if (last->number == options.traced_page) proofread(page, table);
     braille_drop_Page(page);
   }
+  return is_clear;
 }
 
-static void run(const braille_Table *table, FILE *text) {
-  braille_JobOrProblem made = braille_Job_new(table, &options.layout);
+// Runs a job to the end of the text, and frees it. Returns false if the paper jammed first.
+static bool run(braille_JobOrProblem made, const braille_Table *table, FILE *text,
+                braille_Bookmark *last) {
   if (made.kind == braille_JobOrProblem_failed) refuse(&made.failed);
   braille_Job *job = &made.ok;
   uint8_t *piece = malloc(options.piece_size);
   if (!piece) die("out of memory");
 
-  for (bool is_finished = false; !is_finished;) {
+  bool is_clear = true;
+  for (bool is_finished = false; is_clear && !is_finished;) {
     int64_t offset = braille_Job_wanted(job);
     if (fseeko(text, offset, SEEK_SET) != 0) die("can't seek in the text");
     size_t size = fread(piece, 1, options.piece_size, text);
@@ -112,11 +130,12 @@ static void run(const braille_Table *table, FILE *text) {
       braille_IntOrProblem fed = braille_Job_feed(job, offset, (braille_Bytes){piece, size});
       if (fed.kind == braille_IntOrProblem_failed) refuse(&fed.failed);
     }
-    take_pages(job, table);
+    is_clear = take_pages(job, table, last);
   }
 
   free(piece);
   braille_drop_Job(job);
+  return is_clear;
 }
 
 static FILE *open_file(const char *path) {
@@ -153,11 +172,12 @@ static int64_t positive(const char *text) {
 }
 
 int main(int argc, char **argv) {
-  for (int option; (option = getopt(argc, argv, "w:h:b:t:")) != -1;) {
+  for (int option; (option = getopt(argc, argv, "w:h:b:j:t:")) != -1;) {
     switch (option) {
       case 'w': options.layout.width = positive(optarg); break;
       case 'h': options.layout.height = positive(optarg); break;
       case 'b': options.piece_size = positive(optarg); break;
+      case 'j': options.jammed_page = positive(optarg); break;
       case 't': options.traced_page = positive(optarg); break;
       default: die(usage);
     }
@@ -166,7 +186,15 @@ int main(int argc, char **argv) {
 
   braille_Table table = load_table(argv[optind]);
   FILE *text = open_file(argv[optind + 1]);
-  run(&table, text);
+  braille_Bookmark last = {0};
+  braille_JobOrProblem job = braille_Job_new(&table, &options.layout);
+  while (!run(job, &table, text, &last)) {
+    fprintf(stderr, "page %" PRId64 ": jammed, restarting at line %" PRId64 " of the text\n",
+            last.number, last.start.place.line);
+    job = braille_Job_reprint(&table, &last);
+  }
+  if (options.traced_page > last.number) die("there are only %" PRId64 " pages", last.number);
+
   fclose(text);
   braille_drop_Table(&table);
   if (fflush(stdout) != 0 || ferror(stdout)) die("can't write the pages");
