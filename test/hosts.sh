@@ -49,3 +49,7 @@ refused "$work/edited" "$text"
 logged "$work/edited:1: write: word LETTERS DOTS"
 refused -w 10 practice.table "$text"
 logged "this table needs rows of at least 18 cells"
+
+echo "Memory doesn't grow with the text"
+compile memory
+"$work/memory" < practice.table

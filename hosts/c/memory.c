@@ -1,0 +1,83 @@
+// Feeds the library long and awkward texts from a small heap, which it mustn't outgrow or leak.
+#include <stdio.h>
+#include <stdlib.h>
+#include <string.h>
+#include "braille.h"
+
+enum { TEXT_SIZE = 4 << 20, HEAP_LIMIT = 1 << 20 };
+
+static const char *testing = "the table";
+static braille_Heap heap = {.limit = HEAP_LIMIT};
+
+static void expect(bool is_true, const char *what) {
+  if (is_true) return;
+  printf("FAILED, with %s: %s\n", testing, what);
+  exit(1);
+}
+
+// Inside braille_TRY, a lack of memory ends the call and not the program.
+#define CALL(...) expect(braille_TRY(&heap, __VA_ARGS__) == braille_RETURNED, "a call was stopped")
+
+typedef struct { int64_t pages, covered; size_t most_held; } Tally;
+
+static void take_pages(braille_Job *job, Tally *tally) {
+  if (heap.size > tally->most_held) tally->most_held = heap.size;
+  for (;;) {
+    static braille_PageOrNone next;
+    CALL(next = braille_Job_next_page(job));
+    if (!next.is_some) return;
+
+    braille_Bookmark bookmark = braille_Page_bookmark(&next.value);
+    expect(bookmark.number == ++tally->pages, "the pages are numbered in order");
+    expect(bookmark.start.place.offset == tally->covered, "a page starts where the last ended");
+    tally->covered = bookmark.to;
+    CALL(braille_drop_Page(&next.value));
+  }
+}
+
+// The text is `pattern` over and over, between two letters. It's all offered as one piece.
+static void run(const braille_Table *table, const char *name, const char *pattern) {
+  static uint8_t text[TEXT_SIZE];
+  static braille_JobOrProblem made;
+  static braille_IntOrProblem fed;
+  static braille_NothingOrProblem ended;
+  testing = name;
+  size_t pattern_size = strlen(pattern);
+  for (size_t at = 0; at < TEXT_SIZE; at++) text[at] = pattern[at % pattern_size];
+  text[0] = text[TEXT_SIZE - 1] = 'a';
+
+  Tally tally = {0};
+  CALL(made = braille_Job_new(table, &(braille_Layout){.width = 40, .height = 25}));
+  expect(made.kind == braille_JobOrProblem_ok, "the job starts");
+  for (volatile int64_t at = 0; at < TEXT_SIZE; at += fed.ok) {
+    CALL(fed = braille_Job_feed(&made.ok, at, (braille_Bytes){text + at, TEXT_SIZE - at}));
+    expect(fed.kind == braille_IntOrProblem_ok && fed.ok > 0, "the text is taken");
+    take_pages(&made.ok, &tally);
+  }
+
+  CALL(ended = braille_Job_finish(&made.ok, TEXT_SIZE));
+  expect(ended.kind == braille_NothingOrProblem_ok, "the job ends");
+  take_pages(&made.ok, &tally);
+  expect(tally.covered == TEXT_SIZE, "the pages cover the text");
+  CALL(braille_drop_Job(&made.ok));
+  printf("%s: %ld pages, in a heap of %zu KB\n", name, (long)tally.pages, tally.most_held >> 10);
+}
+
+// Reads the table from standard input.
+int main(void) {
+  static uint8_t source[1 << 16];
+  static braille_TableOrBadTable table;
+  size_t size = fread(source, 1, sizeof source, stdin);
+  CALL(table = braille_Table_parse((braille_Bytes){source, size}));
+  expect(table.kind == braille_TableOrBadTable_ok, "it's accepted");
+
+  run(&table.ok, "a book", "# A Chapter\nThe keeper lit 12 lamps, and didn't sleep at the café.\n\n");
+  run(&table.ok, "one word", "a");
+  run(&table.ok, "one gap", " \n# \t");
+  run(&table.ok, "only headings", "\n# The Heading That Never Ends");
+  run(&table.ok, "bad bytes", "\xff\xe2\x82");
+
+  CALL(braille_drop_Table(&table.ok));
+  expect(heap.blocks_in_use == 0, "everything was freed");
+  braille_free_heap(&heap);
+}
