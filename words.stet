@@ -55,8 +55,30 @@ table part_of_word(starts_word: Bool, goes_on: Bool) -> Part {
   false | false => :end
 }
 
+// The rule for using a contraction, written out apart from the code that follows it.
+pub spec fn is_allowed(contraction: Contraction, run: [Glyph], starts_word: Bool) -> Bool {
+  size = contraction.letters.size
+  if size > run.size { return false }
+  letter_follows = size < run.size and run[size].role == :in_word
+  joined = size + 1 < run.size and run[size].role == :joiner and run[size + 1].role == :in_word
+  ends_word = not letter_follows and not joined
+
+  (every at in 0..size { run[at].letter == contraction.letters[at] })
+    and (every at in 1..size { not run[at].is_capital })
+    and any part in contraction.parts {
+      match part {
+        :word => starts_word and ends_word
+        :start => starts_word and not ends_word
+        :middle => not starts_word and not ends_word
+        :end => not starts_word and ends_word
+      }
+    }
+}
+
 // Only the first letter may be a capital, since there's nowhere to put a later one's capital sign.
 fn fits(contraction: Contraction, run: [Glyph], starts_word: Bool) -> Bool {
+  claim result == is_allowed(contraction, run, starts_word)
+
   size = contraction.letters.size
   if size > run.size { return false }
   for at, letter in contraction.letters {
@@ -69,8 +91,33 @@ fn fits(contraction: Contraction, run: [Glyph], starts_word: Bool) -> Bool {
 // Returns the index of the longest contraction that's allowed at the start of `run`. There's never
 // a tie, since a table can't have two rules for the same letters in the same part of a word.
 pub fn choose(contractions: [Contraction], run: [Glyph], starts_word: Bool) -> Size? {
+  claim if result is some(chosen) {
+    chosen < contractions.size and is_allowed(contractions[chosen], run, starts_word)
+  }
+
+  // No allowed contraction is passed over for a shorter one, or for none.
+  claim every other in 0..contractions.size {
+    if is_allowed(contractions[other], run, starts_word) {
+      result is some(chosen) and wins(contractions, chosen, other)
+    }
+  }
+
   var best: Size? = none, best_size = 0
   for index, contraction in contractions {
+    invariant if best is some(chosen) {
+      chosen < index
+        and best_size == contractions[chosen].letters.size
+        and is_allowed(contractions[chosen], run, starts_word)
+    } else {
+      best_size == 0
+    }
+
+    invariant every other in 0..index {
+      if is_allowed(contractions[other], run, starts_word) {
+        best is some(chosen) and wins(contractions, chosen, other)
+      }
+    }
+
     if contraction.letters.size > best_size and fits(contraction, run, starts_word) {
       (best, best_size) = (index, contraction.letters.size)
     }
@@ -79,9 +126,28 @@ pub fn choose(contractions: [Contraction], run: [Glyph], starts_word: Bool) -> S
   best
 }
 
+spec fn wins(contractions: [Contraction], chosen: Int, other: Int) -> Bool {
+  lead = contractions[chosen].letters.size - contractions[other].letters.size
+  lead > 0 or (lead == 0 and chosen <= other)
+}
+
 // How many glyphs `choose` may look at: the longest contraction, a joiner, and what follows that.
 pub fn lookahead(contractions: [Contraction]) -> Int {
+  claim result >= 3 and every each in contractions { each.letters.size + 2 <= result }
+
   var longest = 1
   for contraction in contractions { longest = max(longest, contraction.letters.size) }
   longest + 2
+}
+
+// Text that hasn't arrived yet can't change a choice that was made with the full lookahead.
+pub proof fn later_text_changes_nothing(
+  contractions: [Contraction],
+  run: [Glyph],
+  seen: Size,
+  starts_word: Bool,
+) {
+  require lookahead(contractions) <= seen <= run.size
+
+  claim choose(contractions, run[..seen], starts_word) == choose(contractions, run, starts_word)
 }
