@@ -142,8 +142,8 @@ fn Job.advance(edit self, is_last: Bool) {
   if is_last { @contractor.flush(@table, edit units) }
 
   var text = List<Line>()
-  for unit in take units { @breaker.push(unit, edit text) }
-  if is_last { @breaker.flush(edit text) }
+  for unit in take units { text.append(@breaker.push(unit)) }
+  if is_last and @breaker.flush() is some(line) { text.push(line) }
 
   for line in take text { @paginator.push(@table, line, edit @ready) }
   if is_last { @paginator.flush(@table, edit @ready) }

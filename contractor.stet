@@ -74,6 +74,20 @@ fn gap_unit(token: Token, gap: Gap) -> Unit {
 }
 
 fn Contractor.take_unit(edit self, table: Table) -> Unit {
+  spec chosen = words.choose(table.contractions, old @run, old @context == :outside_word)
+  spec taken = if chosen is some(index) { table.contractions[index].letters.size } else { 1 }
+
+  // The glyphs that leave the run are the ones that the unit stands for, and it has dots to feel.
+  claim identical(@run, (old @run)[taken..])
+  claim result.start.place == (old @run)[0].token.from
+    and result.to == (old @run)[taken - 1].token.to
+  claim result.cells.size > 0 and every cell in result.cells { cell.dots != 0 }
+  claim every cell in result.cells {
+    if cell.cause == :contraction {
+      chosen is some(index) and cell.rule_line == table.contractions[index].rule.line
+    }
+  }
+
   first = @run[0]
   var cells = List<Cell>(), size = 1
   if first.is_capital {

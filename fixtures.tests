@@ -38,8 +38,8 @@ pub fn units_of(table: Table, text: [u8]) -> List<Unit> {
 
 pub fn lines_of(text: [u8], width: Size, table: Table = practice()) -> List<Line> {
   var breaker = Breaker(table, width), lines = List<Line>()
-  for unit in units_of(table, text) { breaker.push(unit, edit lines) }
-  breaker.flush(edit lines)
+  for unit in units_of(table, text) { lines.append(breaker.push(unit)) }
+  if breaker.flush() is some(line) { lines.push(line) }
   lines
 }
 

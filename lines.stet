@@ -49,38 +49,66 @@ pub fn narrowest(table: Table) -> Int {
 }
 
 pub type Breaker { width: Size, continuation_width: Size, units: List<Unit> = [] }
+  claim width_of(@units) <= @width
 
 // `width` has to be at least `narrowest(table)`.
 pub fn Breaker.new(table: Table, width: Size) -> Breaker {
   Breaker { width, continuation_width: table.indicators.continuation.cells.size }
 }
 
-// Takes the next unit, and adds the lines that it completes.
-pub fn Breaker.push(edit self, take unit: Unit, edit lines: List<Line>) {
-  if unit.gap is some(:opens(_)) { @flush(edit lines) }
-  @units.push(unit)
-  while width_of(@units) > @width {
-    if @units.find_last_where(held => held.gap is not none) is some(gap) and gap > 0 {
-      lines.push(Line { units: take_first(edit @units, gap) })
-    } else {
-      count = division(@units, @width - @continuation_width)
-      lines.push(Line { units: take_first(edit @units, count), is_divided: true })
-    }
+pub spec fn units_in(lines: [Line]) -> [Unit] { lines.flat_map(line => line.units) }
+
+spec fn Line.width(self, continuation_width: Int) -> Int {
+  width_of(@units) + if @is_divided { continuation_width } else { 0 }
+}
+
+// Takes the next unit, and returns the lines that it completes.
+pub fn Breaker.push(edit self, take unit: Unit) -> List<Line> {
+  // No unit is lost, doubled or moved, except for spacing that has nothing to separate.
+  claim if unit.gap is not some(:opens(_)) or (old @units).any(held => held.gap is none) {
+    identical(units_in(result) + @units, old @units + [unit])
   }
+
+  claim every line in result { line.width(@continuation_width) <= @width }
+
+  var lines = List<Line>()
+  if unit.gap is some(:opens(_)) and @flush() is some(line) { lines.push(line) }
+  var units = replace(edit @units, [])
+  units.push(unit)
+  while width_of(units) > @width {
+    (count, is_divided) = line_end(units, @width, @continuation_width)
+    lines.push(Line { units: take_first(edit units, count), is_divided })
+  }
+
+  @units = units
+  lines
 }
 
 // Ends the line that's being filled. Spacing alone makes no line.
-pub fn Breaker.flush(edit self, edit lines: List<Line>) {
+pub fn Breaker.flush(edit self) -> Line? {
+  claim @units.is_empty()
+  claim if result is some(line) {
+    identical(line.units, old @units) and not line.is_divided
+  } else {
+    every unit in old @units { unit.gap is not none }
+  }
+
   units = replace(edit @units, [])
-  if units.any(unit => unit.gap is none) { lines.push(Line { units }) }
+  if units.any(unit => unit.gap is none) { Line { units } } else { none }
 }
 
-// How many units fit in `room`, of a word that's too long for a line of its own.
-fn division(units: [Unit], room: Int) -> Size {
-  var count = units.size
-  while count > first_shown(units) {
-    if width_of(units[..count]) <= room { return count }
-    count -= 1
+// Returns how many of too many units stay on the line, and whether that divides a word. It only
+// does if there's no gap to break at.
+fn line_end(units: [Unit], width: Size, continuation_width: Size) -> (Size, Bool) {
+  claim 0 < result.0 < units.size
+  claim width_of(units[..result.0]) + (if result.1 { continuation_width } else { 0 }) <= width
+
+  for count in reverse 1..units.size {
+    if units[count].gap is not none and width_of(units[..count]) <= width { return (count, false) }
+  }
+
+  for count in reverse first_shown(units) + 1..units.size {
+    if width_of(units[..count]) + continuation_width <= width { return (count, true) }
   }
 
   panic("a line has room for any one unit")

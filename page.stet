@@ -89,6 +89,12 @@ pub data Bookmark {
 
 // One page of braille. It doesn't depend on the job or the table that made it.
 pub type Page { bookmark: Bookmark, rows: List<Row>, dots: List<List<Dots>> }
+  claim @dots.size == @rows.size
+  claim every row in 0..@dots.size {
+    @dots[row].size == @bookmark.layout.width and every column in 0..@dots[row].size {
+      @dots[row][column] == @rows[row].trace(column).cell.dots
+    }
+  }
 
 // `text` has to fit above the page's number.
 pub fn Page.new(table: Table, layout: Layout, number: Size, take text: List<Line>) -> Page {
@@ -138,6 +144,9 @@ export fn Page.row(self, row: Int) -> [Dots]? { (try @dots.get(row))[..] }
 
 // Says where a cell came from, or returns none if it's off the page. Both numbers count from 0.
 export fn Page.trace(self, row: Int, column: Int) -> Trace? {
+  // Every cell that's embossed has a trace, with the same dots, and nothing else has one.
+  claim result?.cell.dots == @row(row)?.get(column)
+
   if not 0 <= column < @bookmark.layout.width { return none }
   (try @rows.get(row)).trace(column)
 }

@@ -32,10 +32,23 @@ pub fn Reader.new(place: Place, style: Style) -> Reader {
 // The offset of the next byte to push.
 pub fn Reader.wanted(self) -> Int { @place.offset + @unread.size }
 
+// The offset up to which tokens have been given out.
+spec fn Reader.covered(self) -> Int {
+  if @gap is some(gap) { gap.from.offset } else { @place.offset }
+}
+
 pub fn Reader.push(edit self, byte: u8) { @unread.push(byte) }
 
 // Returns the next token, or none until more bytes are pushed. `is_last` says that none will be.
 pub fn Reader.next(edit self, is_last: Bool) -> Token? {
+  // Each token starts where the last one ended, and the last of all ends with the text.
+  claim @wanted() == (old self).wanted()
+  claim if result is some(token) {
+    token.from.offset == (old self).covered() and token.to == @covered()
+  } else {
+    @covered() == (old self).covered() and (not is_last or @covered() == @wanted())
+  }
+
   while @unread.size >= lookahead or (is_last and @unread.size > 0) {
     if @skip_spacing() { continue }
     if @gap is none { return @read_symbol() }
