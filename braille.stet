@@ -66,6 +66,10 @@ export fn Job.new(table: Table, layout: Layout) -> Job fails Problem {
 // If that first page doesn't come out as it did before, `feed` or `finish` fails with
 // `page_changed`, and the job gives no page at all.
 export fn Job.reprint(table: Table, bookmark: Bookmark) -> Job fails Problem {
+  claim if succeeds {
+    result.stage == :checking(bookmark) and result.ready.is_empty()
+  }
+
   if table.fingerprint != bookmark.table_fingerprint { fail :table_changed }
   var job = start_at(table, bookmark.layout, bookmark.number, bookmark.start)
   job.stage = :checking(bookmark)
@@ -96,8 +100,16 @@ export fn Job.wanted(self) -> Int { @reader.wanted() }
 // Returns how many bytes it took. It stops as soon as a page is ready, so that pages never pile up.
 // Then call `next_page` until it gives none, and feed the rest.
 export fn Job.feed(edit self, offset: Int, piece: [u8]) -> Size fails Problem {
+  claim if succeeds { @wanted() == offset + result and result <= piece.size }
+  claim if offset != (old self).wanted() { fails and identical(self, old self) }
+  claim if old @stage is :checking(original) and (old @ready).is_empty() { @offers_only(original) }
+
   @check_offset(offset)
   for taken, byte in piece {
+    invariant if old @stage is :checking(original) and (old @ready).is_empty() {
+      @offers_only(original) and @stage is not :refused
+    }
+
     if not @ready.is_empty() { return taken }
     @reader.push(byte)
     @advance(is_last: false)
@@ -109,6 +121,11 @@ export fn Job.feed(edit self, offset: Int, piece: [u8]) -> Size fails Problem {
 
 // Ends the text, whose whole size is `size` bytes. Then `next_page` gives the last pages.
 export fn Job.finish(edit self, size: Int) fails Problem {
+  claim if size != (old self).wanted() { fails and identical(self, old self) }
+  claim if old @stage is :checking(original) and (old @ready).is_empty() {
+    @offers_only(original) and (fails or not @ready.is_empty())
+  }
+
   @check_offset(size)
   @advance(is_last: true)
   @check_reprint(is_last: true)
@@ -117,6 +134,12 @@ export fn Job.finish(edit self, size: Int) fails Problem {
 
 // Hands over the next finished page, or none if there isn't one yet.
 export fn Job.next_page(edit self) -> Page? { @ready.pop_front() }
+
+// A reprint either has its original as the next page, or has no page and hasn't given up checking.
+spec fn Job.offers_only(self, original: Bookmark) -> Bool {
+  if @ready.first() is some(next) { return next.bookmark() == original }
+  @stage == :checking(original) or @stage is :refused
+}
 
 fn Job.check_offset(self, offset: Int) fails Problem {
   if @stage is :finished { fail :already_finished }
@@ -137,6 +160,8 @@ fn Job.check_reprint(edit self, is_last: Bool) fails Problem {
 
 // Runs each stage as far as it can go.
 fn Job.advance(edit self, is_last: Bool) {
+  claim @stage == old @stage and @wanted() == (old self).wanted()
+
   var units = List<Unit>()
   while @reader.next(is_last) is some(token) { @contractor.push(@table, token, edit units) }
   if is_last { @contractor.flush(@table, edit units) }

@@ -24,6 +24,10 @@ type Row {
   tail: List<Cell> = [],
 }
 
+fn Row.width(self) -> Int {
+  @margin + @units[lines.first_shown(@units)..].sum(unit => unit.cells.size) + @tail.size
+}
+
 fn Row.trace(self, column: Size) -> Trace {
   if column < @margin {
     // The margin comes from the gap that opened the block, if that's in this row.
@@ -99,6 +103,8 @@ pub type Page { bookmark: Bookmark, rows: List<Row>, dots: List<List<Dots>> }
 // `text` has to fit above the page's number.
 pub fn Page.new(table: Table, layout: Layout, number: Size, take text: List<Line>) -> Page {
   require text.size > 0
+  claim result.number() == number
+  claim result.row(layout.height - 1) is not none and result.row(layout.height) is none
 
   start = text[0].units[0].start
   last_units = text[text.size - 1].units
@@ -107,6 +113,10 @@ pub fn Page.new(table: Table, layout: Layout, number: Size, take text: List<Line
   for index, line in take text {
     if has_blank_above(line, index) { rows.push(Row {}) }
     rows.push(text_row(table, layout.width, line))
+  }
+
+  if rows.size >= layout.height or rows.any(row => row.width() > layout.width) {
+    panic("the lines have to fit the page, or cells would be cut off")
   }
 
   rows.grow_to(layout.height - 1, Row {})

@@ -21,6 +21,9 @@ pub fn Paginator.flush(edit self, table: Table, edit pages: Deque<Page>) {
 }
 
 fn Paginator.add_page(edit self, table: Table, count: Size, edit pages: Deque<Page>) {
+  claim @number == old @number + 1 and pages.size == (old pages).size + 1
+  claim pages.last()?.number() == old @number
+
   pages.push_back(Page(table, @layout, @number, lines.take_first(edit @lines, count)))
   @number += 1
 }
