@@ -71,6 +71,7 @@ export fn Job.reprint(table: Table, bookmark: Bookmark) -> Job fails Problem {
   }
 
   if table.fingerprint != bookmark.table_fingerprint { fail :table_changed }
+  if not bookmark.is_possible() { fail :page_changed }
   var job = start_at(table, bookmark.layout, bookmark.number, bookmark.start)
   job.stage = :checking(bookmark)
   job

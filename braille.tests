@@ -70,15 +70,21 @@ test "a reprint is refused if the page's text has changed, moved or gone" {
   expect run(Job.reprint(practice(), bookmark), text) fails :page_changed
 }
 
+fn reprint_story(bookmark: Bookmark) -> List<Page> { run(Job.reprint(practice(), bookmark), story) }
+
 test "a reprint is refused if its bookmark is damaged" {
   var bookmark = second_bookmark()
-  match each(0..3) {
+  match each(0..7) {
     0 => bookmark.number += 1
     1 => bookmark.layout.width += 1
+    2 => bookmark.start.place.line += 1
+    3 => bookmark.start.place.column = 1 << 56
+    4 => bookmark.number = 1 << 56
+    5 => bookmark.start.place.offset = 1 << 56
     else => bookmark.start.place.offset += 2
   }
 
-  expect run(Job.reprint(practice(), bookmark), story) fails :page_changed
+  expect reprint_story(bookmark) fails :page_changed
 }
 
 test "a refused reprint stays refused, and gives no page" {

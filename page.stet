@@ -88,7 +88,14 @@ pub data Bookmark {
   start: Cursor,
   to: Size,
   table_fingerprint: u64,
-  cells_fingerprint: u64,
+  page_fingerprint: u64,
+}
+
+// Each earlier page, line and column took at least a byte. Counting on from a larger number, which
+// only a damaged bookmark has, could overflow.
+pub fn Bookmark.is_possible(self) -> Bool {
+  place = @start.place
+  place.offset < @to and max(@number, max(place.line, place.column)) <= place.offset + 1
 }
 
 // One page of braille. It doesn't depend on the job or the table that made it.
@@ -130,14 +137,16 @@ pub fn Page.new(table: Table, layout: Layout, number: Size, take text: List<Line
     start,
     to,
     table_fingerprint: table.fingerprint,
-    cells_fingerprint: fingerprint(dots),
+    page_fingerprint: fingerprint(start.place, dots),
   }
 
   Page { bookmark, rows, dots }
 }
 
-fn fingerprint(dots: [List<Dots>]) -> u64 {
+// The line and column are included because a reprint's traces count on from them.
+fn fingerprint(start: Place, dots: [List<Dots>]) -> u64 {
   var hash = Xxh64()
+  hash.add("{start.line}:{start.column}")
   for row in dots { hash.add(row) }
   hash.digest()
 }
