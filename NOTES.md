@@ -12,3 +12,16 @@
 5. Every cell can tell me the source characters and the rule that it came from.
 6. Nothing runs off the paper, and the pages are numbered in order.
 7. A whole book needs no more memory than a few pages.
+
+## Other rules that a user would notice
+- Headings at the foot of a page move to the next one with their text, unless the page has nothing else.
+- A paragraph's first word is divided if it doesn't fit after the indent.
+- A number that's divided doesn't get a second number sign, since the continuation sign says that it goes on.
+- A line ends with LF, CR LF or CR. A no-break space, or any other Unicode space, is an ordinary space. A byte order mark at the start is spacing.
+- A tab may follow a heading's `#`. A heading with no words embosses nothing, and a text with no characters has no pages.
+- Any other `#` is a character, including one after leading spaces and those of `##`.
+- Accents that are separate characters, and bytes that aren't UTF-8, count as part of a word. A soft hyphen, or another invisible format character, counts as a joiner. All are shown as unknown unless the table defines them.
+- An accent that's a separate character isn't combined with its letter.
+- A row has to have room for the table's widest rule and any page number, which is 18 cells with the practice table. A page has at least 2 rows, and neither side may exceed 1,000.
+- Any edit to the table, even to a comment, makes its bookmarks unusable.
+- A table's rule can't have a blank cell. Two rules may have the same cells, and nothing warns of that.
