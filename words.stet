@@ -112,6 +112,7 @@ pub fn choose(contractions: [Contraction], run: [Glyph], starts_word: Bool) -> S
       best_size == 0
     }
 
+    // The best so far beats every allowed contraction that has been looked at.
     invariant every other in 0..index {
       if is_allowed(contractions[other], run, starts_word) {
         best is some(chosen) and wins(contractions, chosen, other)
