@@ -3,6 +3,7 @@
 ## Open questions about the spec
 - **How are headings and paragraphs marked?** The spec doesn't say. They're marked in the text itself, by `# ` and by blank lines, so that a piece is just bytes and a traced position is a position in the transcriber's own file.
 - **May a page be reprinted after the table was edited?** No. It might no longer match, so it's refused, and she runs the text from its start.
+- **Which pages count as reprinted?** Each one that the firmware has a bookmark for. The library keeps no old pages, so it asks before every page of a reprint, and has to take the firmware's word that a page was never made.
 
 ## Rules that must always hold
 1. A contraction is used only in a part of a word where my table allows it.

@@ -2,7 +2,7 @@
 
 import unicode
 import ./braille { Job }
-import ./fixtures { run }
+import ./fixtures { attempt, picture, run }
 import ./model { Mark }
 import ./page { Layout, Page }
 import ./rules { Table }
@@ -122,6 +122,28 @@ test "a reprint from any page matches" (case: Case, which: u8) {
   index = which % pages.size
   job = Job.reprint(Table.parse(case.table()), pages[index].bookmark())
   expect run(job, case.text()) == pages[index..]
+  expect run(job, case.text(), made: pages) == pages[index..]
+}
+
+test "whatever is done to the text, each page is reprinted as it was, or there's a refusal" (
+  case: Case,
+  which: u8,
+  from_end: u8,
+  removed: u8,
+  added: Scrap,
+) {
+  pages = case.pages()
+  if pages.is_empty() { return }
+  originals = pages[which % pages.size..]
+  text = case.text()
+  at = text.size - from_end % text.size
+  edited = concat([text[..at], added.print, text[min(at + removed % 4, text.size)..]])
+  job = Job.reprint(Table.parse(case.table()), originals[0].bookmark())
+  outcome = attempt(job, edited, [7], pages)
+
+  again = outcome.pages.first_items(originals.size)
+  expect again.map(picture) == originals[..again.size].map(picture)
+  expect outcome.problem == if again.size < originals.size { :page_changed } else { none }
 }
 
 test "any bytes can be read back from the cells' traces, apart from spacing" (text: List<u8>) {

@@ -17,8 +17,8 @@ export const max_side = 1000
 // One row of text, and one for the page's number.
 const min_height = 2
 
-// Why a call was refused. `too_narrow` and `too_short` hold the least that would do, and
-// `wrong_offset` holds the offset that the job wants.
+// Why a call was refused. `too_narrow` and `too_short` hold the least that would do,
+// `wrong_offset` holds the offset that the job wants, and `bookmark_needed` a page's number.
 pub type Problem =
   | too_narrow(Int)
   | too_short(Int)
@@ -27,6 +27,8 @@ pub type Problem =
   | already_finished
   | table_changed
   | page_changed
+  | bookmark_needed(Int)
+  | bookmark_not_needed
 
 // Says what went wrong, in words for the transcriber.
 export fn Problem.message(self) -> Text {
@@ -38,11 +40,14 @@ export fn Problem.message(self) -> Text {
     :already_finished => "the text has already ended"
     :table_changed => "the table has been edited since this page was made"
     :page_changed => "the text has changed since this page was made, or its bookmark is damaged"
+    :bookmark_needed(number) => "page {number} can't be reprinted without its bookmark"
+    :bookmark_not_needed => "the job hasn't asked for a bookmark"
   }
 }
 
-// While a job is `checking`, the next page has to have that bookmark, or the job is `refused`.
-type Stage = checking(Bookmark) | running | finished | refused
+// What the next page has to match. A reprint is `asking` for a page's bookmark once it has given
+// out the page before, and is `refused` for good once a page has differed.
+type Check = new_pages | against(Bookmark) | asking(Int) | refused
 
 // One text on its way to becoming pages. It has its own copy of the table.
 pub type Job {
@@ -52,7 +57,8 @@ pub type Job {
   breaker: Breaker,
   paginator: Paginator,
   ready: Deque<Page> = Deque(),
-  stage: Stage = :running,
+  check: Check = :new_pages,
+  is_finished: Bool = false,
 }
 
 // Starts at the beginning of a text.
@@ -63,17 +69,15 @@ export fn Job.new(table: Table, layout: Layout) -> Job fails Problem {
 // Starts at the top of a page that was made before, as after a jam. Feed the same text, from
 // `wanted` on, and the job makes that page and those after it.
 //
-// If that first page doesn't come out as it did before, `feed` or `finish` fails with
-// `page_changed`, and the job gives no page at all.
+// Each page is checked against its own bookmark, so after the first one, `next_page` asks for the
+// bookmark of the next. To reprint just one page, drop the job instead.
 export fn Job.reprint(table: Table, bookmark: Bookmark) -> Job fails Problem {
-  claim if succeeds {
-    result.stage == :checking(bookmark) and result.ready.is_empty()
-  }
+  claim if succeeds { result.check == :against(bookmark) }
 
   if table.fingerprint != bookmark.table_fingerprint { fail :table_changed }
   if not bookmark.is_possible() { fail :page_changed }
   var job = start_at(table, bookmark.layout, bookmark.number, bookmark.start)
-  job.stage = :checking(bookmark)
+  job.check = :against(bookmark)
   job
 }
 
@@ -103,18 +107,13 @@ export fn Job.wanted(self) -> Int { @reader.wanted() }
 export fn Job.feed(edit self, offset: Int, piece: [u8]) -> Size fails Problem {
   claim if succeeds { @wanted() == offset + result and result <= piece.size }
   claim if offset != (old self).wanted() { fails and identical(self, old self) }
-  claim if old @stage is :checking(original) and (old @ready).is_empty() { @offers_only(original) }
+  claim @check == old @check
 
   @check_offset(offset)
   for taken, byte in piece {
-    invariant if old @stage is :checking(original) and (old @ready).is_empty() {
-      @offers_only(original) and @stage is not :refused
-    }
-
     if not @ready.is_empty() { return taken }
     @reader.push(byte)
     @advance(is_last: false)
-    @check_reprint(is_last: false)
   }
 
   piece.size
@@ -123,45 +122,79 @@ export fn Job.feed(edit self, offset: Int, piece: [u8]) -> Size fails Problem {
 // Ends the text, whose whole size is `size` bytes. Then `next_page` gives the last pages.
 export fn Job.finish(edit self, size: Int) fails Problem {
   claim if size != (old self).wanted() { fails and identical(self, old self) }
-  claim if old @stage is :checking(original) and (old @ready).is_empty() {
-    @offers_only(original) and (fails or not @ready.is_empty())
-  }
+  claim @check == old @check
 
   @check_offset(size)
   @advance(is_last: true)
-  @check_reprint(is_last: true)
-  @stage = :finished
+  @is_finished = true
 }
 
 // Hands over the next finished page, or none if there isn't one yet.
-export fn Job.next_page(edit self) -> Page? { @ready.pop_front() }
+//
+// In a reprint, it fails with `page_changed` if the page differs from its bookmark or has gone, and
+// then gives no more. After each page that matches, it fails with `bookmark_needed` until you call
+// `check_next` or `carry_on`.
+export fn Job.next_page(edit self) -> Page? fails Problem {
+  // A reprint gives no page but the one whose bookmark it has, and that only once.
+  claim if succeeds and result is some(made) and old @check is not :new_pages {
+    old @check == :against(made.bookmark()) and @check == :asking(made.number() + 1)
+  }
 
-// A reprint either has its original as the next page, or has no page and hasn't given up checking.
-spec fn Job.offers_only(self, original: Bookmark) -> Bool {
-  if @ready.first() is some(next) { return next.bookmark() == original }
-  @stage == :checking(original) or @stage is :refused
+  // It can't end with a page unaccounted for, nor stop checking by itself.
+  claim if old @is_finished and old @check is not :new_pages { fails or result is not none }
+  claim (@check is :new_pages) == (old @check is :new_pages)
+  claim if old @check is :asking(_) | :refused { fails and identical(self, old self) }
+
+  // A page that's new, or that matches, is never held back.
+  claim if (old @ready).first() is some(next) {
+    if old @check is :new_pages or old @check == :against(next.bookmark()) {
+      succeeds and identical(result, next)
+    }
+  }
+
+  match @check {
+    :new_pages => {}
+    :against(original) => if @ready.first()?.bookmark() == original {
+      @check = :asking(original.number + 1)
+    } else if @is_finished or not @ready.is_empty() {
+      @check = :refused
+      fail :page_changed
+    }
+    :asking(number) => fail :bookmark_needed(number)
+    :refused => fail :page_changed
+  }
+
+  @ready.pop_front()
+}
+
+// Answers `bookmark_needed` with the bookmark that the page had when it was first made.
+export fn Job.check_next(edit self, original: Bookmark) fails Problem {
+  claim succeeds == (old @check is :asking(_))
+  claim @check == if succeeds { :against(original) } else { old @check }
+
+  if @check is not :asking(_) { fail :bookmark_not_needed }
+  @check = :against(original)
+}
+
+// Answers `bookmark_needed` if that page has never been made, as when the paper jammed on the one
+// before. It and the pages after it are then new, and have nothing to be checked against.
+export fn Job.carry_on(edit self) fails Problem {
+  claim succeeds == (old @check is :asking(_))
+  claim @check == if succeeds { :new_pages } else { old @check }
+
+  if @check is not :asking(_) { fail :bookmark_not_needed }
+  @check = :new_pages
 }
 
 fn Job.check_offset(self, offset: Int) fails Problem {
-  if @stage is :finished { fail :already_finished }
-  if @stage is :refused { fail :page_changed }
+  if @check is :refused { fail :page_changed }
+  if @is_finished { fail :already_finished }
   if offset != @wanted() { fail :wrong_offset(@wanted()) }
-}
-
-fn Job.check_reprint(edit self, is_last: Bool) fails Problem {
-  :checking(original) = @stage else return
-  if @ready.first()?.bookmark() == original {
-    @stage = :running
-  } else if is_last or not @ready.is_empty() {
-    @ready.clear()
-    @stage = :refused
-    fail :page_changed
-  }
 }
 
 // Runs each stage as far as it can go.
 fn Job.advance(edit self, is_last: Bool) {
-  claim @stage == old @stage and @wanted() == (old self).wanted()
+  claim @check == old @check and @wanted() == (old self).wanted()
 
   var units = List<Unit>()
   while @reader.next(is_last) is some(token) { @contractor.push(@table, token, edit units) }

@@ -1,4 +1,4 @@
-import ./fixtures { picture, practice, practice_after, run }
+import ./fixtures { attempt, picture, practice, practice_after, run }
 
 const small = Layout { width: 18, height: 3 }
 
@@ -54,7 +54,11 @@ test "a reprint from any page gives that page and the rest, traces and all" {
     story + "# One\n# Two\n" + "can'" + "1".repeat(60) + "seating'can".repeat(9) + "\n\n" + story
   pages = run(Job(practice(), Layout { width: 18, height: each(2, 3, 6) }), text)
   for index, made in pages {
-    expect run(Job.reprint(practice(), made.bookmark()), text, [5]) == pages[index..]
+    // Either every page was made before, or the paper jammed on this one.
+    for known in [pages.size, index + 1] {
+      job = Job.reprint(practice(), made.bookmark())
+      expect run(job, text, [5], pages[..known]) == pages[index..]
+    }
   }
 }
 
@@ -89,8 +93,52 @@ test "a reprint is refused if its bookmark is damaged" {
 
 test "a refused reprint stays refused, and gives no page" {
   var job = Job.reprint(practice(), second_bookmark())
-  expect job.feed(job.wanted(), story.repeat(2)) fails :page_changed
-  expect job.next_page() is none
+  _ = job.feed(job.wanted(), story.repeat(2))
+  expect job.next_page() fails :page_changed
+  expect job.check_next(second_bookmark()) fails :bookmark_not_needed
+  expect job.carry_on() fails :bookmark_not_needed
   expect job.feed(job.wanted(), story) fails :page_changed
   expect job.finish(job.wanted()) fails :page_changed
+  expect job.next_page() fails :page_changed
+}
+
+const reading: [u8] = embed "hosts/c/reading.txt"
+
+fn reading_pages() -> List<Page> {
+  run(Job(practice(), Layout { width: 32, height: 8 }), reading)
+}
+
+test "a reprint stops at a later page that has changed or gone" {
+  pages = reading_pages()
+  text = each(reading.replace("warmer", "colder"), copy reading[..pages[1].bookmark().to])
+  outcome = attempt(Job.reprint(practice(), pages[1].bookmark()), text, [each(1, 999)], pages)
+  expect outcome.pages == pages[1..2] and outcome.problem == :page_changed
+}
+
+test "a reprint gives no second page until it's told whether that was made before" {
+  pages = reading_pages()
+  var job = Job.reprint(practice(), pages[1].bookmark())
+  expect job.carry_on() fails :bookmark_not_needed
+  expect job.check_next(pages[2].bookmark()) fails :bookmark_not_needed
+
+  _ = job.feed(job.wanted(), reading[job.wanted()..])
+  expect job.next_page() == pages[1]
+  expect job.next_page() fails :bookmark_needed(3)
+  _ = job.feed(job.wanted(), reading[job.wanted()..])
+  job.finish(reading.size)
+  expect job.next_page() fails :bookmark_needed(3)
+
+  job.check_next(pages[2].bookmark())
+  expect job.next_page() == pages[2]
+  expect job.next_page() fails :bookmark_needed(4)
+  job.carry_on()
+  expect job.next_page() is none
+}
+
+test "a change to any one cell of a page is noticed" {
+  text = "a".repeat(15 + 17 + 18)
+  pages = run(Job(practice(), Layout { width: 18, height: 4 }), text)
+  at = each(0..text.size)
+  changed = text[..at] + "b" + text[at + 1..]
+  expect run(Job.reprint(practice(), pages[0].bookmark()), changed) fails :page_changed
 }

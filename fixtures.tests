@@ -1,6 +1,6 @@
 // Tables and helpers that the tests share.
 
-import ./braille { Job }
+import ./braille { Job, Problem }
 import ./contractor { Contractor, Unit }
 import ./lines { Breaker, Line }
 import ./page { Page }
@@ -49,16 +49,44 @@ pub fn picture(page: Page) -> List<Text> {
   rows
 }
 
-// Feeds a job the rest of `text`, in pieces whose sizes go round `sizes`, and returns its pages.
-pub fn run(take job: Job, text: [u8], sizes: [Int] = [1 << 30]) -> List<Page> {
-  var pages = List<Page>(), turn = 0
-  while job.wanted() < text.size {
-    _ = job.feed(job.wanted(), text[job.wanted()..].first_items(sizes[turn % sizes.size]))
-    turn += 1
-    while job.next_page() is some(page) { pages.push(page) }
+// The pages that a job gave, and the problem that stopped it, if one did.
+pub data Outcome { pages: List<Page> = [], problem: Problem? = none }
+
+// Feeds a job the rest of `text`, in pieces whose sizes go round `sizes`. `made` is all the pages
+// that have been made before, which have the bookmarks that a reprint asks for.
+pub fn attempt(take job: Job, text: [u8], sizes: [Int], made: [Page]) -> Outcome {
+  var outcome = Outcome {}, turn = 0
+  {
+    while job.wanted() < text.size {
+      _ = job.feed(job.wanted(), text[job.wanted()..].first_items(sizes[turn % sizes.size]))
+      turn += 1
+      while next_page(edit job, made) is some(page) { outcome.pages.push(page) }
+    }
+
+    job.finish(job.wanted())
+    while next_page(edit job, made) is some(page) { outcome.pages.push(page) }
+  } catch problem {
+    outcome.problem = problem
   }
 
-  job.finish(text.size)
-  while job.next_page() is some(page) { pages.push(page) }
-  pages
+  outcome
+}
+
+fn next_page(edit job: Job, made: [Page]) -> Page? fails Problem {
+  job.next_page() catch :bookmark_needed(number) {
+    if made.get(number - 1) is some(page) {
+      job.check_next(page.bookmark())
+    } else {
+      job.carry_on()
+    }
+
+    job.next_page()
+  }
+}
+
+// Returns the pages of a job that should run to its end.
+pub fn run(take job: Job, text: [u8], sizes: [Int] = [1 << 30], made: [Page] = []) -> List<Page> {
+  outcome = attempt(job, text, sizes, made)
+  if outcome.problem is some(problem) { fail problem }
+  outcome.pages
 }

@@ -34,6 +34,15 @@ for page in 1 2 3; do
   grep -q "^page $page: jammed" "$work/log"
 done
 
+echo "A reprint checks each of its pages"
+emboss -k "$work/bookmarks" practice.table "$text" > "$work/pages"
+emboss -k "$work/bookmarks" -r 2 practice.table "$text" > "$work/pages"
+sed -n '10,$p' hosts/c/reading.braille | cmp - "$work/pages"
+sed 's/warmer/colder/' "$text" > "$work/changed"
+refused -k "$work/bookmarks" -r 2 practice.table "$work/changed" > "$work/pages"
+sed -n '10,18p' hosts/c/reading.braille | cmp - "$work/pages"
+logged "the text has changed since this page was made, or its bookmark is damaged"
+
 echo "A cell is traced to its source and its rule"
 emboss -t 1 practice.table "$text" > "$work/trace"
 line=$(grep -n '^anywhere mother' practice.table | cut -d: -f1)

@@ -14,11 +14,14 @@ static const char usage[] =
   "  -h ROWS   rows on a page (25)\n"
   "  -b BYTES  size of the pieces that the text is fed in (256)\n"
   "  -j PAGE   jam the paper on this page, and restart from its bookmark\n"
+  "  -k FILE   keep the pages' bookmarks in this file\n"
+  "  -r PAGE   reprint from this page on, by the bookmarks that -k kept\n"
   "  -t PAGE   emboss nothing, and trace this page's cells";
 
 static struct {
   braille_Layout layout;
-  int64_t piece_size, jammed_page, traced_page;
+  int64_t piece_size, jammed_page, reprinted_page, traced_page;
+  const char *bookmarks_path;
 } options = {.layout = {.width = 32, .height = 25}, .piece_size = 256};
 
 static _Noreturn void die(const char *format, ...) {
@@ -47,6 +50,30 @@ static bool feed_sheet(int64_t page) {
 static void strike_pins(uint8_t dots) { printf("\xe2\xa0%c", 0x80 | dots); }
 static void feed_row(void) { putchar('\n'); }
 static void eject_sheet(void) { fputs("\f\n", stdout); }
+
+// ---- The bookmarks, which are kept in a file in the order of their pages ----
+
+static FILE *bookmarks;
+
+static void keep_bookmark(const braille_Bookmark *bookmark) {
+  if (fseeko(bookmarks, (bookmark->number - 1) * sizeof *bookmark, SEEK_SET) != 0 ||
+      fwrite(bookmark, sizeof *bookmark, 1, bookmarks) != 1 || fflush(bookmarks) != 0) {
+    die("can't keep a bookmark");
+  }
+}
+
+// Returns false if the page has never been made.
+static bool find_bookmark(int64_t page, braille_Bookmark *bookmark) {
+  off_t size = fseeko(bookmarks, 0, SEEK_END) == 0 ? ftello(bookmarks) : -1;
+  if (size < 0 || size % sizeof *bookmark != 0) die("the bookmarks are damaged");
+  if (page > size / (off_t)sizeof *bookmark) return false;
+
+  if (fseeko(bookmarks, (page - 1) * sizeof *bookmark, SEEK_SET) != 0 ||
+      fread(bookmark, sizeof *bookmark, 1, bookmarks) != 1) {
+    die("can't read a bookmark");
+  }
+  return true;
+}
 
 // ---- What the firmware does with a page ----
 
@@ -93,12 +120,28 @@ static void proofread(const braille_Page *page, const braille_Table *table) {
 
 // ---- Driving the library ----
 
+// Takes the job's next page, and finds its bookmark first if a reprint asks for that.
+static braille_PageOrNone next_page(braille_Job *job) {
+  for (;;) {
+    braille_PageOrNoneOrProblem next = braille_Job_next_page(job);
+    if (next.kind == braille_PageOrNoneOrProblem_ok) return next.ok;
+    if (next.failed.kind != braille_Problem_bookmark_needed) refuse(&next.failed);
+
+    braille_Bookmark original;
+    braille_NothingOrProblem answered = find_bookmark(next.failed.bookmark_needed, &original)
+                                          ? braille_Job_check_next(job, &original)
+                                          : braille_Job_carry_on(job);
+    if (answered.kind == braille_NothingOrProblem_failed) refuse(&answered.failed);
+  }
+}
+
 // Returns false if the paper jammed. `last` is left as the bookmark of the last page taken.
 static bool take_pages(braille_Job *job, const braille_Table *table, braille_Bookmark *last) {
   bool is_clear = true;
-  for (braille_PageOrNone next; is_clear && (next = braille_Job_next_page(job)).is_some;) {
+  for (braille_PageOrNone next; is_clear && (next = next_page(job)).is_some;) {
     braille_Page *page = &next.value;
     *last = braille_Page_bookmark(page);
+    keep_bookmark(last);
     if (options.traced_page == 0) is_clear = emboss(page);
     else if (last->number == options.traced_page) proofread(page, table);
     braille_drop_Page(page);
@@ -171,23 +214,40 @@ static int64_t positive(const char *text) {
   return number;
 }
 
+// Opens the bookmarks, and starts a reprint from them, or else a new text with none.
+static braille_JobOrProblem start(const braille_Table *table) {
+  const char *path = options.bookmarks_path;
+  bookmarks = path ? fopen(path, options.reprinted_page ? "r+b" : "w+b") : tmpfile();
+  if (!bookmarks) die("can't open %s", path ? path : "a file for the bookmarks");
+  if (!options.reprinted_page) return braille_Job_new(table, &options.layout);
+
+  braille_Bookmark first;
+  if (!find_bookmark(options.reprinted_page, &first)) {
+    die("page %" PRId64 " has no bookmark", options.reprinted_page);
+  }
+  options.layout = first.layout;
+  return braille_Job_reprint(table, &first);
+}
+
 int main(int argc, char **argv) {
-  for (int option; (option = getopt(argc, argv, "w:h:b:j:t:")) != -1;) {
+  for (int option; (option = getopt(argc, argv, "w:h:b:j:k:r:t:")) != -1;) {
     switch (option) {
       case 'w': options.layout.width = positive(optarg); break;
       case 'h': options.layout.height = positive(optarg); break;
       case 'b': options.piece_size = positive(optarg); break;
       case 'j': options.jammed_page = positive(optarg); break;
+      case 'k': options.bookmarks_path = optarg; break;
+      case 'r': options.reprinted_page = positive(optarg); break;
       case 't': options.traced_page = positive(optarg); break;
       default: die(usage);
     }
   }
-  if (argc - optind != 2) die(usage);
+  if (argc - optind != 2 || (options.reprinted_page && !options.bookmarks_path)) die(usage);
 
   braille_Table table = load_table(argv[optind]);
   FILE *text = open_file(argv[optind + 1]);
   braille_Bookmark last = {0};
-  braille_JobOrProblem job = braille_Job_new(&table, &options.layout);
+  braille_JobOrProblem job = start(&table);
   while (!run(job, &table, text, &last)) {
     fprintf(stderr, "page %" PRId64 ": jammed, restarting at line %" PRId64 " of the text\n",
             last.number, last.start.place.line);
@@ -195,6 +255,7 @@ int main(int argc, char **argv) {
   }
   if (options.traced_page > last.number) die("there are only %" PRId64 " pages", last.number);
 
+  fclose(bookmarks);
   fclose(text);
   braille_drop_Table(&table);
   if (fflush(stdout) != 0 || ferror(stdout)) die("can't write the pages");

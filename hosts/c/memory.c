@@ -23,15 +23,16 @@ typedef struct { int64_t pages, covered; size_t most_held; } Tally;
 static void take_pages(braille_Job *job, Tally *tally) {
   if (heap.size > tally->most_held) tally->most_held = heap.size;
   for (;;) {
-    static braille_PageOrNone next;
+    static braille_PageOrNoneOrProblem next;
     CALL(next = braille_Job_next_page(job));
-    if (!next.is_some) return;
+    expect(next.kind == braille_PageOrNoneOrProblem_ok, "no page is refused");
+    if (!next.ok.is_some) return;
 
-    braille_Bookmark bookmark = braille_Page_bookmark(&next.value);
+    braille_Bookmark bookmark = braille_Page_bookmark(&next.ok.value);
     expect(bookmark.number == ++tally->pages, "the pages are numbered in order");
     expect(bookmark.start.place.offset == tally->covered, "a page starts where the last ended");
     tally->covered = bookmark.to;
-    CALL(braille_drop_Page(&next.value));
+    CALL(braille_drop_Page(&next.ok.value));
   }
 }
 
