@@ -3,7 +3,7 @@
 import unicode
 import ./braille { Job }
 import ./fixtures { attempt, picture, run }
-import ./model { Mark }
+import ./model { Mark, Source }
 import ./page { Layout, Page }
 import ./rules { Table }
 
@@ -27,28 +27,47 @@ table Where | keyword: Str {
   end       | "end"
 }
 
-table Scrap  | print: Str {
-  q          | "q"
-  z          | "z"
-  capital    | "Qz"
-  long       | "qzqzqzqzqz"
-  there      | "there"
-  ing        | "ing"
-  can        | " can"
-  apostrophe | "'"
-  digit      | "7"
-  a          | "a"
-  comma      | ","
-  accent     | "é"
-  unknown    | "ñ"
-  emoji      | "😀"
-  hash       | "#"
-  space      | " "
-  line_end   | "\n"
-  cr_lf      | "\r\n"
-  blank_line | "\n \n"
-  heading    | "\n# "
-  bad_byte   | ""
+table Scrap       | print: Str {
+  q               | "q"
+  z               | "z"
+  capital         | "Qz"
+  long            | "qzqzqzqzqz"
+  there           | "there"
+  ing             | "ing"
+  can             | " can"
+  apostrophe      | "'"
+  soft_hyphen     | "\u{ad}"
+  digit           | "7"
+  a               | "a"
+  comma           | ","
+  accent          | "é"
+  capital_accent  | "É"
+  separate_accent | "\u{301}"
+  unknown         | "ñ"
+  emoji           | "😀"
+  last_character  | "\u{10ffff}"
+  byte_order_mark | "\u{feff}"
+  hash            | "#"
+  space           | " "
+  tab             | "\t"
+  no_break_space  | "\u{a0}"
+  em_space        | "\u{2003}"
+  line_end        | "\n"
+  cr              | "\r"
+  cr_lf           | "\r\n"
+  blank_line      | "\n \n"
+  heading         | "\n# "
+  tab_heading     | "\r#\t"
+  bad_byte        | ""
+  cut_character   | ""
+}
+
+fn Scrap.bytes(self) -> List<u8> {
+  match self {
+    :bad_byte => [0xff]
+    :cut_character => [0xe2, 0x82]
+    else => @print.bytes
+  }
 }
 
 type Width = Int where 18 <= it <= 24
@@ -72,11 +91,7 @@ fn Case.table(self) -> Text {
 
 // It's repeated so that even a short list fills several pages.
 fn Case.text(self) -> List<u8> {
-  var once = List<u8>()
-  for scrap in @scraps {
-    if scrap == :bad_byte { once.push(0xff) } else { once.extend(scrap.print) }
-  }
-
+  once = @scraps.flat_map(scrap => scrap.bytes())
   once + once + once
 }
 
@@ -89,12 +104,12 @@ fn marks_of(page: Page) -> List<Mark> {
   while page.row(row) is some(cells) {
     for column, dots in cells {
       trace = page.trace(row, column) else panic("a cell has no trace")
-      var mark = Mark { dots, line: trace.cell.rule_line }
-      if dots != 0 and trace.source is some(source) {
-        (mark.from, mark.to) = (source.from.offset, source.to)
-      }
+      source = trace.source.map(found => {
+        (from, to, print) = (found.from, found.to, found.print)
+        Source { from: from.offset, to, line: from.line, column: from.column, print }
+      })
 
-      marks.push(mark)
+      marks.push(Mark { dots, cause: trace.cell.cause.name, line: trace.cell.rule_line, source })
     }
 
     row += 1
@@ -103,9 +118,26 @@ fn marks_of(page: Page) -> List<Mark> {
   marks
 }
 
-test "every cell, rule and source is the model's" (case: Case) {
-  expect case.pages().map(marks_of)
-    == model.pages(case.table(), case.text(), case.width, case.height)
+fn expect_model(case: Case) {
+  pages = case.pages()
+  expected = model.pages(case.table(), case.text(), case.width, case.height)
+  expect pages.map(marks_of) == expected
+  expect pages.map(page => page.unknown_count())
+    == expected.map(marks => model.unknown_count(marks))
+}
+
+test "every cell and its whole trace are the model's" (case: Case) { expect_model(case) }
+
+// With so many scraps, a generated text seldom has a given two side by side, or at its start.
+test "any two scraps are read as the model reads them, inside a word and around one" {
+  first = each(Scrap.all)
+  scraps = Scrap.all.flat_map(second => [first, second, :can, first, second, :ing, :line_end])
+  expect_model(Case { rules: Set(), scraps, width: 18, height: 6 })
+}
+
+test "a heading's mark may follow a byte order mark, but nothing else" {
+  scraps: List<Scrap> = [each(Scrap.all), :hash, :space, :a]
+  expect_model(Case { rules: Set(), scraps, width: 18, height: 6 })
 }
 
 test "how the text is cut makes no difference" (
@@ -137,7 +169,7 @@ test "whatever is done to the text, each page is reprinted as it was, or there's
   originals = pages[which % pages.size..]
   text = case.text()
   at = text.size - from_end % text.size
-  edited = concat([text[..at], added.print, text[min(at + removed % 4, text.size)..]])
+  edited = concat([text[..at], added.bytes(), text[min(at + removed % 4, text.size)..]])
   job = Job.reprint(Table.parse(case.table()), originals[0].bookmark())
   outcome = attempt(job, edited, [7], pages)
 

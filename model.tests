@@ -1,15 +1,21 @@
 // A slow, plain version of README.md's rules, which sees the whole text at once. It calls none of
 // the library's code, and knows only the characters that agreement.tests generates.
 
-// A cell, the table's line for it, and its source bytes. Only cells with dots have the last two.
-pub data Mark { dots: Int = 0, line: Int = 0, from: Int = 0, to: Int = 0 }
+// The bytes from `from` up to `to`, and where they begin. Spacing has no `print`.
+pub data Source { from: Int, to: Int, line: Int, column: Int, print: List<u8> = [] }
+
+// A cell, why it's there, the table's line for it, and its source.
+pub data Mark { dots: Int = 0, cause: Text = "blank", line: Int = 0, source: Source? = none }
 
 type Entry { keywords: List<Text>, print: Text, cells: List<Int>, line: Int }
 
-// `char` is none for the bad byte 255.
-type Letter { char: Char?, from: Int, to: Int }
+// `char` is none for a bad byte.
+type Letter { char: Char?, source: Source }
 
-type Block { is_heading: Bool, words: List<List<Letter>> }
+// `gap` is the spacing before the word.
+type Word { gap: Source, letters: List<Letter> }
+
+type Block { is_heading: Bool, words: List<Word> }
 type Row { marks: List<Mark>, is_heading: Bool, is_first: Bool }
 
 // Returns each page's cells, row after row.
@@ -26,7 +32,8 @@ pub fn pages(table: Str, text: [u8], width: Int, height: Int) -> List<List<Mark>
 
     var sheet = spaced(rows[..count])
     while sheet.size < height - 1 { sheet.push([]) }
-    number = marks_for(entries, "number_sign") + digits(entries, all.size + 1)
+    number =
+      caused(marks_for(entries, "number_sign") + digits(entries, all.size + 1), "page_number")
     sheet.push(blanks(width - number.size) + number)
     all.push(sheet.flat_map(marks => marks + blanks(width - marks.size)))
     rows.remove_range(0, count)
@@ -35,7 +42,15 @@ pub fn pages(table: Str, text: [u8], width: Int, height: Int) -> List<List<Mark>
   all
 }
 
+// How many characters and bad bytes a page shows by their numbers.
+pub fn unknown_count(page: [Mark]) -> Int {
+  shown = page.filter(mark => mark.cause == "unknown_character" or mark.cause == "bad_byte")
+  Set.of(shown.filter_map(mark => mark.source?.from)).size
+}
+
 fn blanks(count: Int) -> List<Mark> { List.filled(count, Mark {}) }
+
+fn caused(marks: [Mark], cause: Str) -> List<Mark> { marks.map(mark => Mark { ..mark, cause }) }
 
 fn spaced(rows: [Row]) -> List<List<Mark>> {
   var sheet = List<List<Mark>>()
@@ -68,18 +83,47 @@ fn read_entries(table: Str) -> List<Entry> {
 fn marks_for(entries: [Entry], keyword: Str, print: Str = "") -> List<Mark> {
   entry =
     entries.first_where(e => e.print == print and e.keywords.any(k => k == keyword)) else return []
-  entry.cells.map(dots => Mark { dots, line: entry.line })
+  entry.cells.map(dots => Mark { dots, cause: keyword, line: entry.line })
 }
 
 fn digits(entries: [Entry], number: Int) -> List<Mark> {
   "{number}".char_list().flat_map(digit => marks_for(entries, "digit", "{digit}"))
 }
 
+// The text's lines, without their ends or a byte order mark at the start.
+fn read_lines(text: [u8]) -> List<List<Letter>> {
+  var lines: List<List<Letter>> = [[]], at = if text.starts_with("\u{feff}") { 3 } else { 0 }
+  while at < text.size {
+    char = text.decode_char(at).map(decoded => decoded.0)
+    to = at + if text[at..].starts_with("\r\n") { 2 } else { char?.utf8_size() else 1 }
+    if char is some('\r' | '\n') {
+      lines.push([])
+    } else {
+      column = lines[lines.size - 1].size + 1
+      source = Source { from: at, to, line: lines.size, column, print: text[at..to] }
+      lines[lines.size - 1].push(Letter { char, source })
+    }
+
+    at = to
+  }
+
+  lines
+}
+
+fn is_space(letter: Letter) -> Bool { letter.char is some(' ' | '\t' | '\u{a0}' | '\u{2003}') }
+
 fn read_blocks(text: [u8]) -> List<Block> {
-  var blocks = List<Block>(), start = 0, is_in_paragraph = false
-  for line in text.split('\n') {
-    is_heading = line.starts_with("# ")
-    words = words_of(text, start + Int(is_heading), start + line.size)
+  var blocks = List<Block>(), is_in_paragraph = false
+  var gap = Source { from: 0, to: 0, line: 1, column: 1 }
+  for line in read_lines(text) {
+    is_heading = line.get(0)?.char == '#' and line.get(1)?.char is some(' ' | '\t')
+    var words = List<Word>()
+    for letters in line[Int(is_heading)..].split_where(is_space) {
+      last = letters.last()?.source else continue
+      words.push(Word { gap: Source { ..gap, to: letters[0].source.from }, letters })
+      gap = Source { from: last.to, to: last.to, line: last.line, column: last.column + 1 }
+    }
+
     if is_in_paragraph and not is_heading {
       blocks[blocks.size - 1].words.extend(words)
     } else if not words.is_empty() {
@@ -87,37 +131,20 @@ fn read_blocks(text: [u8]) -> List<Block> {
     }
 
     is_in_paragraph = not is_heading and not words.is_empty()
-    start += line.size + 1
   }
 
   blocks
 }
 
-fn words_of(text: [u8], start: Int, end: Int) -> List<List<Letter>> {
-  var words: List<List<Letter>> = [[]], at = start
-  while at < end {
-    char = text.decode_char(at).map(decoded => decoded.0)
-    to = at + (char?.utf8_size() else 1)
-    if char is some(' ' | '\r') {
-      words.push([])
-    } else {
-      words[words.size - 1].push(Letter { char, from: at, to })
-    }
-
-    at = to
-  }
-
-  words.filter(word => not word.is_empty())
-}
-
 fn is_alphanumeric(word: [Letter], at: Int) -> Bool {
   letter = word.get(at) else return false
-  letter.char is none | some('a'..='z' | 'A'..='Z' | '0'..='9' | 'é' | 'ñ')
+  letter.char is none | some('a'..='z' | 'A'..='Z' | '0'..='9' | 'é' | 'É' | 'ñ' | '\u{301}')
 }
 
 fn is_in_word(word: [Letter], at: Int) -> Bool {
   is_between = is_alphanumeric(word, at - 1) and is_alphanumeric(word, at + 1)
-  is_alphanumeric(word, at) or (word.get(at)?.char == '\'' and is_between)
+  is_alphanumeric(word, at)
+    or (word.get(at)?.char is some('\'' | '\u{ad}' | '\u{feff}') and is_between)
 }
 
 fn is_digit(word: [Letter], at: Int) -> Bool { word.get(at)?.char is some('0'..='9') }
@@ -125,12 +152,18 @@ fn is_digit(word: [Letter], at: Int) -> Bool { word.get(at)?.char is some('0'..=
 // The print from `from` up to `to`, with a small first letter.
 fn spelled(word: [Letter], from: Int, to: Int) -> Text {
   rest = word[from + 1..to].map(letter => "{letter.char else '?'}").join("")
-  "{(word[from].char else '?').lower_ascii()}{rest}"
+  first = word[from].char else '?'
+  "{if first == 'É' { 'é' } else { first.lower_ascii() }}{rest}"
 }
 
 // Returns the cells for the print at `at`, and where that print ends.
 fn translate(entries: [Entry], word: [Letter], at: Int) -> (List<Mark>, Int) {
-  char = word[at].char else return (coded(entries, "bad_byte_sign", 255), at + 1)
+  char = word[at].char
+    else return (
+      caused(coded(entries, "bad_byte_sign", word[at].source.print[0]), "bad_byte"),
+      at + 1,
+    )
+
   for to in reverse at + 1..min(at + 12, word.size) + 1 {
     part = if is_in_word(word, at - 1) {
       if is_in_word(word, to) { "middle" } else { "end" }
@@ -141,12 +174,18 @@ fn translate(entries: [Entry], word: [Letter], at: Int) -> (List<Mark>, Int) {
     }
 
     marks = marks_for(entries, part, spelled(word, at, to))
-    if not marks.is_empty() { return (marks, to) }
+    if not marks.is_empty() { return (caused(marks, "contraction"), to) }
   }
 
   kinds: List<Str> = ["letter", "digit", "sign", "joiner"]
-  marks = kinds.flat_map(kind => marks_for(entries, kind, spelled(word, at, at + 1)))
-  (if marks.is_empty() { coded(entries, "unknown_sign", Int(char)) } else { marks }, at + 1)
+  for kind in kinds {
+    marks = marks_for(entries, kind, spelled(word, at, at + 1))
+    if not marks.is_empty() {
+      return (caused(marks, kind.replace("joiner", "sign")), at + 1)
+    }
+  }
+
+  (caused(coded(entries, "unknown_sign", Int(char)), "unknown_character"), at + 1)
 }
 
 fn coded(entries: [Entry], sign: Str, code: Int) -> List<Mark> {
@@ -159,7 +198,7 @@ fn groups_of(entries: [Entry], word: [Letter]) -> List<List<Mark>> {
   while at < word.size {
     (body, to) = translate(entries, word, at)
     var marks = copy body
-    if word[at].char is some('A'..='Z') { marks = marks_for(entries, "capital_sign") + marks }
+    if word[at].char is some('A'..='Z' | 'É') { marks = marks_for(entries, "capital_sign") + marks }
     if is_digit(word, at) {
       if not is_digit(word, at - 1) { marks = marks_for(entries, "number_sign") + marks }
     } else if is_digit(word, at - 1) {
@@ -167,7 +206,9 @@ fn groups_of(entries: [Entry], word: [Letter]) -> List<List<Mark>> {
       if looks_like_digit { marks = marks_for(entries, "letter_sign") + marks }
     }
 
-    groups.push(marks.map(mark => Mark { ..mark, from: word[at].from, to: word[to - 1].to }))
+    print = word[at..to].flat_map(letter => letter.source.print)
+    source = Source { ..word[at].source, to: word[to - 1].source.to, print }
+    groups.push(marks.map(mark => Mark { ..mark, source }))
     at = to
   }
 
@@ -176,13 +217,15 @@ fn groups_of(entries: [Entry], word: [Letter]) -> List<List<Mark>> {
 
 fn rows_of(entries: [Entry], block: Block, width: Int) -> List<Row> {
   continuation = marks_for(entries, "continuation_sign")
-  var lines = List<List<Mark>>(), line = blanks(if block.is_heading { 0 } else { 2 })
+  opening = block.words[0].gap
+  indent = Mark { cause: "indent", source: opening }
+  var lines = List<List<Mark>>(), line = List.filled(if block.is_heading { 0 } else { 2 }, indent)
   for index, word in block.words {
-    groups = groups_of(entries, word)
+    groups = groups_of(entries, word.letters)
     var left = groups.sum(group => group.size)
     if index > 0 {
       if line.size + 1 + left <= width {
-        line.push(Mark {})
+        line.push(Mark { cause: "space", source: word.gap })
       } else {
         lines.push(replace(edit line, []))
       }
@@ -200,7 +243,9 @@ fn rows_of(entries: [Entry], block: Block, width: Int) -> List<Row> {
 
   lines.push(line)
   List.filled_by(lines.size, index => {
-    margin = blanks(if block.is_heading { (width - lines[index].size) / 2 } else { 0 })
+    centering = Mark { cause: "centering", source: if index == 0 { opening } else { none } }
+    margin =
+      List.filled(if block.is_heading { (width - lines[index].size) / 2 } else { 0 }, centering)
     Row { marks: margin + lines[index], is_heading: block.is_heading, is_first: index == 0 }
   })
 }
