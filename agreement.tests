@@ -39,6 +39,8 @@ table Scrap       | print: Str {
   soft_hyphen     | "\u{ad}"
   digit           | "7"
   a               | "a"
+  capital_a       | "A"
+  capital_ing     | "Ing"
   comma           | ","
   accent          | "é"
   capital_accent  | "É"
@@ -70,14 +72,45 @@ fn Scrap.bytes(self) -> List<u8> {
   }
 }
 
-type Width = Int where 18 <= it <= 24
+// Lines of the practice table that a case can give more cells.
+table Stretched | start: Str {
+  capital       | "capital_sign"
+  number        | "number_sign"
+  letter        | "letter_sign"
+  continuation  | "continuation_sign"
+  unknown       | "unknown_sign"
+  bad_byte      | "bad_byte_sign"
+  a             | "letter a"
+  apostrophe    | "joiner '"
+  comma         | "sign ,"
+  ing           | "middle+end ing"
+}
+
+type Length = Int where 1 <= it <= 30
+type Spare = Int where 0 <= it <= 6
 type Height = Int where 2 <= it <= 6
 type PieceSize = Int where 1 <= it <= 9
 
-type Case { rules: Set<(Where, Letters)>, scraps: List<Scrap>, width: Width, height: Height }
+// `spare` is how much wider the paper is than the narrowest that the table is allowed.
+type Case {
+  rules: Set<(Where, Letters)> = Set(),
+  lengths: Map<Stretched, Length> = Map(),
+  scraps: List<Scrap>,
+  spare: Spare = 0,
+  height: Height = 6,
+}
+
+// The new cells are those of the digit 1, so that they need a letter sign after a number.
+fn Case.stretch(self, line: Str) -> Text {
+  for rule, length in @lengths {
+    if line.starts_with("{rule.start} ") { return "{rule.start} 1{"-1".repeat(length - 1)}" }
+  }
+
+  line
+}
 
 fn Case.table(self) -> Text {
-  var text = practice_bytes.utf8_lossy()
+  var text = practice_bytes.utf8_lossy().lines().map(line => @stretch(line) + "\n").join("")
   for (where_used, letters) in @rules {
     if where_used != :word or letters != :q {  // The practice table has that one.
       text.add(
@@ -95,8 +128,16 @@ fn Case.text(self) -> List<u8> {
   once + once + once
 }
 
+fn Case.width(self) -> Int {
+  _ = Job(Table.parse(@table()), Layout { width: 0, height: @height }) catch :too_narrow(least) {
+    return least + @spare
+  }
+
+  panic("no table fits a row of no cells")
+}
+
 fn Case.pages(self, sizes: [Int] = [1 << 30]) -> List<Page> {
-  run(Job(Table.parse(@table()), Layout { width: @width, height: @height }), @text(), sizes)
+  run(Job(Table.parse(@table()), Layout { width: @width(), height: @height }), @text(), sizes)
 }
 
 fn marks_of(page: Page) -> List<Mark> {
@@ -120,7 +161,7 @@ fn marks_of(page: Page) -> List<Mark> {
 
 fn expect_model(case: Case) {
   pages = case.pages()
-  expected = model.pages(case.table(), case.text(), case.width, case.height)
+  expected = model.pages(case.table(), case.text(), case.width(), case.height)
   expect pages.map(marks_of) == expected
   expect pages.map(page => page.unknown_count())
     == expected.map(marks => model.unknown_count(marks))
@@ -132,12 +173,45 @@ test "every cell and its whole trace are the model's" (case: Case) { expect_mode
 test "any two scraps are read as the model reads them, inside a word and around one" {
   first = each(Scrap.all)
   scraps = Scrap.all.flat_map(second => [first, second, :can, first, second, :ing, :line_end])
-  expect_model(Case { rules: Set(), scraps, width: 18, height: 6 })
+  expect_model(Case { scraps })
 }
 
 test "a heading's mark may follow a byte order mark, but nothing else" {
   scraps: List<Scrap> = [each(Scrap.all), :hash, :space, :a]
-  expect_model(Case { rules: Set(), scraps, width: 18, height: 6 })
+  expect_model(Case { scraps })
+}
+
+// Each of the widest units, opening a paragraph and after a digit, in a word that goes on.
+fn widest_units() -> List<Scrap> {
+  wide: List<Scrap> = [
+    :capital_a,
+    :digit,
+    :apostrophe,
+    :comma,
+    :capital_ing,
+    :last_character,
+    :bad_byte,
+  ]
+  wide.flat_map(scrap => [scrap, :digit, scrap, :digit, scrap, scrap, :blank_line])
+}
+
+test "the narrowest row that's allowed has room for any two long rules" {
+  (first, second) = (each(Stretched.all), each(Stretched.all))
+  if Int(first) > Int(second) { return }
+  expect_model(Case { lengths: Map.of_pairs([(first, 20), (second, 30)]), scraps: widest_units() })
+}
+
+test "the narrowest row that's allowed has room when every rule is long" (lengths: [Length; 10]) {
+  all = Map.of(Stretched.all, rule => (rule, lengths[Int(rule)]))
+  expect_model(Case { lengths: all, scraps: widest_units() })
+}
+
+test "a long rule widens the narrowest row by just the room that it may need" {
+  // An indent, a letter sign, a capital or number sign, the widest rule and a continuation sign.
+  // With a long number sign, the page's number needs more than that.
+  widths =
+    Stretched.all.map(rule => Case { lengths: Map.of_pairs([(rule, 30)]), scraps: [] }.width())
+  expect widths == [45, 47, 45, 45, 72, 68, 35, 35, 35, 35]
 }
 
 test "how the text is cut makes no difference" (
