@@ -60,6 +60,8 @@ pub type Job {
   check: Check = :new_pages,
   is_finished: Bool = false,
 }
+  // The paper has room for whatever the table can make.
+  claim @breaker.suits(@table, @paginator.width()) and @paginator.suits(@table, @paginator.width())
 
 // Starts at the beginning of a text.
 export fn Job.new(table: Table, layout: Layout) -> Job fails Problem {
@@ -201,7 +203,12 @@ fn Job.advance(edit self, is_last: Bool) {
   if is_last { @contractor.flush(@table, edit units) }
 
   var text = List<Line>()
-  for unit in take units { text.append(@breaker.push(unit)) }
+  for unit in take units {
+    invariant page.fit_across(text, @table, @paginator.width())
+
+    text.append(@breaker.push(unit))
+  }
+
   if is_last and @breaker.flush() is some(line) { text.push(line) }
 
   for line in take text { @paginator.push(@table, line, edit @ready) }

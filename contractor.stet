@@ -4,6 +4,10 @@ import ./reader { Gap, Place, Style, Token }
 import ./rules { Dots, Rule, Table }
 import ./words { Glyph }
 
+// The largest character, U+10FFFF, is number 1114111.
+const character_code_digits = 7
+const byte_code_digits = 3
+
 // Why a cell is on the page.
 pub type Cause =
   | letter
@@ -39,6 +43,35 @@ pub data Cursor {
 // no print, because it can be any length.
 pub data Unit { start: Cursor, to: Size, print: List<u8>, cells: List<Cell>, gap: Gap? = none }
 
+// No unit has more cells than this.
+pub fn widest_unit(table: Table) -> Int {
+  spec body = result - widest_prefix(table)
+
+  claim body >= 2 * table.indicators.unknown.cells.size + character_code_digits
+  claim body >= 2 * table.indicators.bad_byte.cells.size + byte_code_digits
+  claim every _, character in table.characters { character.rule.cells.size <= body }
+  claim every contraction in table.contractions { contraction.rule.cells.size <= body }
+
+  signs = table.indicators
+  var widest = max(
+    2 * signs.unknown.cells.size + character_code_digits,
+    2 * signs.bad_byte.cells.size + byte_code_digits,
+  )
+
+  for _, character in table.characters { widest = max(widest, character.rule.cells.size) }
+  for contraction in table.contractions { widest = max(widest, contraction.rule.cells.size) }
+  widest_prefix(table) + widest
+}
+
+fn widest_prefix(table: Table) -> Int {
+  signs = table.indicators
+  signs.letter.cells.size + max(signs.capital.cells.size, signs.number.cells.size)
+}
+
+pub spec fn are_narrow(units: [Unit], table: Table) -> Bool {
+  every unit in units { unit.cells.size <= widest_unit(table) }
+}
+
 pub type Contractor { run: List<Glyph> = [], context: Context, lookahead: Int }
 
 pub fn Contractor.new(table: Table, context: Context) -> Contractor {
@@ -47,6 +80,8 @@ pub fn Contractor.new(table: Table, context: Context) -> Contractor {
 
 // Takes the next token, and adds the units that no later token can change.
 pub fn Contractor.push(edit self, table: Table, token: Token, edit units: List<Unit>) {
+  claim if are_narrow(old units, table) { are_narrow(units, table) }
+
   if token.symbol is :gap(gap) {
     @flush(table, edit units)
     units.push(gap_unit(token, gap))
@@ -59,6 +94,8 @@ pub fn Contractor.push(edit self, table: Table, token: Token, edit units: List<U
 
 // Adds the units that were held back, when no more characters follow them.
 pub fn Contractor.flush(edit self, table: Table, edit units: List<Unit>) {
+  claim if are_narrow(old units, table) { are_narrow(units, table) }
+
   while not @run.is_empty() { units.push(@take_unit(table)) }
 }
 
@@ -81,6 +118,7 @@ fn Contractor.take_unit(edit self, table: Table) -> Unit {
   claim identical(@run, (old @run)[taken..])
   claim result.start.place == (old @run)[0].token.from
     and result.to == (old @run)[taken - 1].token.to
+  claim result.cells.size <= widest_unit(table)
   claim result.cells.size > 0 and every cell in result.cells { cell.dots != 0 }
   claim every cell in result.cells {
     if cell.cause == :contraction {
@@ -92,9 +130,7 @@ fn Contractor.take_unit(edit self, table: Table) -> Unit {
   var cells = List<Cell>(), size = 1
   if first.is_capital {
     add_rule(edit cells, table.indicators.capital, :capital_sign)
-  }
-
-  if is_digit(first) and @context != :in_number {
+  } else if is_digit(first) and @context != :in_number {
     add_rule(edit cells, table.indicators.number, :number_sign)
   }
 
@@ -157,6 +193,8 @@ fn add_code(edit cells: List<Cell>, table: Table, sign: Rule, code: Size, cause:
 }
 
 pub fn add_digits(edit cells: List<Cell>, table: Table, number: Size, cause: Cause) {
+  claim cells.size == (old cells).size + decimal(number).size
+
   for digit in "{number}".bytes { add_rule(edit cells, table.digits[digit - '0'], cause) }
 }
 

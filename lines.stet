@@ -6,15 +6,13 @@ import ./rules { Table }
 
 const paragraph_indent = 2
 
-// The largest character, U+10FFFF, is number 1114111.
-const character_code_digits = 7
-const byte_code_digits = 3
-
 // The gap that a line was broken at begins the next line, where it gets no cell.
 // `is_divided` says that the last word goes on in the next line.
 pub data Line { units: List<Unit>, is_divided: Bool = false } where units.size > 0
 
 pub fn Line.opens_block(self) -> Bool { @units[0].gap is some(:opens(_)) }
+
+pub fn Line.opens_heading(self) -> Bool { @opens_block() and @style() == :heading }
 
 pub fn Line.style(self) -> Style {
   if @units[0].gap is some(:opens(style)) { style } else { @units[0].start.style }
@@ -30,40 +28,60 @@ pub fn first_shown(units: [Unit]) -> Size {
 }
 
 // How many cells these take, if they begin a line.
+pub spec fn cells_needed(units: [Unit]) -> Int {
+  first = units.first() else return 0
+  lead = match first.gap {
+    none => first.cells.size
+    some(:opens(:paragraph)) => paragraph_indent
+    some(_) => 0
+  }
+
+  lead + units[1..].sum(unit => unit.cells.size)
+}
+
 pub fn width_of(units: [Unit]) -> Int {
+  claim result == cells_needed(units)
+
   indent(units) + units[first_shown(units)..].sum(unit => unit.cells.size)
 }
 
 // A line of this width has room for any one unit, with an indent and a continuation sign.
 pub fn narrowest(table: Table) -> Int {
-  signs = table.indicators
-  var widest = max(
-    2 * signs.unknown.cells.size + character_code_digits,
-    2 * signs.bad_byte.cells.size + byte_code_digits,
-  )
-
-  for _, character in table.characters { widest = max(widest, character.rule.cells.size) }
-  for contraction in table.contractions { widest = max(widest, contraction.rule.cells.size) }
-  prefix = signs.letter.cells.size + max(signs.capital.cells.size, signs.number.cells.size)
-  paragraph_indent + prefix + widest + signs.continuation.cells.size
+  paragraph_indent + contractor.widest_unit(table) + table.indicators.continuation.cells.size
 }
 
 pub type Breaker { width: Size, continuation_width: Size, units: List<Unit> = [] }
-  claim width_of(@units) <= @width
+  claim cells_needed(@units) <= @width
+  claim room(@width, @continuation_width) >= 0
+  claim every unit in @units { unit.cells.size <= room(@width, @continuation_width) }
 
-// `width` has to be at least `narrowest(table)`.
+// The most cells that one unit may have.
+spec fn room(width: Int, continuation_width: Int) -> Int {
+  width - paragraph_indent - continuation_width
+}
+
+pub spec fn Breaker.suits(self, table: Table, width: Int) -> Bool {
+  @width == width
+    and @continuation_width == table.indicators.continuation.cells.size
+    and contractor.widest_unit(table) <= room(@width, @continuation_width)
+}
+
 pub fn Breaker.new(table: Table, width: Size) -> Breaker {
+  require narrowest(table) <= width
+
   Breaker { width, continuation_width: table.indicators.continuation.cells.size }
 }
 
 pub spec fn units_in(lines: [Line]) -> [Unit] { lines.flat_map(line => line.units) }
 
-spec fn Line.width(self, continuation_width: Int) -> Int {
-  width_of(@units) + if @is_divided { continuation_width } else { 0 }
+pub spec fn Line.width(self, continuation_width: Int) -> Int {
+  cells_needed(@units) + if @is_divided { continuation_width } else { 0 }
 }
 
 // Takes the next unit, and returns the lines that it completes.
 pub fn Breaker.push(edit self, take unit: Unit) -> List<Line> {
+  proved require unit.cells.size <= room(@width, @continuation_width)
+
   // No unit is lost, doubled or moved, except for spacing that has nothing to separate.
   claim if unit.gap is not some(:opens(_)) or (old @units).any(held => held.gap is none) {
     identical(units_in(result) + @units, old @units + [unit])
@@ -100,18 +118,33 @@ pub fn Breaker.flush(edit self) -> Line? {
 // Returns how many of too many units stay on the line, and whether that divides a word. It only
 // does if there's no gap to break at.
 fn line_end(units: [Unit], width: Size, continuation_width: Size) -> (Size, Bool) {
+  proved require cells_needed(units) > width and room(width, continuation_width) >= 0
+  proved require every unit in units { unit.cells.size <= room(width, continuation_width) }
   claim 0 < result.0 < units.size
-  claim width_of(units[..result.0]) + (if result.1 { continuation_width } else { 0 }) <= width
+  claim cells_needed(units[..result.0]) + (if result.1 { continuation_width } else { 0 }) <= width
 
   for count in reverse 1..units.size {
     if units[count].gap is not none and width_of(units[..count]) <= width { return (count, false) }
   }
 
+  // The first unit that has cells fits, with the continuation sign.
+  spec least = first_shown(units) + 1
+  prove least < units.size and cells_needed(units[..least]) + continuation_width <= width
+
   for count in reverse first_shown(units) + 1..units.size {
+    invariant count > least
+
     if width_of(units[..count]) + continuation_width <= width { return (count, true) }
   }
 
-  panic("a line has room for any one unit")
+  overflow()
+}
+
+// Every caller has to prove that it never gets here.
+pub fn overflow() -> never {
+  proved require false
+
+  panic("cells would run off the paper")
 }
 
 pub fn take_first<T>(edit items: List<T>, count: Size) -> List<T> {

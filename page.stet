@@ -24,7 +24,13 @@ type Row {
   tail: List<Cell> = [],
 }
 
+spec fn Row.cells_needed(self) -> Int {
+  @margin + lines.cells_needed(@units) - lines.indent(@units) + @tail.size
+}
+
 fn Row.width(self) -> Int {
+  claim result == @cells_needed()
+
   @margin + @units[lines.first_shown(@units)..].sum(unit => unit.cells.size) + @tail.size
 }
 
@@ -53,6 +59,9 @@ fn source_of(unit: Unit) -> Source {
 }
 
 fn text_row(table: Table, width: Int, take line: Line) -> Row {
+  proved require fit_across([line], table, width)
+  claim result.cells_needed() <= width
+
   var tail = List<Cell>()
   if line.is_divided {
     tail = contractor.rule_cells(table.indicators.continuation, :continuation_sign)
@@ -67,8 +76,12 @@ fn text_row(table: Table, width: Int, take line: Line) -> Row {
 }
 
 fn number_row(table: Table, width: Int, number: Size) -> Row {
+  proved require narrowest(table) <= width
+  claim result.cells_needed() == width
+
   var tail = contractor.rule_cells(table.indicators.number, :page_number)
   contractor.add_digits(edit tail, table, number, :page_number)
+  if tail.size > width { lines.overflow() }
   Row { margin: width - tail.size, tail }
 }
 
@@ -76,9 +89,7 @@ fn number_row(table: Table, width: Int, number: Size) -> Row {
 pub fn narrowest(table: Table) -> Int { table.indicators.number.cells.size + 17 }
 
 // A heading has a blank row above it, except at the top of a page.
-pub fn has_blank_above(line: Line, index: Size) -> Bool {
-  index > 0 and line.opens_block() and line.style() == :heading
-}
+pub fn has_blank_above(line: Line, index: Size) -> Bool { index > 0 and line.opens_heading() }
 
 // All that's needed to make a page again. It's plain data, so firmware can keep one for each page.
 // The page holds the source from `start.place.offset` up to `to`, where the next page starts.
@@ -107,9 +118,21 @@ pub type Page { bookmark: Bookmark, rows: List<Row>, dots: List<List<Dots>> }
     }
   }
 
-// `text` has to fit above the page's number.
+// How many rows these lines take, if they begin a page.
+pub spec fn rows_needed(text: [Line]) -> Int {
+  if text.size == 0 { 0 } else { text.size + text[1..].count(line => line.opens_heading()) }
+}
+
+// Each line, and any page's number, fits in a row of this width.
+pub spec fn fit_across(text: [Line], table: Table, width: Int) -> Bool {
+  narrowest(table) <= width and every line in text {
+    line.width(table.indicators.continuation.cells.size) <= width
+  }
+}
+
 pub fn Page.new(table: Table, layout: Layout, number: Size, take text: List<Line>) -> Page {
   require text.size > 0
+  proved require fit_across(text, table, layout.width) and rows_needed(text) < layout.height
   claim result.number() == number
   claim result.row(layout.height - 1) is not none and result.row(layout.height) is none
 
@@ -118,13 +141,14 @@ pub fn Page.new(table: Table, layout: Layout, number: Size, take text: List<Line
   to = last_units[last_units.size - 1].to
   var rows = List<Row>()
   for index, line in take text {
+    invariant rows.size == rows_needed((old text)[..index])
+    invariant every row in rows { row.cells_needed() <= layout.width }
+
     if has_blank_above(line, index) { rows.push(Row {}) }
     rows.push(text_row(table, layout.width, line))
   }
 
-  if rows.size >= layout.height or rows.any(row => row.width() > layout.width) {
-    panic("the lines have to fit the page, or cells would be cut off")
-  }
+  if rows.size >= layout.height or rows.any(row => row.width() > layout.width) { lines.overflow() }
 
   rows.grow_to(layout.height - 1, Row {})
   rows.push(number_row(table, layout.width, number))

@@ -6,21 +6,45 @@ import ./rules { Table }
 
 pub type Paginator { layout: Layout, number: Size, lines: List<Line> = [] }
 
+pub spec fn Paginator.width(self) -> Int { @layout.width }
+
+// The lines that are held back fit on one page, above its number.
+pub spec fn Paginator.suits(self, table: Table, width: Int) -> Bool {
+  @layout.width == width
+    and @layout.height >= 2
+    and page.fit_across(@lines, table, width)
+    and page.rows_needed(@lines) < @layout.height
+}
+
 // `number` is that of the first page to make.
 pub fn Paginator.new(layout: Layout, number: Size) -> Paginator { Paginator { layout, number } }
 
 // Takes the next line, and adds the pages that it completes.
 pub fn Paginator.push(edit self, table: Table, take line: Line, edit pages: Deque<Page>) {
+  proved require @suits(table, @layout.width) and page.fit_across([line], table, @layout.width)
+  claim @suits(table, old @layout.width)
+
   @lines.push(line)
-  while rows_of(@lines) > @layout.height - 1 { @add_page(table, page_break(@lines), edit pages) }
+  while rows_of(@lines) > @layout.height - 1 {
+    invariant @lines.size > 0 and page.rows_needed(@lines[..@lines.size - 1]) < @layout.height
+    invariant page.fit_across(@lines, table, @layout.width) and @layout == old @layout
+
+    @add_page(table, page_break(@lines), edit pages)
+  }
 }
 
 // Ends the last page.
 pub fn Paginator.flush(edit self, table: Table, edit pages: Deque<Page>) {
+  proved require @suits(table, @layout.width)
+  claim @suits(table, old @layout.width)
+
   if not @lines.is_empty() { @add_page(table, @lines.size, edit pages) }
 }
 
 fn Paginator.add_page(edit self, table: Table, count: Size, edit pages: Deque<Page>) {
+  proved require 0 < count <= @lines.size and page.rows_needed(@lines[..count]) < @layout.height
+  proved require page.fit_across(@lines, table, @layout.width)
+  claim identical(@lines, (old @lines)[count..])
   claim @number == old @number + 1 and pages.size == (old pages).size + 1
   claim pages.last()?.number() == old @number
 
@@ -29,14 +53,25 @@ fn Paginator.add_page(edit self, table: Table, count: Size, edit pages: Deque<Pa
 }
 
 fn rows_of(text: [Line]) -> Int {
+  claim result == page.rows_needed(text)
+
   var rows = text.size
-  for index, line in text { rows += Int(page.has_blank_above(line, index)) }
+  for index, line in text {
+    invariant rows == text.size - index + page.rows_needed(text[..index])
+
+    rows += Int(page.has_blank_above(line, index))
+  }
+
   rows
 }
 
 // How many lines stay on a page that the last one overflows. Headings at the foot of the page go
 // over with the text below them, unless they're all that the page has.
 fn page_break(text: [Line]) -> Size {
+  proved require text.size >= 2
+  claim 0 < result < text.size
+  claim page.rows_needed(text[..result]) <= page.rows_needed(text[..text.size - 1])
+
   fitting = text[..text.size - 1]
   last_paragraph =
     fitting.find_last_where(line => line.style() == :paragraph) else return fitting.size

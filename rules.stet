@@ -36,7 +36,7 @@ pub type Table {
   pub readonly contractions: List<Contraction>,
   pub readonly source: Text,
   pub readonly fingerprint: u64,
-} where digits.size == 10
+} where digits.size == 10 and digits.all(digit => digit.cells.size == 1)
 
 // Returns a line of the table as the transcriber wrote it, counting from 1.
 export fn Table.line(self, number: Int) -> Str? {
