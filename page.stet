@@ -34,7 +34,20 @@ fn Row.width(self) -> Int {
   @margin + @units[lines.first_shown(@units)..].sum(unit => unit.cells.size) + @tail.size
 }
 
+// The column of a unit's first cell.
+spec fn Row.column_of(self, index: Int) -> Int {
+  require lines.first_shown(@units) <= index <= @units.size
+
+  @margin + @units[lines.first_shown(@units)..index].sum(unit => unit.cells.size)
+}
+
 fn Row.trace(self, column: Size) -> Trace {
+  claim every index in lines.first_shown(@units)..@units.size {
+    if @units[index].cells.get(column - @column_of(index)) is some(cell) {
+      result.cell == cell and result.source == source_of(@units[index])
+    }
+  }
+
   if column < @margin {
     // The margin comes from the gap that opened the block, if that's in this row.
     var trace = Trace { cell: Cell { cause: @margin_cause } }
@@ -60,7 +73,7 @@ fn source_of(unit: Unit) -> Source {
 
 fn text_row(table: Table, width: Int, take line: Line) -> Row {
   proved require fit_across([line], table, width)
-  claim result.cells_needed() <= width
+  claim result.cells_needed() <= width and identical(result.units, (old line).units)
 
   var tail = List<Cell>()
   if line.is_divided {
@@ -77,7 +90,7 @@ fn text_row(table: Table, width: Int, take line: Line) -> Row {
 
 fn number_row(table: Table, width: Int, number: Size) -> Row {
   proved require narrowest(table) <= width
-  claim result.cells_needed() == width
+  claim result.cells_needed() == width and result.units.is_empty()
 
   var tail = contractor.rule_cells(table.indicators.number, :page_number)
   contractor.add_digits(edit tail, table, number, :page_number)
@@ -112,15 +125,50 @@ pub fn Bookmark.is_possible(self) -> Bool {
 // One page of braille. It doesn't depend on the job or the table that made it.
 pub type Page { bookmark: Bookmark, rows: List<Row>, dots: List<List<Dots>> }
   claim @dots.size == @rows.size
+  claim every row in @rows { row.cells_needed() <= @bookmark.layout.width }
   claim every row in 0..@dots.size {
     @dots[row].size == @bookmark.layout.width and every column in 0..@dots[row].size {
       @dots[row][column] == @rows[row].trace(column).cell.dots
     }
   }
 
+// The characters, contractions and gaps on the page, in reading order.
+pub spec fn Page.units(self) -> [Unit] { units_on(@rows) }
+
+spec fn units_on(rows: [Row]) -> [Unit] { rows.flat_map(row => row.units) }
+
+pub spec fn units_in(pages: [Page]) -> [Unit] { pages.flat_map(page => page.units()) }
+
+// Each cell of each character or contraction on a page is embossed, in a column of its own, and is
+// traced to that source.
+pub proof fn every_cell_is_embossed(page: Page, row: Size, index: Size, at: Size) {
+  require row < page.rows.size, index < page.rows[row].units.size
+
+  spec unit = page.rows[row].units[index]
+
+  require unit.gap is none, at < unit.cells.size
+
+  spec column = page.rows[row].column_of(index) + at
+
+  claim page.row(row)?.get(column) == unit.cells[at].dots
+  claim page.trace(row, column) is some(trace)
+    and trace.cell == unit.cells[at]
+    and trace.source == source_of(unit)
+}
+
 // How many rows these lines take, if they begin a page.
 pub spec fn rows_needed(text: [Line]) -> Int {
   if text.size == 0 { 0 } else { text.size + text[1..].count(line => line.opens_heading()) }
+}
+
+// If all but the last line fit on a page, so do those before a break, and those carried over it.
+pub proof fn parts_need_no_more_rows(text: [Line], count: Int) {
+  require 0 <= count < text.size
+
+  spec most = rows_needed(text[..text.size - 1])
+
+  claim rows_needed(text[..count]) <= most
+  claim rows_needed(text[count..][..text.size - count - 1]) <= most
 }
 
 // Each line, and any page's number, fits in a row of this width.
@@ -133,7 +181,7 @@ pub spec fn fit_across(text: [Line], table: Table, width: Int) -> Bool {
 pub fn Page.new(table: Table, layout: Layout, number: Size, take text: List<Line>) -> Page {
   require text.size > 0
   proved require fit_across(text, table, layout.width) and rows_needed(text) < layout.height
-  claim result.number() == number
+  claim result.number() == number and identical(result.units(), lines.units_in(old text))
   claim result.row(layout.height - 1) is not none and result.row(layout.height) is none
 
   start = text[0].units[0].start
@@ -142,6 +190,7 @@ pub fn Page.new(table: Table, layout: Layout, number: Size, take text: List<Line
   var rows = List<Row>()
   for index, line in take text {
     invariant rows.size == rows_needed((old text)[..index])
+    invariant identical(units_on(rows), lines.units_in((old text)[..index]))
     invariant every row in rows { row.cells_needed() <= layout.width }
 
     if has_blank_above(line, index) { rows.push(Row {}) }
@@ -150,8 +199,13 @@ pub fn Page.new(table: Table, layout: Layout, number: Size, take text: List<Line
 
   if rows.size >= layout.height or rows.any(row => row.width() > layout.width) { lines.overflow() }
 
+  spec text_rows = rows
   rows.grow_to(layout.height - 1, Row {})
   rows.push(number_row(table, layout.width, number))
+  prove identical(units_on(rows), units_on(text_rows)) by {
+    prove identical(rows, text_rows + rows[text_rows.size..])
+    prove units_on(rows[text_rows.size..]).size == 0
+  }
 
   // The dots are read from the traces, so that the two can't disagree.
   dots = rows.map(row => List.filled_by(layout.width, column => row.trace(column).cell.dots))

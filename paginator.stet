@@ -1,5 +1,6 @@
 // Gathers lines into pages.
 
+import ./contractor { Unit }
 import ./lines { Line }
 import ./page { Layout, Page }
 import ./rules { Table }
@@ -16,6 +17,26 @@ pub spec fn Paginator.suits(self, table: Table, width: Int) -> Bool {
     and page.rows_needed(@lines) < @layout.height
 }
 
+// The units on some finished pages, and then those that are held back.
+pub spec fn Paginator.units_after(self, pages: [Page]) -> [Unit] {
+  page.units_in(pages) + lines.units_in(@lines)
+}
+
+// The pages' numbers count up to that of the next one to be made.
+pub spec fn Paginator.follows(self, pages: [Page]) -> Bool {
+  every index, made in pages { made.number() == @first_number(pages) + index }
+}
+
+pub spec fn Paginator.first_number(self, pages: [Page]) -> Int { @number - pages.size }
+
+pub spec fn Paginator.is_empty(self) -> Bool { @lines.is_empty() }
+
+// A change leaves the pages numbered in order, from the same first number.
+pub spec fn keeps_order(before: Paginator, had: [Page], after: Paginator, has: [Page]) -> Bool {
+  after.first_number(has) == before.first_number(had)
+    and if before.follows(had) { after.follows(has) }
+}
+
 // `number` is that of the first page to make.
 pub fn Paginator.new(layout: Layout, number: Size) -> Paginator { Paginator { layout, number } }
 
@@ -24,19 +45,30 @@ pub fn Paginator.push(edit self, table: Table, take line: Line, edit pages: Dequ
   proved require @suits(table, @layout.width) and page.fit_across([line], table, @layout.width)
   claim @suits(table, old @layout.width)
 
+  // Every line ends up on a page, once and in order, or is still held back.
+  spec all = (old self).units_after((old pages).items()) + (old line).units
+  claim identical(@units_after(pages.items()), all)
+  claim keeps_order(old self, (old pages).items(), self, pages.items())
+
   @lines.push(line)
   while rows_of(@lines) > @layout.height - 1 {
     invariant @lines.size > 0 and page.rows_needed(@lines[..@lines.size - 1]) < @layout.height
     invariant page.fit_across(@lines, table, @layout.width) and @layout == old @layout
+    invariant identical(@units_after(pages.items()), all)
+    invariant keeps_order(old self, (old pages).items(), self, pages.items())
 
-    @add_page(table, page_break(@lines), edit pages)
+    count = page_break(@lines)
+    proof page.parts_need_no_more_rows(@lines, count)
+    @add_page(table, count, edit pages)
   }
 }
 
 // Ends the last page.
 pub fn Paginator.flush(edit self, table: Table, edit pages: Deque<Page>) {
   proved require @suits(table, @layout.width)
-  claim @suits(table, old @layout.width)
+  claim @suits(table, old @layout.width) and @is_empty()
+  claim identical(@units_after(pages.items()), (old self).units_after((old pages).items()))
+  claim keeps_order(old self, (old pages).items(), self, pages.items())
 
   if not @lines.is_empty() { @add_page(table, @lines.size, edit pages) }
 }
@@ -47,6 +79,8 @@ fn Paginator.add_page(edit self, table: Table, count: Size, edit pages: Deque<Pa
   claim identical(@lines, (old @lines)[count..])
   claim @number == old @number + 1 and pages.size == (old pages).size + 1
   claim pages.last()?.number() == old @number
+  claim identical(@units_after(pages.items()), (old self).units_after((old pages).items()))
+  claim keeps_order(old self, (old pages).items(), self, pages.items())
 
   pages.push_back(Page(table, @layout, @number, lines.take_first(edit @lines, count)))
   @number += 1
@@ -70,7 +104,6 @@ fn rows_of(text: [Line]) -> Int {
 fn page_break(text: [Line]) -> Size {
   proved require text.size >= 2
   claim 0 < result < text.size
-  claim page.rows_needed(text[..result]) <= page.rows_needed(text[..text.size - 1])
 
   fitting = text[..text.size - 1]
   last_paragraph =
