@@ -60,6 +60,8 @@ pub type Job {
   check: Check = :new_pages,
   is_finished: Bool = false,
 }
+  claim @contractor.suits(@table)
+
   // The paper has room for whatever the table can make.
   claim @breaker.suits(@table, @paginator.width()) and @paginator.suits(@table, @paginator.width())
 

@@ -1,5 +1,6 @@
 // Turns tokens into cells. It holds back only as many characters as the longest rule needs.
 
+import ./meaning { Item, LaterGlyphs }
 import ./reader { Gap, Place, Style, Token }
 import ./rules { Dots, Rule, Table }
 import ./words { Glyph }
@@ -72,31 +73,104 @@ pub spec fn are_narrow(units: [Unit], table: Table) -> Bool {
   every unit in units { unit.cells.size <= widest_unit(table) }
 }
 
-pub type Contractor { run: List<Glyph> = [], context: Context, lookahead: Int }
+// `run` has a glyph for each of `tokens`. `before` is the glyphs between the last gap and those.
+pub type Contractor {
+  tokens: List<Token> = [],
+  run: List<Glyph> = [],
+  before: ProofOnly<List<Glyph>>,
+  context: Context,
+  lookahead: Int,
+}
+  claim @tokens.size == @run.size and every glyph in @run { glyph.symbol is not :gap(_) }
 
+  // The context tells the truth about the last character.
+  claim (@context != :outside_word) == ends_in_word(@before, @run)
+
+spec fn ends_in_word(before: [Glyph], run: [Glyph]) -> Bool {
+  before.last()?.role == :in_word
+    or (run.first()?.role == :in_word and not meaning.starts_word(before))
+}
+
+// It waits long enough for this table, and hasn't judged a joiner without seeing what follows.
+pub spec fn Contractor.suits(self, table: Table) -> Bool {
+  @lookahead >= 3
+    and (every contraction in table.contractions { contraction.letters.size + 2 <= @lookahead })
+    and (@run.size > 0 or @before.last()?.role != :joiner)
+}
+
+// The items that are still to come, if `later` is the rest of the text.
+pub spec fn Contractor.to_come(self, table: Table, later: [Glyph]) -> [Item] {
+  meaning.contracted(table.contractions, @before, @run + later)
+}
+
+pub spec fn Contractor.is_empty(self) -> Bool { @run.is_empty() }
+
+// A `context` inside a word is taken on trust, as if a digit had come before.
 pub fn Contractor.new(table: Table, context: Context) -> Contractor {
-  Contractor { context, lookahead: words.lookahead(table.contractions) }
+  claim result.suits(table)
+
+  spec digit = words.classify(table, :char('0'))
+  Contractor {
+    before: proof_only(if context == :outside_word { [] } else { [digit] }),
+    context,
+    lookahead: words.lookahead(table.contractions),
+  }
 }
 
 // Takes the next token, and adds the units that no later token can change.
 pub fn Contractor.push(edit self, table: Table, token: Token, edit units: List<Unit>) {
+  proved require @suits(table)
+  claim @suits(table)
   claim if are_narrow(old units, table) { are_narrow(units, table) }
 
+  // Whatever comes later, the units are those of the whole text.
+  spec glyph = words.classify(table, meaning.plain(token.symbol))
+  claim every later: LaterGlyphs {
+    meaning.items_of(units) + @to_come(table, later.glyphs)
+      == meaning.items_of(old units) + (old self).to_come(table, [glyph] + later.glyphs)
+  }
+
   if token.symbol is :gap(gap) {
+    prove every later: LaterGlyphs {
+      @to_come(table, [glyph] + later.glyphs)
+        == @to_come(table, []) + meaning.contracted(table.contractions, [], later.glyphs)
+    } by {
+      meaning.gap_ends_word(table.contractions, @before, @run, glyph, later.glyphs)
+    }
+
     @flush(table, edit units)
     units.push(gap_unit(token, gap))
-    @context = :outside_word
   } else {
-    @run.push(words.classify(table, token))
-    if @run.size >= @lookahead { units.push(@take_unit(table)) }
+    @tokens.push(token)
+    @run.push(words.classify(table, token.symbol))
+    if @run.size >= @lookahead {
+      prove every later: LaterGlyphs {
+        meaning.first_item(table.contractions, @before, @run + later.glyphs)
+          == meaning.first_item(table.contractions, @before, @run)
+      } by {
+        meaning.lookahead_settles_item(table.contractions, @before, @run, later.glyphs)
+      }
+
+      units.push(@take_unit(table))
+    }
   }
 }
 
-// Adds the units that were held back, when no more characters follow them.
+// Adds the units that were held back, when a gap or the end of the text follows them.
 pub fn Contractor.flush(edit self, table: Table, edit units: List<Unit>) {
+  claim @is_empty() and @before.size == 0 and @lookahead == old @lookahead
   claim if are_narrow(old units, table) { are_narrow(units, table) }
+  claim meaning.items_of(units) == meaning.items_of(old units) + (old self).to_come(table, [])
 
-  while not @run.is_empty() { units.push(@take_unit(table)) }
+  while not @run.is_empty() {
+    invariant meaning.items_of(units) + @to_come(table, [])
+      == meaning.items_of(old units) + (old self).to_come(table, [])
+
+    units.push(@take_unit(table))
+  }
+
+  @before = proof_only([])
+  @context = :outside_word
 }
 
 fn gap_unit(token: Token, gap: Gap) -> Unit {
@@ -111,46 +185,62 @@ fn gap_unit(token: Token, gap: Gap) -> Unit {
 }
 
 fn Contractor.take_unit(edit self, table: Table) -> Unit {
-  spec chosen = words.choose(table.contractions, old @run, old @context == :outside_word)
-  spec taken = if chosen is some(index) { table.contractions[index].letters.size } else { 1 }
+  require @run.size > 0
+  spec expected = meaning.first_item(table.contractions, old @before, old @run)
+  spec taken = expected.1
 
   // The glyphs that leave the run are the ones that the unit stands for, and it has dots to feel.
-  claim identical(@run, (old @run)[taken..])
-  claim result.start.place == (old @run)[0].token.from
-    and result.to == (old @run)[taken - 1].token.to
-  claim result.cells.size <= widest_unit(table)
-  claim result.cells.size > 0 and every cell in result.cells { cell.dots != 0 }
-  claim every cell in result.cells {
-    if cell.cause == :contraction {
-      chosen is some(index) and cell.rule_line == table.contractions[index].rule.line
-    }
+  claim meaning.item_of(result) == [expected.0] and result.cells.size <= widest_unit(table)
+  claim @run == (old @run)[taken..] and @tokens == (old @tokens)[taken..]
+  claim @before == old @before + (old @run)[..taken]
+  claim result.start.place == (old @tokens)[0].from and result.to == (old @tokens)[taken - 1].to
+
+  chosen = words.choose(table.contractions, @run, @context == :outside_word)
+  prove chosen == meaning.longest(table.contractions, @run, meaning.starts_word(@before))
+  size = if chosen is some(index) { table.contractions[index].letters.size } else { 1 }
+  unit = Unit {
+    start: Cursor { place: @tokens[0].from, style: @tokens[0].style, context: @context },
+    to: @tokens[size - 1].to,
+    print: print_of(@run[..size]),
+    cells: unit_cells(table, @run[0], chosen, @context),
   }
 
-  first = @run[0]
-  var cells = List<Cell>(), size = 1
+  @context = context_after(@run, @context)
+  @before = proof_only(@before + @run[..size])
+  @run.remove_range(0, size)
+  @tokens.remove_range(0, size)
+  unit
+}
+
+// The cells of the `chosen` contraction, or else of `first` alone, after the signs that they need.
+fn unit_cells(table: Table, first: Glyph, chosen: Size?, context: Context) -> List<Cell> {
+  claim 0 < result.size <= widest_unit(table) and meaning.none_blank(result)
+  claim meaning.contraction_in(result)
+    == if chosen is some(index) {
+      meaning.cells_of(table.contractions[index].rule, :contraction)
+    } else {
+      []
+    }
+
+  var cells = List<Cell>()
   if first.is_capital {
     add_rule(edit cells, table.indicators.capital, :capital_sign)
-  } else if is_digit(first) and @context != :in_number {
+  } else if is_digit(first) and context != :in_number {
     add_rule(edit cells, table.indicators.number, :number_sign)
   }
 
-  if words.choose(table.contractions, @run, @context == :outside_word) is some(index) {
-    size = table.contractions[index].letters.size
+  if chosen is some(index) {
     add_rule(edit cells, table.contractions[index].rule, :contraction)
   } else {
     add_glyph(edit cells, table, first)
   }
 
   // Without the letter sign, "3a" would be read as "31".
-  if @context == :in_number and not is_digit(first) and reads_as_digit(table, cells[0]) {
+  if context == :in_number and not is_digit(first) and reads_as_digit(table, cells[0]) {
     cells = rule_cells(table.indicators.letter, :letter_sign) + cells
   }
 
-  start = Cursor { place: first.token.from, style: first.token.style, context: @context }
-  unit = Unit { start, to: @run[size - 1].token.to, print: print_of(@run[..size]), cells }
-  @context = context_after(@run, @context)
-  @run.remove_range(0, size)
-  unit
+  cells
 }
 
 // The context after the unit that `run` begins with. A contraction is all letters, so its first
@@ -161,14 +251,17 @@ fn context_after(run: [Glyph], before: Context) -> Context {
   if is_inside { :in_word } else { :outside_word }
 }
 
-fn is_digit(glyph: Glyph) -> Bool { glyph.token.symbol is :char(char) and char.is_digit() }
+fn is_digit(glyph: Glyph) -> Bool { glyph.symbol is :char(char) and char.is_digit() }
 
 fn reads_as_digit(table: Table, cell: Cell) -> Bool {
   table.digits.any(digit => digit.cells[0] == cell.dots)
 }
 
 fn add_glyph(edit cells: List<Cell>, table: Table, glyph: Glyph) {
-  match glyph.token.symbol {
+  claim if meaning.none_blank(old cells) { meaning.none_blank(cells) }
+  claim meaning.contraction_in(cells) == meaning.contraction_in(old cells)
+
+  match glyph.symbol {
     :char(char) => if table.characters.get(glyph.letter else char) is some(known) {
       add_rule(edit cells, known.rule, cause_of(known.kind))
     } else {
@@ -194,22 +287,34 @@ fn add_code(edit cells: List<Cell>, table: Table, sign: Rule, code: Size, cause:
 
 pub fn add_digits(edit cells: List<Cell>, table: Table, number: Size, cause: Cause) {
   claim cells.size == (old cells).size + decimal(number).size
+  claim if meaning.none_blank(old cells) { meaning.none_blank(cells) }
+  claim if cause != :contraction {
+    meaning.contraction_in(cells) == meaning.contraction_in(old cells)
+  }
 
   for digit in "{number}".bytes { add_rule(edit cells, table.digits[digit - '0'], cause) }
 }
 
 fn add_rule(edit cells: List<Cell>, rule: Rule, cause: Cause) {
+  claim cells == old cells + meaning.cells_of(rule, cause)
+  claim meaning.contraction_in(cells)
+    == meaning.contraction_in(old cells) + meaning.contraction_in(meaning.cells_of(rule, cause))
+
   for dots in rule.cells { cells.push(Cell { dots, cause, rule_line: rule.line }) }
 }
 
 pub fn rule_cells(rule: Rule, cause: Cause) -> List<Cell> {
+  claim result == meaning.cells_of(rule, cause)
+
   rule.cells.map(dots => Cell { dots, cause, rule_line: rule.line })
 }
 
 fn print_of(glyphs: [Glyph]) -> List<u8> {
+  claim result == meaning.print_of(glyphs)
+
   var print = List<u8>()
   for glyph in glyphs {
-    match glyph.token.symbol {
+    match glyph.symbol {
       :char(char) => print.extend("{char}")
       :bad_byte(byte) => print.push(byte)
       :gap(_) => panic("a gap is never part of a run")

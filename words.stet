@@ -1,31 +1,46 @@
 // Decides where words begin and end, and which contraction is used where.
 
 import unicode
-import ./reader { Token }
+import ./meaning
+import ./reader { Symbol }
 import ./rules { Character, Contraction, Part, Table }
 
 // A joiner is part of a word only if it has a word's characters on both sides.
 pub type Role = in_word | joiner | outside_word
 
-// A character or a bad byte, with what the table knows of it. `letter` is its small form, if it's
-// one of the table's letters.
-pub data Glyph { token: Token, role: Role, letter: Char? = none, is_capital: Bool = false }
+// A symbol, with what the table knows of it. `letter` is its small form, if it's one of the table's
+// letters.
+pub type Glyph {
+  pub readonly symbol: Symbol,
+  pub readonly role: Role,
+  pub readonly letter: Char? = none,
+  pub readonly is_capital: Bool = false,
+}
+  claim if @letter is not none or (@symbol is :char(char) and char.is_digit()) { @role == :in_word }
+  claim if @symbol is :gap(_) { @role == :outside_word }
 
-pub fn classify(table: Table, token: Token) -> Glyph {
+pub fn classify(table: Table, symbol: Symbol) -> Glyph {
+  claim result.symbol == symbol
+  claim never panics
+  claim terminates
+
+  if symbol is :gap(_) { return Glyph { symbol, role: :outside_word } }
+
   // A bad byte is most likely an accented letter in another encoding.
-  :char(char) = token.symbol else return Glyph { token, role: :in_word }
+  :char(char) = symbol else return Glyph { symbol, role: :in_word }
+  if char.is_digit() { return Glyph { symbol, role: :in_word } }
   if table.characters.get(char) is some(known) {
-    if known.kind == :letter { return Glyph { token, role: :in_word, letter: char } }
-    if known.kind == :joiner { return Glyph { token, role: :joiner } }
+    if known.kind == :letter { return Glyph { symbol, role: :in_word, letter: char } }
+    if known.kind == :joiner { return Glyph { symbol, role: :joiner } }
   } else {
     // The way back is tested too, or the Kelvin sign would silently become a K.
     small = unicode.lower_char(char)
     if table.characters.get(small)?.kind == :letter and unicode.upper_char(small) == char {
-      return Glyph { token, role: :in_word, letter: small, is_capital: true }
+      return Glyph { symbol, role: :in_word, letter: small, is_capital: true }
     }
   }
 
-  Glyph { token, role: unicode_role(char) }
+  Glyph { symbol, role: unicode_role(char) }
 }
 
 // A letter that the table lacks is still part of its word, so "can" isn't a word in "cançó".
@@ -101,6 +116,8 @@ pub fn choose(contractions: [Contraction], run: [Glyph], starts_word: Bool) -> S
       result is some(chosen) and wins(contractions, chosen, other)
     }
   }
+
+  claim result == meaning.longest(contractions, run, starts_word)
 
   var best: Size? = none, best_size = 0
   for index, contraction in contractions {

@@ -1,0 +1,132 @@
+// What a whole text comes to, written out for the proofs. None of it is built, and none of it knows
+// of pieces of text, lookahead, lines or pages.
+
+import ./contractor { Cause, Cell, Unit }
+import ./reader { Symbol }
+import ./rules { Contraction, Rule }
+import ./words { Glyph }
+
+// One character, bad byte or contraction. `contraction` is the cells that a contraction gave it.
+pub spec data Item { print: List<u8>, contraction: List<Cell> }
+
+// What some units give a reader to feel. A unit with no cells, or with a blank one, doesn't count.
+pub spec fn items_of(units: [Unit]) -> [Item] { units.flat_map(unit => item_of(unit)) }
+
+pub spec fn item_of(unit: Unit) -> [Item] {
+  if unit.gap is not none or unit.cells.size == 0 or not none_blank(unit.cells) { return [] }
+  [Item { print: unit.print, contraction: contraction_in(unit.cells) }]
+}
+
+pub spec fn none_blank(cells: [Cell]) -> Bool {
+  every cell in cells { cell.dots != 0 }
+}
+
+pub spec fn contraction_in(cells: [Cell]) -> [Cell] {
+  cells.filter(cell => cell.cause == :contraction)
+}
+
+pub spec fn cells_of(rule: Rule, cause: Cause) -> [Cell] {
+  claim none_blank(result)
+  claim contraction_in(result) == if cause == :contraction { result } else { [] }
+
+  rule.cells.map(dots => Cell { dots, cause, rule_line: rule.line })
+}
+
+// A letter starts a word unless it follows part of one, directly or across one joiner.
+pub spec fn starts_word(before: [Glyph]) -> Bool {
+  last = before.get(before.size - 1)?.role
+  is_joined = last == :joiner and before.get(before.size - 2)?.role == :in_word
+  last != :in_word and not is_joined
+}
+
+// The index of the longest contraction that's allowed at the start of `text`.
+pub spec fn longest(contractions: [Contraction], text: [Glyph], is_start: Bool) -> Int? {
+  contractions.find_where(
+    one => words.is_allowed(one, text, is_start) and every other in contractions {
+      other.letters.size <= one.letters.size or not words.is_allowed(other, text, is_start)
+    }
+  )
+}
+
+// Reads `text` from the left, and takes the longest allowed contraction at each point. `before` is
+// what lies between the last gap and `text`.
+pub spec fn contracted(contractions: [Contraction], before: [Glyph], text: [Glyph]) -> [Item] {
+  decreases text.size
+
+  first = text.first() else return []
+  if first.symbol is :gap(_) { return contracted(contractions, [], text[1..]) }
+  (item, size) = first_item(contractions, before, text)
+  [item] + contracted(contractions, before + text[..size], text[size..])
+}
+
+// The item that `text` begins with, and how many glyphs it stands for.
+pub spec fn first_item(contractions: [Contraction], before: [Glyph], text: [Glyph]) -> (Item, Int) {
+  require text.size > 0
+  claim 0 < result.1 <= text.size and result.0.print == print_of(text[..result.1])
+
+  chosen = longest(contractions, text, starts_word(before))
+    else return (Item { print: print_of(text[..1]), contraction: [] }, 1)
+
+  (size, rule) = (contractions[chosen].letters.size, contractions[chosen].rule)
+  (Item { print: print_of(text[..size]), contraction: cells_of(rule, :contraction) }, size)
+}
+
+pub spec fn print_of(glyphs: [Glyph]) -> [u8] { glyphs.flat_map(glyph => bytes_of(glyph.symbol)) }
+
+pub spec fn bytes_of(symbol: Symbol) -> [u8] {
+  match symbol {
+    :char(char) => "{char}".bytes
+    :bad_byte(byte) => [byte]
+    :gap(_) => []
+  }
+}
+
+// One gap is as good as another here.
+pub spec fn plain(symbol: Symbol) -> Symbol {
+  if symbol is :gap(_) { :gap(:between_words) } else { symbol }
+}
+
+// Any text that may come later, however long.
+pub spec data LaterGlyphs { glyphs: List<Glyph> }
+
+// Once there's a gap, or room for each contraction and two glyphs more, later text changes nothing.
+pub proof fn lookahead_settles_item(
+  contractions: [Contraction],
+  before: [Glyph],
+  run: [Glyph],
+  later: [Glyph],
+) {
+  require run.size > 0
+  require later.first()?.symbol is some(:gap(_))
+    or every one in contractions { one.letters.size + 2 <= run.size }
+
+  claim first_item(contractions, before, run + later) == first_item(contractions, before, run)
+
+  is_start = starts_word(before)
+  prove every one in contractions {
+    words.is_allowed(one, run + later, is_start) == words.is_allowed(one, run, is_start)
+  }
+
+  prove longest(contractions, run + later, is_start) == longest(contractions, run, is_start)
+}
+
+// What's on one side of a gap doesn't affect the other.
+pub proof fn gap_ends_word(
+  contractions: [Contraction],
+  before: [Glyph],
+  run: [Glyph],
+  gap: Glyph,
+  later: [Glyph],
+) {
+  require gap.symbol is :gap(_), every glyph in run { glyph.symbol is not :gap(_) }
+  decreases run.size
+
+  claim contracted(contractions, before, run + ([gap] + later))
+    == contracted(contractions, before, run) + contracted(contractions, [], later)
+
+  if run.size > 0 {
+    lookahead_settles_item(contractions, before, run, [gap] + later)
+    size = first_item(contractions, before, run).1
+    gap_ends_word(contractions, before + run[..size], run[size..], gap, later)
+  }
+}
