@@ -1,6 +1,7 @@
 // What a whole text comes to, written out for the proofs. None of it is built, and none of it knows
 // of pieces of text, lookahead, lines or pages.
 
+import unicode
 import ./contractor { Cause, Cell, Unit }
 import ./reader { Symbol }
 import ./rules { Contraction, Rule }
@@ -30,6 +31,43 @@ pub spec fn cells_of(rule: Rule, cause: Cause) -> [Cell] {
   claim contraction_in(result) == if cause == :contraction { result } else { [] }
 
   rule.cells.map(dots => Cell { dots, cause, rule_line: rule.line })
+}
+
+// The characters and bad bytes of `text`, with a gap for each run of spacing and heading marks.
+// `text` begins at this offset and column, and `is_in_gap` says that spacing came just before it.
+pub spec fn symbols(text: [u8], offset: Int, column: Int, is_in_gap: Bool) -> [Symbol] {
+  decreases text.size
+
+  gap: [Symbol] = if is_in_gap { [:gap(:between_words)] } else { [] }
+  if text.size == 0 { return gap }
+  (symbol, size) = first_symbol(text)
+  if column_after_spacing(text, offset, column) is some(next) {
+    return symbols(text[size..], offset + size, next, true)
+  }
+
+  gap + [symbol] + symbols(text[size..], offset + size, column + 1, false)
+}
+
+// The symbol that `text` begins with, and its size.
+pub spec fn first_symbol(text: [u8]) -> (Symbol, Int) {
+  require text.size > 0
+  claim 0 < result.1 <= text.size and result.0 is not :gap(_)
+  claim bytes_of(result.0) == text[..result.1]
+
+  (char, size) = text[..min(text.size, 4)].decode_char(0) else return (:bad_byte(text[0]), 1)
+  (:char(char), size)
+}
+
+// Is none unless `text` begins with one of the few characters that may go without dots.
+pub spec fn column_after_spacing(text: [u8], offset: Int, column: Int) -> Int? {
+  require text.size > 0
+
+  :char(char) = first_symbol(text).0 else return none
+  if char is '\r' | '\n' { return 1 }
+  if char == '\u{feff}' and offset == 0 { return column }
+  is_heading_mark = char == '#' and column == 1 and text.get(1) is some(' ' | '\t')
+  is_space = char == '\t' or unicode.category(char) == :space_separator
+  if is_heading_mark or is_space { column + 1 } else { none }
 }
 
 // A letter starts a word unless it follows part of one, directly or across one joiner.
@@ -87,6 +125,7 @@ pub spec fn plain(symbol: Symbol) -> Symbol {
 }
 
 // Any text that may come later, however long.
+pub spec data LaterBytes { bytes: List<u8> }
 pub spec data LaterGlyphs { glyphs: List<Glyph> }
 
 // Once there's a gap, or room for each contraction and two glyphs more, later text changes nothing.

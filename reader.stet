@@ -1,6 +1,7 @@
 // Turns bytes into characters and the gaps between them, and finds the headings and paragraphs.
 
 import unicode
+import ./meaning { LaterBytes }
 
 // A position in the source. `offset` counts bytes from 0. `line` and `column` count from 1, and a
 // column is a character.
@@ -37,7 +38,19 @@ spec fn Reader.covered(self) -> Int {
   if @gap is some(gap) { gap.from.offset } else { @place.offset }
 }
 
-pub fn Reader.push(edit self, byte: u8) { @unread.push(byte) }
+// The symbols that are still to come, if `later` is the rest of the text.
+pub spec fn Reader.to_come(self, later: [u8]) -> [Symbol] {
+  meaning.symbols(@unread + later, @place.offset, @place.column, @gap is not none)
+}
+
+pub fn Reader.push(edit self, byte: u8) {
+  claim @wanted() == (old self).wanted() + 1
+  claim every later: LaterBytes {
+    @to_come(later.bytes) == (old self).to_come([byte] + later.bytes)
+  }
+
+  @unread.push(byte)
+}
 
 // Returns the next token, or none until more bytes are pushed. `is_last` says that none will be.
 pub fn Reader.next(edit self, is_last: Bool) -> Token? {
@@ -49,7 +62,22 @@ pub fn Reader.next(edit self, is_last: Bool) -> Token? {
     @covered() == (old self).covered() and (not is_last or @covered() == @wanted())
   }
 
+  // Whatever comes later, the tokens are those of the whole text.
+  claim every later: LaterBytes {
+    if not is_last or later.bytes.size == 0 {
+      (old self).to_come(later.bytes) == plain_symbols(result) + @to_come(later.bytes)
+    }
+  }
+
+  claim if is_last and result is none { @to_come([]).size == 0 }
+
   while @unread.size >= lookahead or (is_last and @unread.size > 0) {
+    invariant every later: LaterBytes {
+      if not is_last or later.bytes.size == 0 {
+        (old self).to_come(later.bytes) == @to_come(later.bytes)
+      }
+    }
+
     if @skip_spacing() { continue }
     if @gap is none { return @read_symbol() }
     return @close_gap(if @gap?.opens is some(style) { :opens(style) } else { :between_words })
@@ -58,7 +86,14 @@ pub fn Reader.next(edit self, is_last: Bool) -> Token? {
   if is_last { @close_gap(:ends_text) } else { none }
 }
 
+pub spec fn plain_symbols(token: Token?) -> [Symbol] {
+  if token is some(given) { [meaning.plain(given.symbol)] } else { [] }
+}
+
 fn Reader.read_symbol(edit self) -> Token {
+  require @unread.size > 0
+  claim (result.symbol, result.to - result.from.offset) == meaning.first_symbol(old @unread)
+
   var symbol = Symbol.bad_byte(@unread[0]), size = 1
   if @unread.decode_char(0) is some((char, char_size)) { (symbol, size) = (:char(char), char_size) }
   from = @place
@@ -77,6 +112,15 @@ type Spacing = space | line_end | heading_mark | byte_order_mark
 
 // Adds the next character to the gap, or returns false if it isn't spacing.
 fn Reader.skip_spacing(edit self) -> Bool {
+  require @unread.size > 0
+  claim result
+    == (meaning.column_after_spacing(old @unread, old @place.offset, old @place.column) is not none)
+  claim every later: LaterBytes {
+    if (old @unread).size >= lookahead or later.bytes.size == 0 {
+      (old self).to_come(later.bytes) == @to_come(later.bytes)
+    }
+  }
+
   (spacing, size) = spacing_at(@unread, @place) else return false
   var gap = @gap else OpenGap { from: @place }
   match spacing {
