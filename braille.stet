@@ -5,6 +5,7 @@
 
 import ./contractor { Contractor, Cursor, Unit }
 import ./lines { Breaker, Line }
+import ./meaning { Item, LaterBytes, LaterGlyphs }
 import ./page { Bookmark, Layout, Page }
 import ./paginator { Paginator }
 import ./reader { Reader }
@@ -60,13 +61,57 @@ pub type Job {
   check: Check = :new_pages,
   is_finished: Bool = false,
 }
-  claim @contractor.suits(@table)
+  claim @contractor.suits(@table) and @paginator.follows(@ready.items())
 
   // The paper has room for whatever the table can make.
   claim @breaker.suits(@table, @paginator.width()) and @paginator.suits(@table, @paginator.width())
 
+// The pages that are finished, and not yet handed over.
+pub spec fn Job.waiting(self) -> [Page] { @ready.items() }
+
+// What the stages still have to put on pages, if `later` is the rest of the text.
+pub spec fn Job.held_back(self, later: [u8]) -> [Item] {
+  meaning.items_of(@paginator.held())
+    + meaning.items_of(@breaker.held())
+    + unread_items(@reader, @contractor, @table, later)
+}
+
+// What has left the contractor, and hasn't been handed over.
+spec fn Job.laid_out(self) -> [Item] {
+  meaning.items_of(@paginator.units_after(@waiting())) + meaning.items_of(@breaker.held())
+}
+
+// All that the job has yet to hand over.
+pub spec fn Job.to_come(self, later: [u8]) -> [Item] {
+  claim result == @laid_out() + unread_items(@reader, @contractor, @table, later) by {
+    meaning.items_of_join(page.units_in(@waiting()), @paginator.held())
+  }
+
+  meaning.items_of(page.units_in(@waiting())) + @held_back(later)
+}
+
+pub spec fn Job.next_number(self) -> Int { @paginator.first_number(@waiting()) }
+pub spec fn Job.is_new(self) -> Bool { @check is :new_pages }
+pub spec fn Job.is_open(self) -> Bool { not @is_finished and @check is not :refused }
+
+pub spec fn is_possible_paper(table: Table, layout: Layout) -> Bool {
+  max(lines.narrowest(table), page.narrowest(table)) <= layout.width <= max_side
+    and min_height <= layout.height <= max_side
+}
+
 // Starts at the beginning of a text.
 export fn Job.new(table: Table, layout: Layout) -> Job fails Problem {
+  claim succeeds == is_possible_paper(table, layout)
+  claim if succeeds {
+    result.is_new()
+      and result.is_open()
+      and result.wanted() == 0
+      and result.next_number() == 1
+      and every text: LaterBytes {
+        result.to_come(text.bytes) == meaning.items(table, text.bytes)
+      }
+  }
+
   start_at(table, layout, 1, Cursor {})
 }
 
@@ -111,13 +156,33 @@ export fn Job.wanted(self) -> Int { @reader.wanted() }
 export fn Job.feed(edit self, offset: Int, piece: [u8]) -> Size fails Problem {
   claim if succeeds { @wanted() == offset + result and result <= piece.size }
   claim if offset != (old self).wanted() { fails and identical(self, old self) }
-  claim @check == old @check
+  claim succeeds == ((old self).is_open() and offset == (old self).wanted())
+  claim if succeeds { (result > 0) == (piece.size > 0 and (old @ready).is_empty()) }
+  claim @check == old @check and @is_finished == old @is_finished
+  claim @next_number() == (old self).next_number()
+  claim if succeeds {
+    every later: LaterBytes {
+      @to_come(later.bytes) == (old self).to_come(piece[..result] + later.bytes)
+    }
+  }
 
   @check_offset(offset)
   for taken, byte in piece {
+    invariant @next_number() == (old self).next_number()
+    invariant every later: LaterBytes {
+      @to_come(later.bytes) == (old self).to_come(piece[..taken] + later.bytes)
+    }
+
     if not @ready.is_empty() { return taken }
-    @reader.push(byte)
-    @advance(is_last: false)
+    spec before = self
+    @take_byte(byte)
+    prove every later: LaterBytes {
+      @to_come(later.bytes) == (old self).to_come(piece[..taken + 1] + later.bytes)
+    } by {
+      spec longer = LaterBytes { bytes: [byte] + later.bytes }
+      prove before.to_come(longer.bytes) == (old self).to_come(piece[..taken] + longer.bytes)
+      prove piece[..taken] + longer.bytes == piece[..taken + 1] + later.bytes
+    }
   }
 
   piece.size
@@ -126,7 +191,13 @@ export fn Job.feed(edit self, offset: Int, piece: [u8]) -> Size fails Problem {
 // Ends the text, whose whole size is `size` bytes. Then `next_page` gives the last pages.
 export fn Job.finish(edit self, size: Int) fails Problem {
   claim if size != (old self).wanted() { fails and identical(self, old self) }
-  claim @check == old @check
+  claim succeeds == ((old self).is_open() and size == (old self).wanted())
+  claim @check == old @check and @next_number() == (old self).next_number()
+
+  // Everything that was held back is now on a page.
+  claim if succeeds {
+    meaning.items_of(page.units_in(@waiting())) == (old self).to_come([])
+  }
 
   @check_offset(size)
   @advance(is_last: true)
@@ -155,6 +226,17 @@ export fn Job.next_page(edit self) -> Page? fails Problem {
       succeeds and identical(result, next)
     }
   }
+
+  // The pages come in order, and none is dropped.
+  claim if succeeds and result is some(made) {
+    identical((old self).waiting(), [made] + @waiting())
+      and made.number() == (old self).next_number()
+      and @next_number() == made.number() + 1
+  } else {
+    identical(@waiting(), (old self).waiting()) and @next_number() == (old self).next_number()
+  }
+
+  claim every later: LaterBytes { @held_back(later.bytes) == (old self).held_back(later.bytes) }
 
   match @check {
     :new_pages => {}
@@ -196,23 +278,123 @@ fn Job.check_offset(self, offset: Int) fails Problem {
   if offset != @wanted() { fail :wrong_offset(@wanted()) }
 }
 
+fn Job.take_byte(edit self, byte: u8) {
+  claim @check == old @check and @wanted() == (old self).wanted() + 1
+  claim @next_number() == (old self).next_number()
+  claim every later: LaterBytes {
+    @to_come(later.bytes) == (old self).to_come([byte] + later.bytes)
+  }
+
+  @reader.push(byte)
+  @advance(is_last: false)
+}
+
 // Runs each stage as far as it can go.
 fn Job.advance(edit self, is_last: Bool) {
   claim @check == old @check and @wanted() == (old self).wanted()
+  claim @next_number() == (old self).next_number()
 
-  var units = List<Unit>()
-  while @reader.next(is_last) is some(token) { @contractor.push(@table, token, edit units) }
-  if is_last { @contractor.flush(@table, edit units) }
-
-  var text = List<Line>()
-  for unit in take units {
-    invariant page.fit_across(text, @table, @paginator.width())
-
-    text.append(@breaker.push(unit))
+  // All that one stage gives out reaches the next.
+  claim if is_last {
+    meaning.items_of(page.units_in(@waiting())) == (old self).to_come([])
+  } else {
+    every later: LaterBytes { @to_come(later.bytes) == (old self).to_come(later.bytes) }
   }
 
-  if is_last and @breaker.flush() is some(line) { text.push(line) }
+  units = contract(edit @reader, edit @contractor, @table, is_last)
+  spec contracted = meaning.items_of(units)
+  text = break_lines(edit @breaker, units, is_last)
+  spec in_lines = lines.units_in(text)
+  paginate(edit @paginator, @table, text, edit @ready, is_last)
+  prove @laid_out() == (old self).laid_out() + contracted by {
+    meaning.items_of_join((old @paginator).units_after((old self).waiting()), in_lines)
+  }
 
-  for line in take text { @paginator.push(@table, line, edit @ready) }
-  if is_last { @paginator.flush(@table, edit @ready) }
+  proof meaning.items_of_join(page.units_in(@waiting()), @paginator.held())
+}
+
+fn contract(
+  edit source: Reader,
+  edit stage: Contractor,
+  table: Table,
+  is_last: Bool,
+) -> List<Unit> {
+  proved require stage.suits(table)
+  claim stage.suits(table) and source.wanted() == (old source).wanted()
+  claim contractor.are_narrow(result, table)
+  claim if is_last {
+    meaning.items_of(result) == unread_items(old source, old stage, table, [])
+  } else {
+    every later: LaterBytes {
+      meaning.items_of(result) + unread_items(source, stage, table, later.bytes)
+        == unread_items(old source, old stage, table, later.bytes)
+    }
+  }
+
+  var units = List<Unit>()
+  while source.next(is_last) is some(token) {
+    invariant every later: LaterBytes {
+      if not is_last or later.bytes.size == 0 {
+        meaning.items_of(units) + unread_items(source, stage, table, later.bytes)
+          == unread_items(old source, old stage, table, later.bytes)
+      }
+    }
+
+    stage.push(table, token, edit units)
+  }
+
+  if is_last { stage.flush(table, edit units) }
+  units
+}
+
+spec fn unread_items(source: Reader, stage: Contractor, table: Table, later: [u8]) -> [Item] {
+  stage.to_come(table, meaning.glyphs_of(table, source.to_come(later)))
+}
+
+fn break_lines(edit stage: Breaker, take units: List<Unit>, is_last: Bool) -> List<Line> {
+  proved require every unit in units { stage.has_room_for(unit) }
+  claim every line in result { stage.fits(line) }
+  claim meaning.items_of(lines.units_in(result)) + meaning.items_of(stage.held())
+    == meaning.items_of((old stage).held()) + meaning.items_of(old units)
+  claim if is_last { stage.held().size == 0 }
+
+  var text = List<Line>()
+  for index, unit in take units {
+    invariant every line in text { stage.fits(line) }
+    invariant meaning.items_of(lines.units_in(text)) + meaning.items_of(stage.held())
+      == meaning.items_of((old stage).held()) + meaning.items_of((old units)[..index])
+
+    text.append(stage.push(unit))
+  }
+
+  if is_last and stage.flush() is some(line) { text.push(line) }
+  text
+}
+
+fn paginate(
+  edit stage: Paginator,
+  table: Table,
+  take text: List<Line>,
+  edit pages: Deque<Page>,
+  is_last: Bool,
+) {
+  proved require stage.suits(table, stage.width()) and page.fit_across(text, table, stage.width())
+  claim stage.suits(table, (old stage).width())
+  claim paginator.keeps_order(old stage, (old pages).items(), stage, pages.items())
+  spec all = (old stage).units_after((old pages).items()) + lines.units_in(old text)
+  claim identical(stage.units_after(pages.items()), all)
+  claim if is_last { stage.held().size == 0 }
+
+  for index, line in take text {
+    invariant stage.suits(table, (old stage).width())
+    invariant paginator.keeps_order(old stage, (old pages).items(), stage, pages.items())
+    invariant identical(
+      stage.units_after(pages.items()),
+      (old stage).units_after((old pages).items()) + lines.units_in((old text)[..index]),
+    )
+
+    stage.push(table, line, edit pages)
+  }
+
+  if is_last { stage.flush(table, edit pages) }
 }

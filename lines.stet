@@ -1,6 +1,7 @@
 // Breaks units into lines.
 
 import ./contractor { Unit }
+import ./meaning
 import ./reader { Style }
 import ./rules { Table }
 
@@ -66,6 +67,13 @@ pub spec fn Breaker.suits(self, table: Table, width: Int) -> Bool {
     and contractor.widest_unit(table) <= room(@width, @continuation_width)
 }
 
+pub spec fn Breaker.has_room_for(self, unit: Unit) -> Bool {
+  unit.cells.size <= room(@width, @continuation_width)
+}
+
+pub spec fn Breaker.fits(self, line: Line) -> Bool { line.width(@continuation_width) <= @width }
+pub spec fn Breaker.held(self) -> [Unit] { @units }
+
 pub fn Breaker.new(table: Table, width: Size) -> Breaker {
   require narrowest(table) <= width
 
@@ -80,14 +88,17 @@ pub spec fn Line.width(self, continuation_width: Int) -> Int {
 
 // Takes the next unit, and returns the lines that it completes.
 pub fn Breaker.push(edit self, take unit: Unit) -> List<Line> {
-  proved require unit.cells.size <= room(@width, @continuation_width)
+  proved require @has_room_for(unit)
 
   // No unit is lost, doubled or moved, except for spacing that has nothing to separate.
   claim if unit.gap is not some(:opens(_)) or (old @units).any(held => held.gap is none) {
     identical(units_in(result) + @units, old @units + [unit])
   }
 
-  claim every line in result { line.width(@continuation_width) <= @width }
+  claim meaning.items_of(units_in(result)) + meaning.items_of(@units)
+    == meaning.items_of(old @units) + meaning.item_of(unit)
+
+  claim every line in result { @fits(line) }
 
   var lines = List<Line>()
   if unit.gap is some(:opens(_)) and @flush() is some(line) { lines.push(line) }

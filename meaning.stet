@@ -4,11 +4,27 @@
 import unicode
 import ./contractor { Cause, Cell, Unit }
 import ./reader { Symbol }
-import ./rules { Contraction, Rule }
+import ./rules { Contraction, Rule, Table }
 import ./words { Glyph }
 
 // One character, bad byte or contraction. `contraction` is the cells that a contraction gave it.
 pub spec data Item { print: List<u8>, contraction: List<Cell> }
+
+// The whole of a text, as this table translates it.
+pub spec fn items(table: Table, text: [u8]) -> [Item] {
+  contracted(table.contractions, [], glyphs_of(table, symbols(text, 0, 1, true)))
+}
+
+pub spec fn glyphs_of(table: Table, text: [Symbol]) -> [Glyph] {
+  text.map(symbol => words.classify(table, symbol))
+}
+
+// The bytes of a text, less its spacing and heading marks. It doesn't depend on any table.
+pub spec fn without_spacing(text: [u8]) -> [u8] {
+  symbols(text, 0, 1, true).flat_map(symbol => bytes_of(symbol))
+}
+
+pub spec fn print_in(all: [Item]) -> [u8] { all.flat_map(item => item.print) }
 
 // What some units give a reader to feel. A unit with no cells, or with a blank one, doesn't count.
 pub spec fn items_of(units: [Unit]) -> [Item] { units.flat_map(unit => item_of(unit)) }
@@ -168,4 +184,34 @@ pub proof fn gap_ends_word(
     size = first_item(contractions, before, run).1
     gap_ends_word(contractions, before + run[..size], run[size..], gap, later)
   }
+}
+
+// No table can make a character disappear, or come twice.
+pub proof fn items_keep_print(table: Table, text: [u8]) {
+  claim print_in(items(table, text)) == without_spacing(text)
+
+  all = symbols(text, 0, 1, true)
+  contracting_keeps_print(table.contractions, [], glyphs_of(table, all))
+  flat_map_same(
+    glyphs_of(table, all),
+    glyph => bytes_of(glyph.symbol),
+    all,
+    symbol => bytes_of(symbol),
+  )
+}
+
+proof fn contracting_keeps_print(contractions: [Contraction], before: [Glyph], text: [Glyph]) {
+  decreases text.size
+
+  claim print_in(contracted(contractions, before, text)) == print_of(text)
+
+  if text.size > 0 {
+    size = first_item(contractions, before, text).1
+    contracting_keeps_print(contractions, [], text[1..])
+    contracting_keeps_print(contractions, before + text[..size], text[size..])
+  }
+}
+
+pub proof fn items_of_join(first: [Unit], second: [Unit]) {
+  claim items_of(first + second) == items_of(first) + items_of(second)
 }

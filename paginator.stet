@@ -29,6 +29,8 @@ pub spec fn Paginator.follows(self, pages: [Page]) -> Bool {
 
 pub spec fn Paginator.first_number(self, pages: [Page]) -> Int { @number - pages.size }
 
+pub spec fn Paginator.held(self) -> [Unit] { lines.units_in(@lines) }
+
 pub spec fn Paginator.is_empty(self) -> Bool { @lines.is_empty() }
 
 // A change leaves the pages numbered in order, from the same first number.
