@@ -295,6 +295,15 @@ pub fn add_digits(edit cells: List<Cell>, table: Table, number: Size, cause: Cau
   for digit in "{number}".bytes { add_rule(edit cells, table.digits[digit - '0'], cause) }
 }
 
+pub proof fn has_few_digits(number: Int, digits: Int) {
+  require digits >= 1, 0 <= number < Int(10).power(digits)
+  decreases digits
+
+  claim decimal(number).size <= digits
+
+  if number >= 10 { has_few_digits(number / 10, digits - 1) }
+}
+
 fn add_rule(edit cells: List<Cell>, rule: Rule, cause: Cause) {
   claim cells == old cells + meaning.cells_of(rule, cause)
   claim meaning.contraction_in(cells)

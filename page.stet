@@ -94,6 +94,7 @@ fn number_row(table: Table, width: Int, number: Size) -> Row {
 
   var tail = contractor.rule_cells(table.indicators.number, :page_number)
   contractor.add_digits(edit tail, table, number, :page_number)
+  proof contractor.has_few_digits(number, 17)
   if tail.size > width { lines.overflow() }
   Row { margin: width - tail.size, tail }
 }
