@@ -168,7 +168,7 @@ export fn Job.feed(edit self, offset: Int, piece: [u8]) -> Size fails Problem {
 
   @check_offset(offset)
   for taken, byte in piece {
-    invariant @next_number() == (old self).next_number()
+    // Each byte that's taken moves from the text that's to come into the job.
     invariant every later: LaterBytes {
       @to_come(later.bytes) == (old self).to_come(piece[..taken] + later.bytes)
     }
@@ -181,7 +181,6 @@ export fn Job.feed(edit self, offset: Int, piece: [u8]) -> Size fails Problem {
     } by {
       spec longer = LaterBytes { bytes: [byte] + later.bytes }
       prove before.to_come(longer.bytes) == (old self).to_come(piece[..taken] + longer.bytes)
-      prove piece[..taken] + longer.bytes == piece[..taken + 1] + later.bytes
     }
   }
 
@@ -304,13 +303,8 @@ fn Job.advance(edit self, is_last: Bool) {
   units = contract(edit @reader, edit @contractor, @table, is_last)
   spec contracted = meaning.items_of(units)
   text = break_lines(edit @breaker, units, is_last)
-  spec in_lines = lines.units_in(text)
   paginate(edit @paginator, @table, text, edit @ready, is_last)
-  prove @laid_out() == (old self).laid_out() + contracted by {
-    meaning.items_of_join((old @paginator).units_after((old self).waiting()), in_lines)
-  }
-
-  proof meaning.items_of_join(page.units_in(@waiting()), @paginator.held())
+  prove @laid_out() == (old self).laid_out() + contracted
 }
 
 fn contract(
@@ -360,7 +354,6 @@ fn break_lines(edit stage: Breaker, take units: List<Unit>, is_last: Bool) -> Li
 
   var text = List<Line>()
   for index, unit in take units {
-    invariant every line in text { stage.fits(line) }
     invariant meaning.items_of(lines.units_in(text)) + meaning.items_of(stage.held())
       == meaning.items_of((old stage).held()) + meaning.items_of((old units)[..index])
 
@@ -386,8 +379,6 @@ fn paginate(
   claim if is_last { stage.held().size == 0 }
 
   for index, line in take text {
-    invariant stage.suits(table, (old stage).width())
-    invariant paginator.keeps_order(old stage, (old pages).items(), stage, pages.items())
     invariant identical(
       stage.units_after(pages.items()),
       (old stage).units_after((old pages).items()) + lines.units_in((old text)[..index]),

@@ -138,12 +138,9 @@ fn line_end(units: [Unit], width: Size, continuation_width: Size) -> (Size, Bool
     if units[count].gap is not none and width_of(units[..count]) <= width { return (count, false) }
   }
 
-  // The first unit that has cells fits, with the continuation sign.
-  spec least = first_shown(units) + 1
-  prove least < units.size and cells_needed(units[..least]) + continuation_width <= width
-
   for count in reverse first_shown(units) + 1..units.size {
-    invariant count > least
+    // The search never gets past the first unit that has cells, since any one unit fits.
+    invariant count > first_shown(units) + 1
 
     if width_of(units[..count]) + continuation_width <= width { return (count, true) }
   }

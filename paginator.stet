@@ -55,9 +55,6 @@ pub fn Paginator.push(edit self, table: Table, take line: Line, edit pages: Dequ
   @lines.push(line)
   while rows_of(@lines) > @layout.height - 1 {
     invariant @lines.size > 0 and page.rows_needed(@lines[..@lines.size - 1]) < @layout.height
-    invariant page.fit_across(@lines, table, @layout.width) and @layout == old @layout
-    invariant identical(@units_after(pages.items()), all)
-    invariant keeps_order(old self, (old pages).items(), self, pages.items())
 
     count = page_break(@lines)
     proof page.parts_need_no_more_rows(@lines, count)

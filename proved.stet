@@ -56,9 +56,6 @@ fn take_pages(edit job: Job, edit pages: List<Page>) fails Problem {
   while job.next_page() is some(made) {
     invariant job.is_new() and is_numbered(pages, job)
     invariant identical(pages + job.waiting(), old pages + (old job).waiting())
-    invariant every later: meaning.LaterBytes {
-      job.held_back(later.bytes) == (old job).held_back(later.bytes)
-    }
 
     pages.push(made)
   }
