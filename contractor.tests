@@ -40,6 +40,17 @@ test "a digit, or a letter that the table lacks, doesn't end a word" {
   expect contracted("can…") == "[can]…"
 }
 
+test "a letter, mark or digit of any script is part of a word" {
+  // A capital, titlecase and modifier letter, a spacing and an enclosing mark, and an Arabic digit.
+  inside = each("Ç", "\u{1c5}", "\u{2b0}", "\u{903}", "\u{20dd}", "\u{663}")
+  expect contracted("can{inside} {inside}can") == "can{inside} {inside}can"
+}
+
+test "any other character that the table lacks ends a word" {
+  outside = each("_", "‐", "[", "]", "«", "»", "@", "<", "€", "^", "😀", "½", "\u{c}", "\u{2028}")
+  expect contracted("can{outside}can") == "[can]{outside}[can]"
+}
+
 test "no contraction swallows a capital" {
   expect braille("The tHe É") == "⠠⠮ ⠞⠠⠓⠑ ⠠⠘⠌⠑"
   expect contracted("CAN THe") == "CAN THe"

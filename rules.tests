@@ -50,6 +50,13 @@ test "a rule that could never be used is refused" {
   expect refusal("start ab 1\nend ab 2") == "accepted"
 }
 
+test "two rules for the same letters can't share any part of a word" {
+  (first, second) = (each(Part.all).name, each(Part.all).name)
+  clash = "2: line 1 already has these letters as {second}"
+  expect refusal("{first} ab 1\n{second} ab 2") == if first == second { clash } else { "accepted" }
+  expect refusal("anywhere ab 1\n{second} ab 2") == clash
+}
+
 test "a table needs every digit and indicator" {
   keyword = each("digit 4", "capital_sign", "unknown_sign", "bad_byte_sign")
   expect practice_without(keyword) fails BadTable { line: 0, message }
