@@ -91,6 +91,7 @@ pub spec fn Job.to_come(self, later: [u8]) -> [Item] {
 }
 
 pub spec fn Job.next_number(self) -> Int { @paginator.first_number(@waiting()) }
+pub spec fn Job.paper(self) -> Layout { @paginator.paper() }
 pub spec fn Job.is_new(self) -> Bool { @check is :new_pages }
 pub spec fn Job.is_open(self) -> Bool { not @is_finished and @check is not :refused }
 
@@ -107,6 +108,7 @@ export fn Job.new(table: Table, layout: Layout) -> Job fails Problem {
       and result.is_open()
       and result.wanted() == 0
       and result.next_number() == 1
+      and result.paper() == layout
       and every text: LaterBytes {
         result.to_come(text.bytes) == meaning.items(table, text.bytes)
       }
@@ -159,7 +161,7 @@ export fn Job.feed(edit self, offset: Int, piece: [u8]) -> Size fails Problem {
   claim succeeds == ((old self).is_open() and offset == (old self).wanted())
   claim if succeeds { (result > 0) == (piece.size > 0 and (old @ready).is_empty()) }
   claim @check == old @check and @is_finished == old @is_finished
-  claim @next_number() == (old self).next_number()
+  claim @next_number() == (old self).next_number() and @paper() == (old self).paper()
   claim if succeeds {
     every later: LaterBytes {
       @to_come(later.bytes) == (old self).to_come(piece[..result] + later.bytes)
@@ -191,7 +193,8 @@ export fn Job.feed(edit self, offset: Int, piece: [u8]) -> Size fails Problem {
 export fn Job.finish(edit self, size: Int) fails Problem {
   claim if size != (old self).wanted() { fails and identical(self, old self) }
   claim succeeds == ((old self).is_open() and size == (old self).wanted())
-  claim @check == old @check and @next_number() == (old self).next_number()
+  claim @check == old @check
+  claim @next_number() == (old self).next_number() and @paper() == (old self).paper()
 
   // Everything that was held back is now on a page.
   claim if succeeds {
@@ -230,6 +233,7 @@ export fn Job.next_page(edit self) -> Page? fails Problem {
   claim if succeeds and result is some(made) {
     identical((old self).waiting(), [made] + @waiting())
       and made.number() == (old self).next_number()
+      and made.bookmark().layout == @paper()
       and @next_number() == made.number() + 1
   } else {
     identical(@waiting(), (old self).waiting()) and @next_number() == (old self).next_number()
@@ -279,7 +283,7 @@ fn Job.check_offset(self, offset: Int) fails Problem {
 
 fn Job.take_byte(edit self, byte: u8) {
   claim @check == old @check and @wanted() == (old self).wanted() + 1
-  claim @next_number() == (old self).next_number()
+  claim @next_number() == (old self).next_number() and @paper() == (old self).paper()
   claim every later: LaterBytes {
     @to_come(later.bytes) == (old self).to_come([byte] + later.bytes)
   }
@@ -291,7 +295,7 @@ fn Job.take_byte(edit self, byte: u8) {
 // Runs each stage as far as it can go.
 fn Job.advance(edit self, is_last: Bool) {
   claim @check == old @check and @wanted() == (old self).wanted()
-  claim @next_number() == (old self).next_number()
+  claim @next_number() == (old self).next_number() and @paper() == (old self).paper()
 
   // All that one stage gives out reaches the next.
   claim if is_last {

@@ -125,7 +125,7 @@ pub fn Bookmark.is_possible(self) -> Bool {
 
 // One page of braille. It doesn't depend on the job or the table that made it.
 pub type Page { bookmark: Bookmark, rows: List<Row>, dots: List<List<Dots>> }
-  claim @dots.size == @rows.size
+  claim @dots.size == @rows.size and @rows.size == @bookmark.layout.height
   claim every row in @rows { row.cells_needed() <= @bookmark.layout.width }
   claim every row in 0..@dots.size {
     @dots[row].size == @bookmark.layout.width and every column in 0..@dots[row].size {
@@ -182,6 +182,7 @@ pub spec fn fit_across(text: [Line], table: Table, width: Int) -> Bool {
 pub fn Page.new(table: Table, layout: Layout, number: Size, take text: List<Line>) -> Page {
   require text.size > 0
   proved require fit_across(text, table, layout.width) and rows_needed(text) < layout.height
+  claim result.bookmark().layout == layout
   claim result.number() == number and identical(result.units(), lines.units_in(old text))
   claim result.row(layout.height - 1) is not none and result.row(layout.height) is none
 
@@ -238,7 +239,12 @@ export fn Page.number(self) -> Size { @bookmark.number }
 
 // The cells to emboss in a row, counting from 0, or none past the last. Each row has the full
 // width.
-export fn Page.row(self, row: Int) -> [Dots]? { (try @dots.get(row))[..] }
+export fn Page.row(self, row: Int) -> [Dots]? {
+  claim (result is not none) == (0 <= row < @bookmark.layout.height)
+  claim if result is some(cells) { cells.size == @bookmark.layout.width }
+
+  (try @dots.get(row))[..]
+}
 
 // Says where a cell came from, or returns none if it's off the page. Both numbers count from 0.
 export fn Page.trace(self, row: Int, column: Int) -> Trace? {

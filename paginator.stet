@@ -7,6 +7,7 @@ import ./rules { Table }
 
 pub type Paginator { layout: Layout, number: Size, lines: List<Line> = [] }
 
+pub spec fn Paginator.paper(self) -> Layout { @layout }
 pub spec fn Paginator.width(self) -> Int { @layout.width }
 
 // The lines that are held back fit on one page, above its number.
@@ -22,9 +23,11 @@ pub spec fn Paginator.units_after(self, pages: [Page]) -> [Unit] {
   page.units_in(pages) + lines.units_in(@lines)
 }
 
-// The pages' numbers count up to that of the next one to be made.
+// The pages are of this paper, and their numbers count up to that of the next one to be made.
 pub spec fn Paginator.follows(self, pages: [Page]) -> Bool {
-  every index, made in pages { made.number() == @first_number(pages) + index }
+  every index, made in pages {
+    made.number() == @first_number(pages) + index and made.bookmark().layout == @layout
+  }
 }
 
 pub spec fn Paginator.first_number(self, pages: [Page]) -> Int { @number - pages.size }
@@ -33,9 +36,10 @@ pub spec fn Paginator.held(self) -> [Unit] { lines.units_in(@lines) }
 
 pub spec fn Paginator.is_empty(self) -> Bool { @lines.is_empty() }
 
-// A change leaves the pages numbered in order, from the same first number.
+// A change leaves the pages numbered in order, from the same first number and on the same paper.
 pub spec fn keeps_order(before: Paginator, had: [Page], after: Paginator, has: [Page]) -> Bool {
-  after.first_number(has) == before.first_number(had)
+  after.paper() == before.paper()
+    and after.first_number(has) == before.first_number(had)
     and if before.follows(had) { after.follows(has) }
 }
 

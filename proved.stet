@@ -18,7 +18,9 @@ pub fn emboss(table: Table, layout: Layout, text: [u8], sizes: [Size]) -> List<P
   }
 
   claim if succeeds {
-    every index, made in result { made.number() == index + 1 }
+    every index, made in result {
+      made.number() == index + 1 and made.bookmark().layout == layout
+    }
   }
 
   // No text is refused, and no paper but that of an impossible size.
@@ -28,7 +30,7 @@ pub fn emboss(table: Table, layout: Layout, text: [u8], sizes: [Size]) -> List<P
   var job = Job(table, layout), pages = List<Page>(), turn = 0
   while job.wanted() < text.size {
     invariant job.is_open() and job.is_new() and job.wanted() <= text.size
-    invariant is_numbered(pages, job)
+    invariant is_numbered(pages, job) and job.paper() == layout
     invariant meaning.items_of(page.units_in(pages)) + job.to_come(text[job.wanted()..]) == expected
 
     at = job.wanted()
@@ -48,6 +50,7 @@ fn take_pages(edit job: Job, edit pages: List<Page>) fails Problem {
   proved require job.is_new() and is_numbered(pages, job)
   claim succeeds and job.is_new() and is_numbered(pages, job)
   claim job.is_open() == (old job).is_open() and job.wanted() == (old job).wanted()
+  claim job.paper() == (old job).paper()
   claim identical(pages, old pages + (old job).waiting()) and job.waiting().size == 0
   claim every later: meaning.LaterBytes {
     job.held_back(later.bytes) == (old job).held_back(later.bytes)
@@ -61,6 +64,9 @@ fn take_pages(edit job: Job, edit pages: List<Page>) fails Problem {
   }
 }
 
+// These are all the job's pages so far, in order, and on its paper.
 spec fn is_numbered(pages: [Page], job: Job) -> Bool {
-  job.next_number() == pages.size + 1 and every index, made in pages { made.number() == index + 1 }
+  job.next_number() == pages.size + 1 and every index, made in pages {
+    made.number() == index + 1 and made.bookmark().layout == job.paper()
+  }
 }
