@@ -43,6 +43,11 @@ refused -k "$work/bookmarks" -r 2 practice.table "$work/changed" > "$work/pages"
 sed -n '10,18p' hosts/c/reading.braille | cmp - "$work/pages"
 logged "the text has changed since this page was made, or its bookmark is damaged"
 
+echo "Proofreading an edited text doesn't make its pages pass for the originals"
+emboss -k "$work/bookmarks" -t 3 practice.table "$work/changed" > "$work/trace"
+refused -k "$work/bookmarks" -r 3 practice.table "$work/changed" > "$work/pages"
+test ! -s "$work/pages"
+
 echo "A cell is traced to its source and its rule"
 emboss -t 1 practice.table "$text" > "$work/trace"
 line=$(grep -n '^anywhere mother' practice.table | cut -d: -f1)
