@@ -43,6 +43,35 @@ refused -k "$work/bookmarks" -r 2 practice.table "$work/changed" > "$work/pages"
 sed -n '10,18p' hosts/c/reading.braille | cmp - "$work/pages"
 logged "the text has changed since this page was made, or its bookmark is damaged"
 
+echo "A run that embosses nothing changes no file"
+mkdir "$work/before"
+cp practice.table "$work/before/table"
+cp "$text" "$work/changed" "$work/bookmarks" "$work/before"
+: > "$work/before/empty"
+bookmark_size=$(($(wc -c < "$work/bookmarks") / 3))
+head -c $((2 * bookmark_size)) "$work/bookmarks" > "$work/before/two-bookmarks"
+harmful=0
+for kept in bookmarks two-bookmarks changed table; do
+  for source in reading.txt changed empty .; do
+    for options in "" "-w 10" "-t 1" "-t 9" "-h 5 -t 2" "-r 3" "-r 9" "-r 2 -t 2" "-r 3 -t 9"; do
+      rm -rf "$work/after"
+      cp -R "$work/before" "$work/after"
+      emboss -k "$work/after/$kept" $options "$work/after/table" "$work/after/$source" \
+        > "$work/pages" || test $? = 1
+
+      # One that does emboss may change its bookmarks, but not its text or table.
+      if grep -q "$(printf '\f')" "$work/pages"; then
+        case $kept in table | "$source") ;; *) cp "$work/before/$kept" "$work/after" ;; esac
+      fi
+      if ! diff -r "$work/before" "$work/after" > /dev/null; then
+        echo "a file was changed by: -k $kept $options table $source"
+        harmful=$((harmful + 1))
+      fi
+    done
+  done
+done
+test "$harmful" = 0
+
 echo "Proofreading an edited text doesn't make its pages pass for the originals"
 emboss -k "$work/bookmarks" -t 3 practice.table "$work/changed" > "$work/trace"
 refused -k "$work/bookmarks" -r 3 practice.table "$work/changed" > "$work/pages"
