@@ -25,4 +25,5 @@
 - An accent that's a separate character isn't combined with its letter.
 - A row has to have room for the table's widest rule and any page number, which is 18 cells with the practice table. A page has at least 2 rows, and neither side may exceed 1,000.
 - Any edit to the table, even to a comment, makes its bookmarks unusable.
+- The embosser's file of bookmarks changes only when a page goes to the paper, and can't be the text or the table. A reprint uses the original's paper, whatever -w and -h say.
 - A table's rule can't have a blank cell. Two rules may have the same cells, and nothing warns of that.

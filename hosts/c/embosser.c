@@ -5,6 +5,7 @@
 #include <stdarg.h>
 #include <stdio.h>
 #include <stdlib.h>
+#include <sys/stat.h>
 #include <unistd.h>
 #include "braille.h"
 
@@ -55,7 +56,16 @@ static void eject_sheet(void) { fputs("\f\n", stdout); }
 
 static FILE *bookmarks;
 
+static void open_bookmarks(const char *mode) {
+  const char *path = options.bookmarks_path;
+  bookmarks = path ? fopen(path, mode) : tmpfile();
+  if (!bookmarks) die("can't open %s", path ? path : "a file for the bookmarks");
+}
+
+// The file vouches for what's on paper, so only a page that's about to be embossed is kept, and the
+// last text's bookmarks stay until then.
 static void keep_bookmark(const braille_Bookmark *bookmark) {
+  if (!bookmarks) open_bookmarks("w+b");
   if (fseeko(bookmarks, (bookmark->number - 1) * sizeof *bookmark, SEEK_SET) != 0 ||
       fwrite(bookmark, sizeof *bookmark, 1, bookmarks) != 1 || fflush(bookmarks) != 0) {
     die("can't keep a bookmark");
@@ -79,6 +89,8 @@ static bool find_bookmark(int64_t page, braille_Bookmark *bookmark) {
 
 // Returns false if the paper jammed.
 static bool emboss(const braille_Page *page) {
+  braille_Bookmark bookmark = braille_Page_bookmark(page);
+  keep_bookmark(&bookmark);
   if (!feed_sheet(braille_Page_number(page))) return false;
 
   int64_t unknown = braille_Page_unknown_count(page);
@@ -141,7 +153,6 @@ static bool take_pages(braille_Job *job, const braille_Table *table, braille_Boo
   for (braille_PageOrNone next; is_clear && (next = next_page(job)).is_some;) {
     braille_Page *page = &next.value;
     *last = braille_Page_bookmark(page);
-    keep_bookmark(last);
     if (options.traced_page == 0) is_clear = emboss(page);
     else if (last->number == options.traced_page) proofread(page, table);
     braille_drop_Page(page);
@@ -214,13 +225,17 @@ static int64_t positive(const char *text) {
   return number;
 }
 
-// Opens the bookmarks, and starts a reprint from them, or else a new text with none.
+static bool is_bookmarks_file(const char *path) {
+  struct stat kept, given;
+  return options.bookmarks_path && stat(options.bookmarks_path, &kept) == 0 &&
+         stat(path, &given) == 0 && kept.st_dev == given.st_dev && kept.st_ino == given.st_ino;
+}
+
+// Starts a new text, or else a reprint from the bookmarks that were kept.
 static braille_JobOrProblem start(const braille_Table *table) {
-  const char *path = options.bookmarks_path;
-  bookmarks = path ? fopen(path, options.reprinted_page ? "r+b" : "w+b") : tmpfile();
-  if (!bookmarks) die("can't open %s", path ? path : "a file for the bookmarks");
   if (!options.reprinted_page) return braille_Job_new(table, &options.layout);
 
+  open_bookmarks(options.traced_page ? "rb" : "r+b");
   braille_Bookmark first;
   if (!find_bookmark(options.reprinted_page, &first)) {
     die("page %" PRId64 " has no bookmark", options.reprinted_page);
@@ -243,6 +258,9 @@ int main(int argc, char **argv) {
     }
   }
   if (argc - optind != 2 || (options.reprinted_page && !options.bookmarks_path)) die(usage);
+  if (is_bookmarks_file(argv[optind]) || is_bookmarks_file(argv[optind + 1])) {
+    die("the bookmarks need a file of their own");
+  }
 
   braille_Table table = load_table(argv[optind]);
   FILE *text = open_file(argv[optind + 1]);
@@ -255,7 +273,7 @@ int main(int argc, char **argv) {
   }
   if (options.traced_page > last.number) die("there are only %" PRId64 " pages", last.number);
 
-  fclose(bookmarks);
+  if (bookmarks) fclose(bookmarks);
   fclose(text);
   braille_drop_Table(&table);
   if (fflush(stdout) != 0 || ferror(stdout)) die("can't write the pages");
