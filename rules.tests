@@ -21,6 +21,15 @@ test "a table saved with a byte order mark and CR LF gives its lines back" {
   expect table.line(each(Int.min_value(), 0, 1000)) is none
 }
 
+test "a rule isn't lost in a comment that ends with CR" {
+  first = practice_after("# mine\rword tea 2345-1").contractions[0]
+  expect first.letters == ['t', 'e', 'a'] and first.rule.line == 2
+}
+
+test "a rule for a no-break space is refused, since it would never be used" {
+  expect refusal("sign \u{a0} 456") == "1: write: sign CHARACTER DOTS"
+}
+
 test "a mistake is reported with its line" {
   expect refusal("\nsometimes ab 1") == "2: \"sometimes\" isn't a kind of rule"
   expect refusal("start+ ab 1") == "1: \"start+\" isn't a kind of rule"
