@@ -30,6 +30,48 @@ test "a rule for a no-break space is refused, since it would never be used" {
   expect refusal("sign \u{a0} 456") == "1: write: sign CHARACTER DOTS"
 }
 
+table Space   | print: Str {
+  plain       | " "
+  tab         | "\t"
+  no_break    | "\u{a0}"
+  em          | "\u{2003}"
+  ideographic | "\u{3000}"
+}
+
+table LineEnd | print: Str {
+  lf          | "\n"
+  cr          | "\r"
+  cr_lf       | "\r\n"
+}
+
+// The practice table, with its lines taking turns at these spaces and line ends. Each line ends
+// with a space, so that one line's CR can't meet the next one's LF.
+fn respaced(styles: [(Space, LineEnd)]) -> Text {
+  var text = ""
+  for index, line in practice().source.lines() {
+    (space, end) = styles[index % styles.size]
+    text.add("{line} ".replace(" ", space.print) + end.print)
+  }
+
+  text
+}
+
+test "a table means the same with any of the spaces and line ends that a text may have" (
+  first: (Space, LineEnd),
+  more: List<(Space, LineEnd)>,
+) {
+  text = respaced([first] + more)
+  (table, plain) = (Table.parse(text), practice())
+  expect table.characters == plain.characters and table.indicators == plain.indicators
+  expect table.contractions == plain.contractions
+
+  // Traces and mistakes name the same lines too.
+  last = plain.source.lines().size
+  expect (try table.line(last)).contains("mishap") and table.line(last + 1) is none
+  mistake = concat([text, each("word", [u8(0xff)][..])])
+  expect Table.parse(mistake) fails BadTable { line, .. } and line == last + 1
+}
+
 test "a mistake is reported with its line" {
   expect refusal("\nsometimes ab 1") == "2: \"sometimes\" isn't a kind of rule"
   expect refusal("start+ ab 1") == "1: \"start+\" isn't a kind of rule"
