@@ -18,7 +18,7 @@
 - Headings at the foot of a page move to the next one with their text, unless the page has nothing else.
 - A paragraph's first word is divided if it doesn't fit after the indent.
 - A number that's divided doesn't get a second number sign, since the continuation sign says that it goes on.
-- A line ends with LF, CR LF or CR. A no-break space, or any other Unicode space, is an ordinary space. A byte order mark at the start is spacing.
+- In the text and in the table, a line ends with LF, CR LF or CR. A no-break space, or any other Unicode space, is an ordinary space, and can't have a rule. A byte order mark at the start is spacing.
 - A tab may follow a heading's `#`. A heading with no words embosses nothing, and a text with no characters has no pages.
 - Any other `#` is a character, including one after leading spaces and those of `##`.
 - Accents that are separate characters, and bytes that aren't UTF-8, count as part of a word. A soft hyphen, or another invisible format character, counts as a joiner. All are shown as unknown unless the table defines them.

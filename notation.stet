@@ -4,16 +4,19 @@ part of rules
 
 import unicode
 import xxh
+import ./reader
 
 // Why a table was refused. `line` counts from 1, and is 0 if the trouble is a missing line.
 pub data BadTable { line: Size, message: Text }
 
 // Reads a table, which is UTF-8 text. The first mistake that's found refuses all of it.
 export fn Table.parse(bytes: [u8]) -> Table fails BadTable {
-  source = bytes.utf8() else fail not_utf8(bytes)
+  with_lf = bytes.replace("\r\n", "\n").replace("\r", "\n")
+  source = with_lf.utf8() else fail not_utf8(with_lf)
   var draft = Draft {}
   for index, line in source.lines() {
-    fields = line.words().list()
+    spaced = with_plain_spaces(line)
+    fields = spaced.words().list()
     if fields.first() is some(first) and not first.starts_with("#") {
       draft.add(Line { number: index + 1, fields: without_comment(fields) })
     }
@@ -41,6 +44,16 @@ fn not_utf8(bytes: [u8]) -> BadTable {
   var at = 0
   while bytes.decode_char(at) is some((_, size)) { at += size }
   BadTable { line: bytes[..at].count(byte => byte == '\n') + 1, message: "this isn't UTF-8 text" }
+}
+
+// What's a space in the text is one here too, so no rule can be written for it and then go unused.
+fn with_plain_spaces(line: Str) -> Text {
+  var spaced = ""
+  for char in line.chars {
+    spaced.push_char(if reader.is_space(char) { ' ' } else { char })
+  }
+
+  spaced
 }
 
 // The second field is never a comment, so that `sign # 1456` defines the character #.

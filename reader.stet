@@ -154,7 +154,7 @@ fn spacing_at(bytes: [u8], place: Place) -> (Spacing, Size)? {
   }
 }
 
-fn is_space(char: Char) -> Bool { char == '\t' or unicode.category(char) == :space_separator }
+pub fn is_space(char: Char) -> Bool { char == '\t' or unicode.category(char) == :space_separator }
 
 fn Reader.advance(edit self, size: Size, line: Size, column: Size) {
   @unread.remove_range(0, size)
