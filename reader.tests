@@ -32,6 +32,10 @@ test "a heading is one line that begins with a mark" {
   expect outline("a\n# \nb") == "[paragraph]a[paragraph]b"
 }
 
+test "a no-break space may follow a heading's mark" {
+  expect outline("a\n#\u{a0}b\nc") == "[paragraph]a[heading]b[paragraph]c"
+}
+
 test "any other # is a character" {
   expect outline("#1 # a\n # b\n## c\n#") == "[paragraph]#1_#_a_#_b_##_c_#"
 }
