@@ -176,6 +176,13 @@ test "any two scraps are read as the model reads them, inside a word and around 
   expect_model(Case { scraps })
 }
 
+// This needs no model, so it can't share a mistake with one.
+test "the pages are the same whichever kind of space is typed" (case: Case) {
+  space = each("\t", "\u{a0}", "\u{2003}", "\u{3000}")
+  job = Job(Table.parse(case.table()), Layout { width: case.width(), height: case.height })
+  expect run(job, case.text().replace(" ", space)).map(picture) == case.pages().map(picture)
+}
+
 test "a heading's mark may follow a byte order mark, but nothing else" {
   scraps: List<Scrap> = [each(Scrap.all), :hash, :space, :a]
   expect_model(Case { scraps })
