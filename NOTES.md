@@ -19,7 +19,7 @@
 - A paragraph's first word is divided if it doesn't fit after the indent.
 - A number that's divided doesn't get a second number sign, since the continuation sign says that it goes on.
 - In the text and in the table, a line ends with LF, CR LF or CR. A no-break space, or any other Unicode space, is an ordinary space, and can't have a rule. A byte order mark at the start is spacing.
-- A tab may follow a heading's `#`. A heading with no words embosses nothing, and a text with no characters has no pages.
+- A tab, or a space of any kind, may follow a heading's `#`. A heading with no words embosses nothing, and a text with no characters has no pages.
 - Any other `#` is a character, including one after leading spaces and those of `##`.
 - Accents that are separate characters, and bytes that aren't UTF-8, count as part of a word. A soft hyphen, or another invisible format character, counts as a joiner. All are shown as unknown unless the table defines them.
 - An accent that's a separate character isn't combined with its letter.

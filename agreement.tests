@@ -282,9 +282,13 @@ test "any bytes can be read back from the cells' traces, apart from spacing" (te
 fn spacing(text: [u8], from: Int, to: Int) -> [u8] {
   skipped = text[from..to].utf8_lossy()
   unmarked = skipped.trim_prefix(if from == 0 { "\u{feff}" } else { "" })
-  for char in unmarked.replace("# ", " ").replace("#\t", " ").chars {
-    expect char is '\t' | '\r' | '\n' or unicode.category(char) == :space_separator
+  chars = unmarked.char_list()
+  for at, char in chars {
+    is_mark = char == '#' and chars.get(at + 1) is some(next) and is_space(next)
+    expect is_mark or char is '\r' | '\n' or is_space(char)
   }
 
   text[from..to]
 }
+
+fn is_space(char: Char) -> Bool { char == '\t' or unicode.category(char) == :space_separator }

@@ -81,9 +81,14 @@ pub spec fn column_after_spacing(text: [u8], offset: Int, column: Int) -> Int? {
   :char(char) = first_symbol(text).0 else return none
   if char is '\r' | '\n' { return 1 }
   if char == '\u{feff}' and offset == 0 { return column }
-  is_heading_mark = char == '#' and column == 1 and text.get(1) is some(' ' | '\t')
-  is_space = char == '\t' or unicode.category(char) == :space_separator
-  if is_heading_mark or is_space { column + 1 } else { none }
+  is_heading_mark = char == '#' and column == 1 and space_comes_first(text[1..])
+  if is_heading_mark or space_comes_first(text) { column + 1 } else { none }
+}
+
+spec fn space_comes_first(text: [u8]) -> Bool {
+  text.size > 0
+    and first_symbol(text).0 is :char(char)
+    and (char == '\t' or unicode.category(char) == :space_separator)
 }
 
 // A letter starts a word unless it follows part of one, directly or across one joiner.

@@ -17,8 +17,8 @@ pub type Symbol = char(Char) | bad_byte(u8) | gap(Gap)
 // `to` is the offset after the token, and `style` is that of the block that was open before it.
 pub data Token { from: Place, to: Size, style: Style, symbol: Symbol }
 
-// Enough for any UTF-8 character, and to see what follows a # or a carriage return.
-const lookahead = 4
+// Enough for any UTF-8 character, even after a # or a carriage return.
+const lookahead = 5
 
 type OpenGap { from: Place, opens: Style? = none }
 
@@ -148,10 +148,14 @@ fn spacing_at(bytes: [u8], place: Place) -> (Spacing, Size)? {
   match char {
     '\r' if bytes.get(1) == '\n' => (:line_end, 2)
     '\r' | '\n' => (:line_end, size)
-    '#' if place.column == 1 and bytes.get(1) is some(' ' | '\t') => (:heading_mark, size)
+    '#' if place.column == 1 and begins_with_space(bytes[1..]) => (:heading_mark, size)
     '\u{feff}' if place.offset == 0 => (:byte_order_mark, size)
     else => if is_space(char) { (:space, size) } else { none }
   }
+}
+
+fn begins_with_space(bytes: [u8]) -> Bool {
+  bytes.decode_char(0) is some((char, _)) and is_space(char)
 }
 
 pub fn is_space(char: Char) -> Bool { char == '\t' or unicode.category(char) == :space_separator }
