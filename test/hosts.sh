@@ -77,6 +77,11 @@ emboss -k "$work/bookmarks" -t 3 practice.table "$work/changed" > "$work/trace"
 refused -k "$work/bookmarks" -r 3 practice.table "$work/changed" > "$work/pages"
 test ! -s "$work/pages"
 
+echo "A bookmark that reads as erased flash is refused"
+head -c "$bookmark_size" /dev/zero | tr '\0' '\377' > "$work/damaged"
+refused -k "$work/damaged" -r 1 practice.table "$text"
+logged "a bookmark is damaged"
+
 echo "A cell is traced to its source and its rule"
 emboss -t 1 practice.table "$text" > "$work/trace"
 line=$(grep -n '^anywhere mother' practice.table | cut -d: -f1)
