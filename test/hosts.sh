@@ -77,6 +77,26 @@ emboss -k "$work/bookmarks" -t 3 practice.table "$work/changed" > "$work/trace"
 refused -k "$work/bookmarks" -r 3 practice.table "$work/changed" > "$work/pages"
 test ! -s "$work/pages"
 
+echo "Whichever byte of a bookmark is damaged, a reprint is right or is refused"
+sed -n '10,$p' hosts/c/reading.braille > "$work/original"
+wrong=0
+for at in $(seq "$bookmark_size" $((3 * bookmark_size - 1))); do
+  for byte in '\000' '\002' '\377'; do
+    cp "$work/bookmarks" "$work/damaged"
+    printf "$byte" | dd of="$work/damaged" bs=1 seek="$at" conv=notrunc 2> /dev/null
+    status=0
+    emboss -k "$work/damaged" -r 2 practice.table "$text" > "$work/pages" || status=$?
+
+    # A refusal comes just before the page whose bookmark it is. A page is 9 lines.
+    rows=$((status == 1 ? 9 * (at / bookmark_size - 1) : 18))
+    if test "$status" -gt 1 || ! head -n "$rows" "$work/original" | cmp -s - "$work/pages"; then
+      echo "status $status or wrong pages, with byte $at damaged"
+      wrong=$((wrong + 1))
+    fi
+  done
+done
+test "$wrong" = 0
+
 echo "A bookmark that reads as erased flash is refused"
 head -c "$bookmark_size" /dev/zero | tr '\0' '\377' > "$work/damaged"
 refused -k "$work/damaged" -r 1 practice.table "$text"
