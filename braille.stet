@@ -122,6 +122,9 @@ export fn Job.new(table: Table, layout: Layout) -> Job fails Problem {
 //
 // Each page is checked against its own bookmark, so after the first one, `next_page` asks for the
 // bookmark of the next. To reprint just one page, drop the job instead.
+//
+// A damaged bookmark may have fields that are out of range, which stops this call or `check_next`.
+// So from C, pass one that was stored only inside `braille_TRY`.
 export fn Job.reprint(table: Table, bookmark: Bookmark) -> Job fails Problem {
   claim if succeeds { result.check == :against(bookmark) }
 

@@ -85,6 +85,13 @@ static bool find_bookmark(int64_t page, braille_Bookmark *bookmark) {
   return true;
 }
 
+// A bookmark from the file may have fields that are out of range, which stops the call that's given
+// it. So make that call inside braille_TRY, and pass its status here.
+static void check_stopped(braille_TryStatus status) {
+  if (status == braille_PANICKED) die("a bookmark is damaged");
+  if (status != braille_RETURNED) die("%s", braille_stopped());
+}
+
 // ---- What the firmware does with a page ----
 
 // Returns false if the paper jammed.
@@ -140,9 +147,12 @@ static braille_PageOrNone next_page(braille_Job *job) {
     if (next.failed.kind != braille_Problem_bookmark_needed) refuse(&next.failed);
 
     braille_Bookmark original;
-    braille_NothingOrProblem answered = find_bookmark(next.failed.bookmark_needed, &original)
-                                          ? braille_Job_check_next(job, &original)
-                                          : braille_Job_carry_on(job);
+    static braille_NothingOrProblem answered;
+    if (find_bookmark(next.failed.bookmark_needed, &original)) {
+      check_stopped(braille_TRY(NULL, answered = braille_Job_check_next(job, &original)));
+    } else {
+      answered = braille_Job_carry_on(job);
+    }
     if (answered.kind == braille_NothingOrProblem_failed) refuse(&answered.failed);
   }
 }
@@ -241,7 +251,9 @@ static braille_JobOrProblem start(const braille_Table *table) {
     die("page %" PRId64 " has no bookmark", options.reprinted_page);
   }
   options.layout = first.layout;
-  return braille_Job_reprint(table, &first);
+  static braille_JobOrProblem made;
+  check_stopped(braille_TRY(NULL, made = braille_Job_reprint(table, &first)));
+  return made;
 }
 
 int main(int argc, char **argv) {
