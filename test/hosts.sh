@@ -107,6 +107,10 @@ emboss -t 1 practice.table "$text" > "$work/trace"
 line=$(grep -n '^anywhere mother' practice.table | cut -d: -f1)
 grep -qxF "$(printf '2,5\t⠍\ttext 3:1 "Mother"\ttable %s: anywhere mother 5-134' "$line")" "$work/trace"
 
+echo "A page that a reprint doesn't reach can't be traced"
+refused -k "$work/bookmarks" -r 2 -t 1 practice.table "$text"
+logged "page 1 comes before the reprint"
+
 echo "An edit to the table is used, and a mistake in it is pointed out"
 { echo 'letter ñ 45-12456-1345'; cat practice.table; } > "$work/edited"
 emboss "$work/edited" "$text" > "$work/pages"
