@@ -107,6 +107,20 @@ emboss -t 1 practice.table "$text" > "$work/trace"
 line=$(grep -n '^anywhere mother' practice.table | cut -d: -f1)
 grep -qxF "$(printf '2,5\t⠍\ttext 3:1 "Mother"\ttable %s: anywhere mother 5-134' "$line")" "$work/trace"
 
+echo "A reprint traces each of its pages as the first run does, and refuses any other"
+for page in 1 2 3 4; do
+  for first in 1 2 3; do
+    if test "$page" -lt "$first" || test "$page" = 4; then
+      refused -k "$work/bookmarks" -r "$first" -t "$page" practice.table "$text"
+    else
+      emboss -t "$page" practice.table "$text" > "$work/trace"
+      emboss -k "$work/bookmarks" -r "$first" -t "$page" practice.table "$text" > "$work/again"
+      test -s "$work/trace"
+      cmp "$work/trace" "$work/again"
+    fi
+  done
+done
+
 echo "A page that a reprint doesn't reach can't be traced"
 refused -k "$work/bookmarks" -r 2 -t 1 practice.table "$text"
 logged "page 1 comes before the reprint"
