@@ -270,6 +270,9 @@ int main(int argc, char **argv) {
     }
   }
   if (argc - optind != 2 || (options.reprinted_page && !options.bookmarks_path)) die(usage);
+  if (options.traced_page && options.traced_page < options.reprinted_page) {
+    die("page %" PRId64 " comes before the reprint", options.traced_page);
+  }
   if (is_bookmarks_file(argv[optind]) || is_bookmarks_file(argv[optind + 1])) {
     die("the bookmarks need a file of their own");
   }
