@@ -155,6 +155,8 @@ pub proof fn every_cell_is_embossed(page: Page, row: Size, index: Size, at: Size
   claim page.trace(row, column) is some(trace)
     and trace.cell == unit.cells[at]
     and trace.source == source_of(unit)
+    and trace.source is some(source)
+    and source.print == unit.print
 }
 
 // How many rows these lines take, if they begin a page.
