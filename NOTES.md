@@ -1,9 +1,11 @@
 # Notes
 
 ## Open questions about the spec
-- **How are headings and paragraphs marked?** The spec doesn't say. They're marked in the text itself, by `# ` and by blank lines, so that a piece is just bytes and a traced position is a position in the transcriber's own file.
+- **How are headings and paragraphs marked?** The spec doesn't say. They're marked in the text itself, by `# ` and by blank lines, so that a piece is just bytes and a traced position is a position in the transcriber's own file. So if a paragraph happens to wrap just before "# 5", that line becomes a heading and loses its `#`, and a scene break typed as "# " embosses nothing. Neither gives a warning. The alternative is to need a blank line before a heading, and words in it.
 - **May a page be reprinted after the table was edited?** No. It might no longer match, so it's refused, and she runs the text from its start.
-- **Which pages count as reprinted?** Each one that the firmware has a bookmark for. The library keeps no old pages, so it asks before every page of a reprint, and has to take the firmware's word that a page was never made.
+- **Which pages count as reprinted?** Each one that the firmware has a bookmark for. The library keeps no old pages, so it asks before every page of a reprint, and has to take the firmware's word that a page was never made. If the embosser's file loses its last bookmarks, those pages are embossed unchecked, with no warning.
+- **May a contraction take a letter whose accent is a separate character?** It does. "thé" typed that way gets the contraction for "the" and then the accent, which is counted as unknown unless the table defines it. The alternative is to combine accents with their letters first.
+- **Should invisible characters decide where a word ends?** Each counts as a joiner. So two soft hyphens in "candle" end the word, and "can" gets its whole-word contraction, while a zero-width space between two words makes them one. They're counted as unknown unless the table defines them. The alternative is to look through soft hyphens, and to end a word at a zero-width space.
 
 ## Rules that must always hold
 1. A contraction is used only in a part of a word where my table allows it.
@@ -22,7 +24,7 @@
 - A tab, or a space of any kind, may follow a heading's `#`. A heading with no words embosses nothing, and a text with no characters has no pages.
 - Any other `#` is a character, including one after leading spaces and those of `##`.
 - Accents that are separate characters, and bytes that aren't UTF-8, count as part of a word. A soft hyphen, or another invisible format character, counts as a joiner. All are shown as unknown unless the table defines them.
-- An accent that's a separate character isn't combined with its letter.
+- A form feed, or a byte order mark after the start, is a character like any other, so a `#` after it marks no heading.
 - A row has to have room for the table's widest rule and any page number, which is 18 cells with the practice table. A page has at least 2 rows, and neither side may exceed 1,000.
 - Any edit to the table, even to a comment, makes its bookmarks unusable.
 - The embosser's file of bookmarks changes only when a page goes to the paper, and can't be the text or the table. A reprint uses the original's paper, whatever -w and -h say.
