@@ -1,4 +1,5 @@
 import ./fixtures { attempt, picture, practice, practice_after, run }
+import ./reader { Place }
 
 const small = Layout { width: 18, height: 3 }
 
@@ -141,4 +142,42 @@ test "a change to any one cell of a page is noticed" {
   at = each(0..text.size)
   changed = text[..at] + "b" + text[at + 1..]
   expect run(Job.reprint(practice(), pages[0].bookmark()), changed) fails :page_changed
+}
+
+const usual = Layout { width: 32, height: 25 }
+
+// The rows of a text that fills one page, as dot numbers, with _ for a blank cell.
+fn dot_numbers(pages: [Page]) -> List<Text> {
+  [made] = pages else panic("the text should fill one page")
+  var rows = List<Text>()
+  for row in 0..usual.height - 1 {
+    cells = made.row(row) else panic("a page has all its rows")
+    last = cells.find_last_where(dots => dots != 0) else continue
+    rows.push(cells[..last + 1].map(dots => numbers_of(dots)).join(" "))
+  }
+
+  rows
+}
+
+fn numbers_of(dots: u8) -> Text {
+  var numbers = ""
+  for dot in 1..=6 {
+    if ((dots >> (dot - 1)) & 1) == 1 { numbers.add_int(dot) }
+  }
+
+  if dots == 0 { "_" } else { numbers }
+}
+
+test "a scene break is embossed and traced, though a space follows it" {
+  pages = run(Job(practice(), usual), "One.\n\n# \n\nTwo.\n")
+  expect dot_numbers(pages) == ["_ _ 6 135 1345 15 256", "_ _ 456 1456", "_ _ 6 2345 2456 135 256"]
+
+  source = try pages[0].trace(1, each(2, 3))?.source
+  expect source.from == Place { offset: 6, line: 3, column: 1 }
+  expect source.to == 7 and source.print == "#"
+}
+
+test "a # with only spaces after it doesn't end its paragraph" {
+  expect dot_numbers(run(Job(practice(), usual), "One.\n# \t\nTwo.\n"))
+    == ["_ _ 6 135 1345 15 256 _ 456 1456 _ 6 2345 2456 135 256"]
 }

@@ -136,6 +136,15 @@ logged "$work/edited:1: write: word LETTERS DOTS"
 refused -w 10 practice.table "$text"
 logged "this table needs rows of at least 18 cells"
 
+echo "However many spaces follow a #, it's a heading's mark only if words follow them"
+printf '#%4000000s' '' > "$work/spaces"
+emboss practice.table "$work/spaces" > "$work/pages"
+test "$(wc -l < "$work/pages")" = 9
+head -n 1 "$work/pages" | grep -qx '⠀⠀⠸⠹\(⠀\)*'
+printf a >> "$work/spaces"
+emboss practice.table "$work/spaces" > "$work/pages"
+head -n 1 "$work/pages" | grep -qx '\(⠀\)\{15\}⠁\(⠀\)\{16\}'
+
 echo "Memory doesn't grow with the text"
 compile memory
 "$work/memory" < practice.table
