@@ -60,6 +60,7 @@ table Scrap       | print: Str {
   blank_line      | "\n \n"
   heading         | "\n# "
   tab_heading     | "\r#\t"
+  scene_break     | "\n#\n"
   bad_byte        | ""
   cut_character   | ""
 }
@@ -183,6 +184,33 @@ test "the pages are the same whichever kind of space is typed" (case: Case) {
   expect run(job, case.text().replace(" ", space)).map(picture) == case.pages().map(picture)
 }
 
+// This needs no model either.
+test "spaces that can't be seen, at the ends of lines and of the text, change no cell" (
+  case: Case,
+) {
+  spaces = each(" ", "\t\u{a0} \u{3000}\u{2003}")
+  job = Job(Table.parse(case.table()), Layout { width: case.width(), height: case.height })
+  text = case.text().replace("\r\n", "\n").replace("\r", "\n")
+  padded = concat([text.replace("\n", "{spaces}\n"), spaces])
+  expect run(job, padded).map(picture) == case.pages().map(picture)
+}
+
+test "a line that begins with # is read as the model reads it, whatever is around it" {
+  before: List<Scrap> =
+    each([], [:byte_order_mark], [:a, :cr], [:a, :blank_line], [:heading, :a, :cr])
+  spaces: List<Scrap> = each([], [:space], [:tab, :em_space, :no_break_space, :space, :space])
+  after: List<Scrap> =
+    each([], [:line_end], [:cr_lf], [:blank_line], [:hash], [:bad_byte], [:soft_hyphen])
+  case = Case { scraps: before + [:hash] + spaces + after, height: 2 }
+  expect_model(case)
+
+  pages = case.pages([1])
+  for index, page in pages {
+    job = Job.reprint(Table.parse(case.table()), page.bookmark())
+    expect run(job, case.text(), made: pages) == pages[index..]
+  }
+}
+
 test "a heading's mark may follow a byte order mark, but nothing else" {
   scraps: List<Scrap> = [each(Scrap.all), :hash, :space, :a]
   expect_model(Case { scraps })
@@ -260,11 +288,19 @@ test "whatever is done to the text, each page is reprinted as it was, or there's
 }
 
 test "any bytes can be read back from the cells' traces, apart from spacing" (text: List<u8>) {
+  expect_read_back(text)
+}
+
+test "so can any scraps, which have far more headings" (scraps: List<Scrap>) {
+  expect_read_back(Case { scraps }.text())
+}
+
+fn expect_read_back(text: [u8]) {
   var print = List<u8>(), at = 0
   for page in run(Job(Table.parse(practice_bytes), Layout { width: 18, height: 3 }), text) {
     expect page.bookmark().start.place.offset == print.size
     for cell in 0..18 * 3 {
-      trace = try page.trace(cell / 18, cell % 18)
+      trace = page.trace(cell / 18, cell % 18) else panic("a cell has no trace")
       if trace.cell.dots != 0 and trace.source is some(source) and source.from.offset >= at {
         print.extend(spacing(text, print.size, source.from.offset))
         print.extend(source.print)
@@ -278,13 +314,14 @@ test "any bytes can be read back from the cells' traces, apart from spacing" (te
   expect print + spacing(text, print.size, text.size) == text
 }
 
-// Returns bytes that got no dots, which have to be spacing or a heading's mark.
+// Returns bytes that got no dots, which have to be spacing or the mark of a heading with words.
 fn spacing(text: [u8], from: Int, to: Int) -> [u8] {
   skipped = text[from..to].utf8_lossy()
   unmarked = skipped.trim_prefix(if from == 0 { "\u{feff}" } else { "" })
   chars = unmarked.char_list()
   for at, char in chars {
-    is_mark = char == '#' and chars.get(at + 1) is some(next) and is_space(next)
+    has_words = to < text.size and chars[at + 1..].all(is_space)
+    is_mark = char == '#' and at + 1 < chars.size and has_words
     expect is_mark or char is '\r' | '\n' or is_space(char)
   }
 

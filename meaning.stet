@@ -81,8 +81,22 @@ pub spec fn column_after_spacing(text: [u8], offset: Int, column: Int) -> Int? {
   :char(char) = first_symbol(text).0 else return none
   if char is '\r' | '\n' { return 1 }
   if char == '\u{feff}' and offset == 0 { return column }
-  is_heading_mark = char == '#' and column == 1 and space_comes_first(text[1..])
+  is_heading_mark =
+    char == '#' and column == 1 and space_comes_first(text[1..]) and line_has_words(text[1..])
   if is_heading_mark or space_comes_first(text) { column + 1 } else { none }
+}
+
+// Something other than a space comes before the first line end of `text`.
+pub spec fn line_has_words(text: [u8]) -> Bool {
+  decreases text.size
+
+  if text.size == 0 { return false }
+  (symbol, size) = first_symbol(text)
+  if space_comes_first(text) {
+    line_has_words(text[size..])
+  } else {
+    symbol is not :char('\r' | '\n')
+  }
 }
 
 spec fn space_comes_first(text: [u8]) -> Bool {

@@ -116,7 +116,8 @@ fn read_blocks(text: [u8]) -> List<Block> {
   var blocks = List<Block>(), is_in_paragraph = false
   var gap = Source { from: 0, to: 0, line: 1, column: 1 }
   for line in read_lines(text) {
-    is_heading = line.get(0)?.char == '#' and line.get(1) is some(second) and is_space(second)
+    is_marked = line.get(0)?.char == '#' and line.get(1) is some(second) and is_space(second)
+    is_heading = is_marked and not line[1..].all(is_space)
     var words = List<Word>()
     for letters in line[Int(is_heading)..].split_where(is_space) {
       last = letters.last()?.source else continue
