@@ -1,7 +1,7 @@
 # Notes
 
 ## Open questions about the spec
-- **How are headings and paragraphs marked?** The spec doesn't say. They're marked in the text itself, by `# ` and by blank lines, so that a piece is just bytes and a traced position is a position in the transcriber's own file. So if a paragraph happens to wrap just before "# 5", that line becomes a heading and loses its `#`, and a scene break typed as "# " embosses nothing. Neither gives a warning. The alternative is to need a blank line before a heading, and words in it.
+- **How are headings and paragraphs marked?** The spec doesn't say. They're marked in the text itself, by `# ` and by blank lines, so that a piece is just bytes and a traced position is a position in the transcriber's own file. So if a paragraph happens to wrap just before "# 5", that line becomes a heading and loses its `#`, with no warning. The alternative is to need a blank line before a heading.
 - **May a page be reprinted after the table was edited?** No. It might no longer match, so it's refused, and she runs the text from its start.
 - **Which pages count as reprinted?** Each one that the firmware has a bookmark for. The library keeps no old pages, so it asks before every page of a reprint, and has to take the firmware's word that a page was never made. If the embosser's file loses its last bookmarks, those pages are embossed unchecked, with no warning.
 - **May a contraction take a letter whose accent is a separate character?** It does. "thé" typed that way gets the contraction for "the" and then the accent, which is counted as unknown unless the table defines it. The alternative is to combine accents with their letters first.
@@ -10,7 +10,7 @@
 ## Rules that must always hold
 1. A contraction is used only in a part of a word where my table allows it.
 2. The longest allowed contraction wins, and I get the same pages however the text was cut into pieces.
-3. Nothing I wrote disappears. Only spacing and heading marks may go without dots, and a character that the table doesn't know is shown on the page and counted.
+3. Nothing I wrote disappears. Spacing goes without dots, and a `#` does only when it marks a heading that has words. A character that the table doesn't know is shown on the page and counted.
 4. A reprinted page matches the original cell for cell, or I'm told that it can't be reprinted.
 5. Every cell can tell me the source characters and the rule that it came from.
 6. Nothing runs off the paper, and the pages are numbered in order.
@@ -21,7 +21,7 @@
 - A paragraph's first word is divided if it doesn't fit after the indent.
 - A number that's divided doesn't get a second number sign, since the continuation sign says that it goes on.
 - In the text and in the table, a line ends with LF, CR LF or CR. A no-break space, or any other Unicode space, is an ordinary space, and can't have a rule. A byte order mark at the start is spacing.
-- A tab, or a space of any kind, may follow a heading's `#`. A heading with no words embosses nothing, and a text with no characters has no pages.
+- A tab, or a space of any kind, may follow a heading's `#`. A text with no characters has no pages.
 - Any other `#` is a character, including one after leading spaces and those of `##`.
 - Accents that are separate characters, and bytes that aren't UTF-8, count as part of a word. A soft hyphen, or another invisible format character, counts as a joiner. All are shown as unknown unless the table defines them.
 - A form feed, or a byte order mark after the start, is a character like any other, so a `#` after it marks no heading.

@@ -25,7 +25,9 @@ test "each block begins a line, and its later lines keep its style" {
   expect lines.map(line => line.opens_block()) == [true, false, true, true]
 }
 
-test "spacing alone makes no line" { expect broken(each("", " \n\n", "# ")).is_empty() }
+test "spacing alone makes no line" { expect broken(each("", " \n\n")).is_empty() }
+
+test "a # alone makes a line" { expect broken("# ") == ["_#_"] }
 
 test "the narrowest line has room for the widest unit" {
   wide = "1-1-1-1-1-1-1-1-1-1-1-1-1-1-1"

@@ -22,7 +22,16 @@ const lookahead = 5
 
 type OpenGap { from: Place, opens: Style? = none }
 
-pub type Reader { unread: List<u8> = [], place: Place, style: Style, gap: OpenGap? }
+// `mark` is a # that began this line, and has had only spaces after it. Those can go on for any
+// length, so the # is held back, with the `gap` before it, until what ends them says what it is.
+pub type Reader {
+  unread: List<u8> = [],
+  place: Place,
+  style: Style,
+  gap: OpenGap?,
+  mark: Place? = none,
+}
+  claim if @mark is some(mark) { mark.offset < @place.offset and @place.column > 1 }
 
 // Starts at the beginning of the text, or where an earlier reader's token began.
 pub fn Reader.new(place: Place, style: Style) -> Reader {
@@ -35,12 +44,24 @@ pub fn Reader.wanted(self) -> Int { @place.offset + @unread.size }
 
 // The offset up to which tokens have been given out.
 spec fn Reader.covered(self) -> Int {
-  if @gap is some(gap) { gap.from.offset } else { @place.offset }
+  if @gap is some(gap) { gap.from.offset } else { (@mark else @place).offset }
 }
 
 // The symbols that are still to come, if `later` is the rest of the text.
 pub spec fn Reader.to_come(self, later: [u8]) -> [Symbol] {
-  meaning.symbols(@unread + later, @place.offset, @place.column, @gap is not none)
+  text = @unread + later
+  if @mark is none {
+    return meaning.symbols(text, @place.offset, @place.column, @gap is not none)
+  }
+
+  gap: [Symbol] = if @gap is none { [] } else { [:gap(:between_words)] }
+  rest = meaning.symbols(text, @place.offset, @place.column, true)
+  if meaning.line_has_words(text) { rest } else { gap + [:char('#')] + rest }
+}
+
+spec fn Reader.is_at_spacing(self, later: [u8]) -> Bool {
+  @unread.size > 0
+    and meaning.column_after_spacing(@unread + later, @place.offset, @place.column) is not none
 }
 
 pub fn Reader.push(edit self, byte: u8) {
@@ -72,18 +93,24 @@ pub fn Reader.next(edit self, is_last: Bool) -> Token? {
   claim if is_last and result is none { @to_come([]).size == 0 }
 
   while @unread.size >= lookahead or (is_last and @unread.size > 0) {
+    invariant @covered() == (old self).covered()
     invariant every later: LaterBytes {
       if not is_last or later.bytes.size == 0 {
         (old self).to_come(later.bytes) == @to_come(later.bytes)
       }
     }
 
-    if @skip_spacing() { continue }
-    if @gap is none { return @read_symbol() }
-    return @close_gap(if @gap?.opens is some(style) { :opens(style) } else { :between_words })
+    if @mark is some(mark) {
+      if @unread[0] is '\r' | '\n' { return @read_mark(mark) }
+      @look_past_mark(mark)
+    } else if not @skip_spacing() {
+      if @gap is none { return @read_symbol() }
+      return @close_gap(@gap_kind())
+    }
   }
 
-  if is_last { @close_gap(:ends_text) } else { none }
+  if not is_last { return none }
+  if @mark is some(mark) { @read_mark(mark) } else { @close_gap(:ends_text) }
 }
 
 pub spec fn plain_symbols(token: Token?) -> [Symbol] {
@@ -93,6 +120,13 @@ pub spec fn plain_symbols(token: Token?) -> [Symbol] {
 fn Reader.read_symbol(edit self) -> Token {
   require @unread.size > 0
   claim (result.symbol, result.to - result.from.offset) == meaning.first_symbol(old @unread)
+  claim every later: LaterBytes {
+    if (old @unread).size >= lookahead or later.bytes.size == 0 {
+      if @gap is none and @mark is none and not (old self).is_at_spacing(later.bytes) {
+        (old self).to_come(later.bytes) == [result.symbol] + @to_come(later.bytes)
+      }
+    }
+  }
 
   var symbol = Symbol.bad_byte(@unread[0]), size = 1
   if @unread.decode_char(0) is some((char, char_size)) { (symbol, size) = (:char(char), char_size) }
@@ -101,23 +135,70 @@ fn Reader.read_symbol(edit self) -> Token {
   Token { from, to: @place.offset, style: @style, symbol }
 }
 
+// Passes over a space after the mark. Anything else on its line makes it a heading's.
+fn Reader.look_past_mark(edit self, mark: Place) {
+  proved require @mark == mark and @unread.size > 0 and @unread[0] is not '\r' | '\n'
+  claim @wanted() == (old self).wanted() and @covered() == (old self).covered()
+  claim every later: LaterBytes {
+    if (old @unread).size >= lookahead or later.bytes.size == 0 {
+      (old self).to_come(later.bytes) == @to_come(later.bytes)
+    }
+  }
+
+  if spacing_at(@unread, @place) is some((:space, size)) {
+    @advance(size, @place.line, @place.column + 1)
+  } else {
+    @gap = OpenGap { from: @gap?.from else mark, opens: :heading }
+    @mark = none
+  }
+}
+
+// The mark's line has no words, so it's a character. The gap before it is given out first, and the
+// spaces after it begin another.
+fn Reader.read_mark(edit self, mark: Place) -> Token? {
+  proved require @mark == mark
+  claim @wanted() == (old self).wanted()
+  claim result is some(token)
+    and token.from.offset == (old self).covered()
+    and token.to == @covered()
+  claim every later: LaterBytes {
+    if not meaning.line_has_words(old @unread + later.bytes) {
+      (old self).to_come(later.bytes) == plain_symbols(result) + @to_come(later.bytes)
+    }
+  }
+
+  if @gap is not none { return @close_gap(@gap_kind()) }
+  after = Place { ..mark, offset: mark.offset + 1, column: mark.column + 1 }
+  @gap = OpenGap { from: after }
+  @mark = none
+  Token { from: mark, to: after.offset, style: @style, symbol: :char('#') }
+}
+
+// What the gap is, if a character follows it.
+fn Reader.gap_kind(self) -> Gap {
+  if @gap?.opens is some(style) { :opens(style) } else { :between_words }
+}
+
 fn Reader.close_gap(edit self, kind: Gap) -> Token? {
   gap = try @gap.take()
-  token = Token { from: gap.from, to: @place.offset, style: @style, symbol: :gap(kind) }
+  to = (@mark else @place).offset
+  token = Token { from: gap.from, to, style: @style, symbol: :gap(kind) }
   if kind is :opens(style) { @style = style }
   token
 }
 
-type Spacing = space | line_end | heading_mark | byte_order_mark
+type Spacing = space | line_end | mark | byte_order_mark
 
-// Adds the next character to the gap, or returns false if it isn't spacing.
+// Adds the next character to the gap, or holds it back as a mark. Returns false if it's neither.
 fn Reader.skip_spacing(edit self) -> Bool {
   require @unread.size > 0
-  claim result
-    == (meaning.column_after_spacing(old @unread, old @place.offset, old @place.column) is not none)
+  proved require @mark is none
+  claim @covered() == (old self).covered()
+  claim if not result { identical(self, old self) }
   claim every later: LaterBytes {
     if (old @unread).size >= lookahead or later.bytes.size == 0 {
       (old self).to_come(later.bytes) == @to_come(later.bytes)
+        and (@mark is not none or result == (old self).is_at_spacing(later.bytes))
     }
   }
 
@@ -126,9 +207,11 @@ fn Reader.skip_spacing(edit self) -> Bool {
   match spacing {
     :space => @advance(size, @place.line, @place.column + 1)
     :byte_order_mark => @advance(size, @place.line, @place.column)
-    :heading_mark => {
-      gap.opens = :heading
-      @advance(size, @place.line, @place.column + 1)
+    :mark => {
+      mark = @place
+      @advance(size, mark.line, mark.column + 1)
+      @mark = mark
+      return true
     }
     :line_end => {
       // A heading ends with its line, and a paragraph with a blank one.
@@ -148,7 +231,7 @@ fn spacing_at(bytes: [u8], place: Place) -> (Spacing, Size)? {
   match char {
     '\r' if bytes.get(1) == '\n' => (:line_end, 2)
     '\r' | '\n' => (:line_end, size)
-    '#' if place.column == 1 and begins_with_space(bytes[1..]) => (:heading_mark, size)
+    '#' if place.column == 1 and begins_with_space(bytes[1..]) => (:mark, size)
     '\u{feff}' if place.offset == 0 => (:byte_order_mark, size)
     else => if is_space(char) { (:space, size) } else { none }
   }
@@ -161,6 +244,8 @@ fn begins_with_space(bytes: [u8]) -> Bool {
 pub fn is_space(char: Char) -> Bool { char == '\t' or unicode.category(char) == :space_separator }
 
 fn Reader.advance(edit self, size: Size, line: Size, column: Size) {
+  proved require @mark is none or column > 1
+
   @unread.remove_range(0, size)
   @place = Place { offset: @place.offset + size, line, column }
 }

@@ -29,7 +29,13 @@ test "a blank line ends a paragraph, and one line end doesn't" {
 test "a heading is one line that begins with a mark" {
   expect outline("# a b\nc\n#\td\n# e") == "[heading]a_b[paragraph]c[heading]d[heading]e"
   expect outline("\u{feff}# a") == "[heading]a"
-  expect outline("a\n# \nb") == "[paragraph]a[paragraph]b"
+}
+
+test "a mark with no words on its line is a character" {
+  expect outline("a\n# \nb") == "[paragraph]a_#_b"
+  expect outline("# a\r#\u{3000}\t\r\r# b\n# ")
+    == "[heading]a[paragraph]#[heading]b[paragraph]#[end]"
+  expect outline("# #\n# \u{200b}") == "[heading]#[heading]\u{200b}"
 }
 
 test "a no-break space may follow a heading's mark" {

@@ -36,8 +36,9 @@ static void take_pages(braille_Job *job, Tally *tally) {
   }
 }
 
-// The text is `pattern` over and over, between two letters. It's all offered as one piece.
-static void run(const braille_Table *table, const char *name, const char *pattern) {
+// The text is `pattern` over and over, between two bytes. It's all offered as one piece.
+static void run(const braille_Table *table, const char *name, char first, const char *pattern,
+                char last) {
   static uint8_t text[TEXT_SIZE];
   static braille_JobOrProblem made;
   static braille_IntOrProblem fed;
@@ -45,7 +46,8 @@ static void run(const braille_Table *table, const char *name, const char *patter
   testing = name;
   size_t pattern_size = strlen(pattern);
   for (size_t at = 0; at < TEXT_SIZE; at++) text[at] = pattern[at % pattern_size];
-  text[0] = text[TEXT_SIZE - 1] = 'a';
+  text[0] = first;
+  text[TEXT_SIZE - 1] = last;
 
   Tally tally = {0};
   CALL(made = braille_Job_new(table, &(braille_Layout){.width = 40, .height = 25}));
@@ -72,11 +74,15 @@ int main(void) {
   CALL(table = braille_Table_parse((braille_Bytes){source, size}));
   expect(table.kind == braille_TableOrBadTable_ok, "it's accepted");
 
-  run(&table.ok, "a book", "# A Chapter\nThe keeper lit 12 lamps, and didn't sleep at the café.\n\n");
-  run(&table.ok, "one word", "a");
-  run(&table.ok, "one gap", " \n# \t");
-  run(&table.ok, "only headings", "\n# The Heading That Never Ends");
-  run(&table.ok, "bad bytes", "\xff\xe2\x82");
+  run(&table.ok, "a book", 'a',
+      "# A Chapter\nThe keeper lit 12 lamps, and didn't sleep at the café.\n\n", 'a');
+  run(&table.ok, "one word", 'a', "a", 'a');
+  run(&table.ok, "one gap", 'a', " \n \t", 'a');
+  run(&table.ok, "only scene breaks", 'a', " \n# \t", 'a');
+  run(&table.ok, "one scene break", '#', " ", ' ');
+  run(&table.ok, "one heading", '#', " ", 'a');
+  run(&table.ok, "only headings", 'a', "\n# The Heading That Never Ends", 'a');
+  run(&table.ok, "bad bytes", 'a', "\xff\xe2\x82", 'a');
 
   CALL(braille_drop_Table(&table.ok));
   expect(heap.blocks_in_use == 0, "everything was freed");
