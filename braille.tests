@@ -181,3 +181,17 @@ test "a # with only spaces after it doesn't end its paragraph" {
   expect dot_numbers(run(Job(practice(), usual), "One.\n# \t\nTwo.\n"))
     == ["_ _ 6 135 1345 15 256 _ 456 1456 _ 6 2345 2456 135 256"]
 }
+
+test "a contraction doesn't take a letter whose accent the table has as a sign" {
+  text = "sen\u{303}or"
+  expect dot_numbers(run(Job(practice_after("sign \u{303} 45-12456"), usual), text))
+    == ["_ _ 234 15 1345 45 12456 135 1235"]
+  expect dot_numbers(run(Job(practice_after("letter \u{303} 45-12456"), usual), text))
+    == ["_ _ 234 26 45 12456 135 1235"]
+}
+
+test "a shorter contraction is used where the longest would take a letter from its accent" {
+  pages = run(Job(practice(), usual), "the\u{301}", [each(1, 999)])
+  expect dot_numbers(pages) == ["_ _ 1456 15 4 123456 1245 124 24 4 123456"]
+  expect pages[0].unknown_count() == 1
+}
