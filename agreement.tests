@@ -45,6 +45,9 @@ table Scrap       | print: Str {
   accent          | "é"
   capital_accent  | "É"
   separate_accent | "\u{301}"
+  sign_accent     | "\u{302}"
+  joiner_accent   | "\u{303}"
+  letter_accent   | "\u{304}"
   unknown         | "ñ"
   emoji           | "😀"
   last_character  | "\u{10ffff}"
@@ -112,6 +115,7 @@ fn Case.stretch(self, line: Str) -> Text {
 
 fn Case.table(self) -> Text {
   var text = practice_bytes.utf8_lossy().lines().map(line => @stretch(line) + "\n").join("")
+  text.add("sign \u{302} 45-146\njoiner \u{303} 45-12456\nletter \u{304} 4-36\n")
   for (where_used, letters) in @rules {
     if where_used != :word or letters != :q {  // The practice table has that one.
       text.add(
@@ -255,6 +259,21 @@ test "how the text is cut makes no difference" (
   more: List<PieceSize>,
 ) {
   expect case.pages([Int(first)] + more.map(size => Int(size))) == case.pages()
+}
+
+// This reads the text itself, and needs no model.
+test "no contraction parts a letter from its accent, however the text is cut" (
+  case: Case,
+  size: PieceSize,
+) {
+  accent = each(Scrap.separate_accent, Scrap.sign_accent, Scrap.joiner_accent)
+  accented = Case { ..case, scraps: case.scraps.flat_map(scrap => [scrap, accent, scrap]) }
+  text = accented.text()
+  for mark in accented.pages([Int(size)]).flat_map(marks_of) {
+    if mark.cause == "contraction" and mark.source is some(source) {
+      expect not text[source.to..].starts_with(accent.print)
+    }
+  }
 }
 
 test "a reprint from any page matches" (case: Case, which: u8) {

@@ -1,3 +1,4 @@
+import unicode
 import ./fixtures { practice, practice_after, shown, units_of }
 
 // Puts brackets around the letters that were contracted.
@@ -49,6 +50,22 @@ test "a letter, mark or digit of any script is part of a word" {
 test "any other character that the table lacks ends a word" {
   outside = each("_", "‐", "[", "]", "«", "»", "@", "<", "€", "^", "😀", "½", "\u{c}", "\u{2028}")
   expect contracted("can{outside}can") == "[can]{outside}[can]"
+}
+
+test "no combining mark of any script follows a contraction, unless it's one of the table's letters" {
+  var marks = List<Char>()
+  for code in 0..0x110000 {
+    char = Char.of(u32(code)) else continue
+    if unicode.category(char) is :nonspacing_mark | :spacing_mark | :enclosing_mark {
+      marks.push(char)
+    }
+  }
+
+  kind = each("# unknown", "sign", "joiner", "letter")
+  table = practice_after(marks.map(mark => "{kind} {mark} 4").join("\n"))
+  longest = if kind == "letter" { "[the]" } else { "[th]e" }
+  expect marks.size > 2000
+  for mark in marks { expect contracted("the{mark}", table) == "{longest}{mark}" }
 }
 
 test "no contraction swallows a capital" {

@@ -112,6 +112,13 @@ pub spec fn starts_word(before: [Glyph]) -> Bool {
   last != :in_word and not is_joined
 }
 
+// A combining mark that isn't one of the table's letters.
+pub spec fn is_separate_accent(glyph: Glyph) -> Bool {
+  glyph.letter is none
+    and glyph.symbol is :char(char)
+    and unicode.category(char) is :nonspacing_mark | :spacing_mark | :enclosing_mark
+}
+
 // The index of the longest contraction that's allowed at the start of `text`.
 pub spec fn longest(contractions: [Contraction], text: [Glyph], is_start: Bool) -> Int? {
   contractions.find_where(

@@ -139,16 +139,23 @@ fn read_blocks(text: [u8]) -> List<Block> {
 
 fn is_alphanumeric(word: [Letter], at: Int) -> Bool {
   letter = word.get(at) else return false
-  letter.char is none | some('a'..='z' | 'A'..='Z' | '0'..='9' | 'é' | 'É' | 'ñ' | '\u{301}')
+  letter.char is none | some('a'..='z' | 'A'..='Z' | '0'..='9' | 'é' | 'É' | 'ñ')
+    or letter.char is some('\u{301}' | '\u{302}' | '\u{304}')
 }
 
 fn is_in_word(word: [Letter], at: Int) -> Bool {
   is_between = is_alphanumeric(word, at - 1) and is_alphanumeric(word, at + 1)
   is_alphanumeric(word, at)
-    or (word.get(at)?.char is some('\'' | '\u{ad}' | '\u{feff}') and is_between)
+    or (word.get(at)?.char is some('\'' | '\u{ad}' | '\u{feff}' | '\u{303}') and is_between)
 }
 
 fn is_digit(word: [Letter], at: Int) -> Bool { word.get(at)?.char is some('0'..='9') }
+
+fn is_accent(entries: [Entry], word: [Letter], at: Int) -> Bool {
+  word.get(at)?.char is some(char)
+    and char is '\u{300}'..='\u{36f}'
+    and marks_for(entries, "letter", "{char}").is_empty()
+}
 
 // The print from `from` up to `to`, with a small first letter.
 fn spelled(word: [Letter], from: Int, to: Int) -> Text {
@@ -166,6 +173,7 @@ fn translate(entries: [Entry], word: [Letter], at: Int) -> (List<Mark>, Int) {
     )
 
   for to in reverse at + 1..min(at + 12, word.size) + 1 {
+    if is_accent(entries, word, to) { continue }
     part = if is_in_word(word, at - 1) {
       if is_in_word(word, to) { "middle" } else { "end" }
     } else if is_in_word(word, to) {

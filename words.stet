@@ -80,6 +80,7 @@ pub spec fn is_allowed(contraction: Contraction, run: [Glyph], starts_word: Bool
 
   (every at in 0..size { run[at].letter == contraction.letters[at] })
     and (every at in 1..size { not run[at].is_capital })
+    and not (size < run.size and meaning.is_separate_accent(run[size]))
     and any part in contraction.parts {
       match part {
         :word => starts_word and ends_word
