@@ -4,7 +4,6 @@
 - **How are headings and paragraphs marked?** The spec doesn't say. They're marked in the text itself, by `# ` and by blank lines, so that a piece is just bytes and a traced position is a position in the transcriber's own file. So if a paragraph happens to wrap just before "# 5", that line becomes a heading and loses its `#`, with no warning. The alternative is to need a blank line before a heading.
 - **May a page be reprinted after the table was edited?** No. It might no longer match, so it's refused, and she runs the text from its start.
 - **Which pages count as reprinted?** Each one that the firmware has a bookmark for. The library keeps no old pages, so it asks before every page of a reprint, and has to take the firmware's word that a page was never made. If the embosser's file loses its last bookmarks, those pages are embossed unchecked, with no warning.
-- **May a contraction take a letter whose accent is a separate character?** It does. "thé" typed that way gets the contraction for "the" and then the accent, which is counted as unknown unless the table defines it. The alternative is to combine accents with their letters first.
 - **Should invisible characters decide where a word ends?** Each counts as a joiner. So two soft hyphens in "candle" end the word, and "can" gets its whole-word contraction, while a zero-width space between two words makes them one. They're counted as unknown unless the table defines them. The alternative is to look through soft hyphens, and to end a word at a zero-width space.
 
 ## Rules that must always hold
@@ -15,6 +14,7 @@
 5. Every cell can tell me the source characters and the rule that it came from.
 6. Nothing runs off the paper, and the pages are numbered in order.
 7. A whole book needs no more memory than a few pages.
+8. No contraction parts a letter from its accent, however the text is cut into pieces.
 
 ## Other rules that a user would notice
 - Headings at the foot of a page move to the next one with their text, unless the page has nothing else.
@@ -23,7 +23,7 @@
 - In the text and in the table, a line ends with LF, CR LF or CR. A no-break space, or any other Unicode space, is an ordinary space, and can't have a rule. A byte order mark at the start is spacing.
 - A tab, or a space of any kind, may follow a heading's `#`. A text with no characters has no pages.
 - Any other `#` is a character, including one after leading spaces and those of `##`.
-- Accents that are separate characters, and bytes that aren't UTF-8, count as part of a word. A soft hyphen, or another invisible format character, counts as a joiner. All are shown as unknown unless the table defines them.
+- Accents that are separate characters, and bytes that aren't UTF-8, count as part of a word, though an accent that the table lists as a `joiner` acts as one. A soft hyphen, or another invisible format character, counts as a joiner. All are shown as unknown unless the table defines them.
 - A form feed, or a byte order mark after the start, is a character like any other, so a `#` after it marks no heading.
 - A row has to have room for the table's widest rule and any page number, which is 18 cells with the practice table. A page has at least 2 rows, and neither side may exceed 1,000.
 - Any edit to the table, even to a comment, makes its bookmarks unusable.

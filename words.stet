@@ -53,6 +53,12 @@ fn unicode_role(char: Char) -> Role {
   }
 }
 
+// A combining mark belongs to the letter before it, unless the table makes it a letter of its own.
+fn Glyph.is_accent(self) -> Bool {
+  :char(char) = @symbol else return false
+  @letter is none and unicode.category(char) is :nonspacing_mark | :spacing_mark | :enclosing_mark
+}
+
 // Returns true if a word that reaches `run[at]` goes on there.
 pub fn word_goes_on(run: [Glyph], at: Size) -> Bool {
   next = run.get(at) else return false
@@ -101,6 +107,7 @@ fn fits(contraction: Contraction, run: [Glyph], starts_word: Bool) -> Bool {
     if run[at].letter != letter or (at > 0 and run[at].is_capital) { return false }
   }
 
+  if size < run.size and run[size].is_accent() { return false }
   contraction.parts.has(part_of_word(starts_word, word_goes_on(run, size)))
 }
 
