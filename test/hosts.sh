@@ -77,6 +77,27 @@ emboss -k "$work/bookmarks" -t 3 practice.table "$work/changed" > "$work/trace"
 refused -k "$work/bookmarks" -r 3 practice.table "$work/changed" > "$work/pages"
 test ! -s "$work/pages"
 
+echo "A reprint says when its bookmarks have run out, and keeps the new ones"
+unchecked() { echo "page $1: no bookmark, so this page and those after it are new and unchecked"; }
+not_warned() { ! grep -q unchecked "$work/log"; }
+emboss practice.table "$work/changed" | sed -n '10,$p' > "$work/expected"
+head -c $((2 * bookmark_size)) "$work/bookmarks" > "$work/cut"
+emboss -k "$work/cut" -r 2 practice.table "$work/changed" > "$work/pages"
+cmp "$work/expected" "$work/pages"
+logged "$(unchecked 3)"
+emboss -k "$work/cut" -r 2 practice.table "$work/changed" > "$work/pages"
+cmp "$work/expected" "$work/pages"
+not_warned
+
+echo "It doesn't say so of pages that it checks, and nor does a first run"
+for options in "-r 2" "-r 2 -j 3"; do
+  emboss -k "$work/bookmarks" $options practice.table "$text" > "$work/pages"
+  sed -n '10,$p' hosts/c/reading.braille | cmp - "$work/pages"
+  not_warned
+done
+emboss -j 2 practice.table "$text" > "$work/pages"
+not_warned
+
 echo "Whichever byte of a bookmark is damaged, a reprint is right or is refused"
 sed -n '10,$p' hosts/c/reading.braille > "$work/original"
 wrong=0
