@@ -98,6 +98,47 @@ done
 emboss -j 2 practice.table "$text" > "$work/pages"
 not_warned
 
+echo "Each page of a reprint is the original, or comes after one warning that it's unchecked"
+cat "$text" "$text" > "$work/longer"
+head -n 7 "$text" > "$work/shorter"
+sed 's/keeper/miller/' "$text" > "$work/changed-early"
+untold=0
+for source in "$text" "$work/changed" "$work/changed-early" "$work/longer" "$work/shorter"; do
+  emboss practice.table "$source" > "$work/fresh"
+  for kept in 1 2 3; do
+    for first in $(seq "$kept"); do
+      for jam in 1 2 3 4 5 9; do
+        # Both streams go to one file, a line at a time, to show which came first.
+        head -c $((kept * bookmark_size)) "$work/bookmarks" > "$work/cut"
+        stdbuf -oL "$work/embosser" -k "$work/cut" -r "$first" -j "$jam" practice.table "$source" \
+          > "$work/both" 2>&1 || test $? = 1
+        grep -v -e jammed -e "doesn't know" -e "has changed" "$work/both" > "$work/seen" || true
+
+        # A page is 9 lines.
+        skipped=$((9 * (first - 1)))
+        last=$((first - 1 + $(grep -c "$(printf '\f')" "$work/seen" || true)))
+        {
+          head -n $((9 * (last < kept ? last : kept))) hosts/c/reading.braille
+          if test "$last" -gt "$kept"; then
+            unchecked $((kept + 1))
+            tail -n +$((9 * kept + 1)) "$work/fresh"
+          fi
+        } | tail -n +$((skipped + 1)) > "$work/expected"
+        if ! cmp -s "$work/expected" "$work/seen"; then
+          echo "wrong pages or warning, with $kept bookmarks: -r $first -j $jam ${source##*/}"
+          untold=$((untold + 1))
+        fi
+      done
+
+      # Proofreading embosses nothing, so it has nothing to warn of.
+      head -c $((kept * bookmark_size)) "$work/bookmarks" > "$work/cut"
+      emboss -k "$work/cut" -r "$first" -t 3 practice.table "$source" > "$work/trace" || test $? = 1
+      not_warned
+    done
+  done
+done
+test "$untold" = 0
+
 echo "Whichever byte of a bookmark is damaged, a reprint is right or is refused"
 sed -n '10,$p' hosts/c/reading.braille > "$work/original"
 wrong=0
