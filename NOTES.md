@@ -3,14 +3,13 @@
 ## Open questions about the spec
 - **How are headings and paragraphs marked?** The spec doesn't say. They're marked in the text itself, by `# ` and by blank lines, so that a piece is just bytes and a traced position is a position in the transcriber's own file. So if a paragraph happens to wrap just before "# 5", that line becomes a heading and loses its `#`, with no warning. The alternative is to need a blank line before a heading.
 - **May a page be reprinted after the table was edited?** No. It might no longer match, so it's refused, and she runs the text from its start.
-- **Which pages count as reprinted?** Each one that the firmware has a bookmark for. The library keeps no old pages, so it asks before every page of a reprint, and has to take the firmware's word that a page was never made. If the embosser's file loses its last bookmarks, those pages are embossed unchecked, with no warning.
 - **Should invisible characters decide where a word ends?** Each counts as a joiner. So two soft hyphens in "candle" end the word, and "can" gets its whole-word contraction, while a zero-width space between two words makes them one. They're counted as unknown unless the table defines them. The alternative is to look through soft hyphens, and to end a word at a zero-width space.
 
 ## Rules that must always hold
 1. A contraction is used only in a part of a word where my table allows it.
 2. The longest allowed contraction wins, and I get the same pages however the text was cut into pieces.
 3. Nothing I wrote disappears. Spacing goes without dots, and a `#` does only when it marks a heading that has words. A character that the table doesn't know is shown on the page and counted.
-4. A reprinted page matches the original cell for cell, or I'm told that it can't be reprinted.
+4. In a reprint, each page matches its original cell for cell, or I'm told that it can't be reprinted, or I'm told before it's embossed that it wasn't checked.
 5. Every cell can tell me the source characters and the rule that it came from.
 6. Nothing runs off the paper, and the pages are numbered in order.
 7. A whole book needs no more memory than a few pages.
@@ -28,4 +27,5 @@
 - A row has to have room for the table's widest rule and any page number, which is 18 cells with the practice table. A page has at least 2 rows, and neither side may exceed 1,000.
 - Any edit to the table, even to a comment, makes its bookmarks unusable.
 - The embosser's file of bookmarks changes only when a page goes to the paper, and can't be the text or the table. A reprint uses the original's paper, whatever -w and -h say.
+- A reprint checks each page that has a bookmark. It embosses those after them as new, keeps their bookmarks and warns once, and a later reprint checks against those. The warning doesn't change the exit status. A reprint can't start at a page with no bookmark.
 - A table's rule can't have a blank cell. Two rules may have the same cells, and nothing warns of that.

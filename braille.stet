@@ -270,6 +270,9 @@ export fn Job.check_next(edit self, original: Bookmark) fails Problem {
 
 // Answers `bookmark_needed` if that page has never been made, as when the paper jammed on the one
 // before. It and the pages after it are then new, and have nothing to be checked against.
+//
+// A lost bookmark looks the same. So in a reprint that the transcriber asked for, tell her that
+// these pages are unchecked, before the first of them is embossed.
 export fn Job.carry_on(edit self) fails Problem {
   claim succeeds == (old @check is :asking(_))
   claim @check == if succeeds { :new_pages } else { old @check }

@@ -72,7 +72,7 @@ static void keep_bookmark(const braille_Bookmark *bookmark) {
   }
 }
 
-// Returns false if the page has never been made.
+// Returns false if the page has never been made, or the file has lost its record.
 static bool find_bookmark(int64_t page, braille_Bookmark *bookmark) {
   off_t size = fseeko(bookmarks, 0, SEEK_END) == 0 ? ftello(bookmarks) : -1;
   if (size < 0 || size % sizeof *bookmark != 0) die("the bookmarks are damaged");
@@ -94,9 +94,24 @@ static void check_stopped(braille_TryStatus status) {
 
 // ---- What the firmware does with a page ----
 
+// A job has asked for a bookmark that isn't in the file, so the pages from there on are new.
+static bool is_past_bookmarks;
+
+// A lost bookmark can't be told from a page that was never made, so a reprint says where its checks
+// end. That comes before the new bookmark is kept, since a later reprint will trust it.
+static void warn_if_unchecked(int64_t page) {
+  static bool has_warned;
+  if (!options.reprinted_page || !is_past_bookmarks || has_warned) return;
+  has_warned = true;
+  fprintf(stderr,
+          "page %" PRId64 ": no bookmark, so this page and those after it are new and unchecked\n",
+          page);
+}
+
 // Returns false if the paper jammed.
 static bool emboss(const braille_Page *page) {
   braille_Bookmark bookmark = braille_Page_bookmark(page);
+  warn_if_unchecked(bookmark.number);
   keep_bookmark(&bookmark);
   if (!feed_sheet(braille_Page_number(page))) return false;
 
@@ -151,6 +166,7 @@ static braille_PageOrNone next_page(braille_Job *job) {
     if (find_bookmark(next.failed.bookmark_needed, &original)) {
       check_stopped(braille_TRY(NULL, answered = braille_Job_check_next(job, &original)));
     } else {
+      is_past_bookmarks = true;
       answered = braille_Job_carry_on(job);
     }
     if (answered.kind == braille_NothingOrProblem_failed) refuse(&answered.failed);
