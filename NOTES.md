@@ -1,9 +1,7 @@
 # Notes
 
 ## Open questions about the spec
-- **How are headings and paragraphs marked?** The spec doesn't say. They're marked in the text itself, by `# ` and by blank lines, so that a piece is just bytes and a traced position is a position in the transcriber's own file. So if a paragraph happens to wrap just before "# 5", that line becomes a heading and loses its `#`, with no warning. The alternative is to need a blank line before a heading.
-- **May a page be reprinted after the table was edited?** No. It might no longer match, so it's refused, and she runs the text from its start.
-- **Should invisible characters decide where a word ends?** Each counts as a joiner. So two soft hyphens in "candle" end the word, and "can" gets its whole-word contraction, while a zero-width space between two words makes them one. They're counted as unknown unless the table defines them. The alternative is to look through soft hyphens, and to end a word at a zero-width space.
+None.
 
 ## Rules that must always hold
 1. A contraction is used only in a part of a word where my table allows it.
@@ -16,16 +14,18 @@
 8. No contraction parts a letter from its accent, however the text is cut into pieces.
 
 ## Other rules that a user would notice
+- Headings and paragraphs are marked in the text, and a heading needs no blank line before it. So a paragraph that wraps just before "# 5" makes a heading, with no warning.
 - Headings at the foot of a page move to the next one with their text, unless the page has nothing else.
 - A paragraph's first word is divided if it doesn't fit after the indent.
 - A number that's divided doesn't get a second number sign, since the continuation sign says that it goes on.
 - In the text and in the table, a line ends with LF, CR LF or CR. A no-break space, or any other Unicode space, is an ordinary space, and can't have a rule. A byte order mark at the start is spacing.
 - A tab, or a space of any kind, may follow a heading's `#`. A text with no characters has no pages.
 - Any other `#` is a character, including one after leading spaces and those of `##`.
-- Accents that are separate characters, and bytes that aren't UTF-8, count as part of a word, though an accent that the table lists as a `joiner` acts as one. A soft hyphen, or another invisible format character, counts as a joiner. All are shown as unknown unless the table defines them.
+- Accents that are separate characters, and bytes that aren't UTF-8, count as part of a word, though an accent that the table lists as a `joiner` acts as one. Those that the table doesn't define are shown by their numbers. A word that's too long for a row may be divided between a letter and such an accent.
+- Invisible format characters count as joiners, and are shown as unknown unless the table defines them. So two soft hyphens end a word, and a zero-width space between two words makes them one.
 - A form feed, or a byte order mark after the start, is a character like any other, so a `#` after it marks no heading.
 - A row has to have room for the table's widest rule and any page number, which is 18 cells with the practice table. A page has at least 2 rows, and neither side may exceed 1,000.
-- Any edit to the table, even to a comment, makes its bookmarks unusable.
+- No page is reprinted after the table was edited, even if only a comment was. The text has to be run from its start.
 - The embosser's file of bookmarks changes only when a page goes to the paper, and can't be the text or the table. A reprint uses the original's paper, whatever -w and -h say.
 - A reprint checks each page that has a bookmark. It embosses those after them as new, keeps their bookmarks and warns once, and a later reprint checks against those. The warning doesn't change the exit status. A reprint can't start at a page with no bookmark.
 - A table's rule can't have a blank cell. Two rules may have the same cells, and nothing warns of that.

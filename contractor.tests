@@ -41,6 +41,10 @@ test "a digit, or a letter that the table lacks, doesn't end a word" {
   expect contracted("can…") == "[can]…"
 }
 
+test "an invisible format character is a joiner" {
+  expect contracted("can\u{ad}\u{ad}dle can\u{200b}do") == "[can]\u{ad}\u{ad}dle can\u{200b}do"
+}
+
 test "a letter, mark or digit of any script is part of a word" {
   // A capital, titlecase and modifier letter, a spacing and an enclosing mark, and an Arabic digit.
   inside = each("Ç", "\u{1c5}", "\u{2b0}", "\u{903}", "\u{20dd}", "\u{663}")

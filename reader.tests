@@ -42,6 +42,11 @@ test "a no-break space may follow a heading's mark" {
   expect outline("a\n#\u{a0}b\nc") == "[paragraph]a[heading]b[paragraph]c"
 }
 
+test "a paragraph that wraps just before a mark makes a heading, unless a space comes first" {
+  expect outline("see\n# 5 here") == "[paragraph]see[heading]5_here"
+  expect outline("see\n # 5 here") == "[paragraph]see_#_5_here"
+}
+
 test "any other # is a character" {
   expect outline("#1 # a\n # b\n## c\n#") == "[paragraph]#1_#_a_#_b_##_c_#"
 }
