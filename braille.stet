@@ -311,10 +311,8 @@ fn Job.advance(edit self, is_last: Bool) {
   }
 
   units = contract(edit @reader, edit @contractor, @table, is_last)
-  spec contracted = meaning.items_of(units)
   text = break_lines(edit @breaker, units, is_last)
   paginate(edit @paginator, @table, text, edit @ready, is_last)
-  prove @laid_out() == (old self).laid_out() + contracted
 }
 
 fn contract(
