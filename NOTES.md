@@ -19,8 +19,8 @@ None.
 - A paragraph's first word is divided if it doesn't fit after the indent.
 - A number that's divided doesn't get a second number sign, since the continuation sign says that it goes on.
 - In the text and in the table, a line ends with LF, CR LF or CR. A no-break space, or any other Unicode space, is an ordinary space, and can't have a rule. A byte order mark at the start is spacing.
-- A tab, or a space of any kind, may follow a heading's `#`. A text with no characters has no pages.
-- Any other `#` is a character, including one after leading spaces and those of `##`.
+- A tab, or a space of any kind, may follow a heading's `#`, and then its words have to. A text with no characters has no pages.
+- Any other `#` is a character, including one that's alone on its line, one after leading spaces and those of `##`.
 - Accents that are separate characters, and bytes that aren't UTF-8, count as part of a word, though an accent that the table lists as a `joiner` acts as one. Those that the table doesn't define are shown by their numbers. A word that's too long for a row may be divided between a letter and such an accent.
 - Invisible format characters count as joiners, and are shown as unknown unless the table defines them. So two soft hyphens end a word, and a zero-width space between two words makes them one.
 - A form feed, or a byte order mark after the start, is a character like any other, so a `#` after it marks no heading.
