@@ -1,20 +1,27 @@
 # Notes
 
 ## Open questions about the spec
-None.
+- The lists ticket lets the narrowest paper grow by two cells, and also says that old bookmarks still work. Those clash only for a table with longer rules than the practice table's, on one of the two narrowest widths that it used to be allowed. That paper is now refused, in a reprint too and even if the text has no items, with the width that's needed. Should such a reprint be let through?
 
 ## Rules that must always hold
 1. A contraction is used only in a part of a word where my table allows it.
 2. The longest allowed contraction wins, and I get the same pages however the text was cut into pieces.
-3. Nothing I wrote disappears. Spacing goes without dots, and a `#` does only when it marks a heading that has words. A character that the table doesn't know is shown on the page and counted.
+3. Nothing I wrote disappears. Spacing goes without dots, a `#` does only when it marks a heading that has words, and a `|` only when it marks an item that has words. A character that the table doesn't know is shown on the page and counted.
 4. In a reprint, each page matches its original cell for cell, or I'm told that it can't be reprinted, or I'm told before it's embossed that it wasn't checked.
 5. Every cell can tell me the source characters and the rule that it came from.
 6. Nothing runs off the paper, and the pages are numbered in order.
-7. A whole book needs no more memory than a few pages.
+7. A whole book needs no more memory than a few pages, and nor does an endless item, group or list.
 8. No contraction parts a letter from its accent, however the text is cut into pieces.
+9. Each item starts a row of its own, at its margin, and every runover begins further in than any item starts, however the text is cut into pieces.
+10. A group is on one page whenever it fits on one, together with the headings just above it.
 
 ## Other rules that a user would notice
 - Headings and paragraphs are marked in the text, and a heading needs no blank line before it. So a paragraph that wraps just before "# 5" makes a heading, with no warning.
+- A line that begins with `|` or `||`, then a space or tab, and has words, opens an item or a sub-item. It needs no blank line before it, and goes on until a blank line, a heading or another item. Any other `|` is a character, and a line has one mark at most.
+- An item starts at the left edge, a sub-item after two blank cells, and each later row of either, a runover, after four. Those two are traced as an indent, and those four as a runover, with no source.
+- An item's word is divided only if it's too long for a runover and doesn't fit where it stands, or is the first word and doesn't fit the first row.
+- One blank row stands between a paragraph and an item, and between two items that have a blank line between them. There's none between a heading and an item, or at the top of a page.
+- A group is an item, or a sub-item that belongs to no earlier group, with the sub-items directly after it, up to any blank line. One that doesn't fit in the rows left starts on the next page, with the headings just above it, unless the page has nothing else.
 - Headings at the foot of a page move to the next one with their text, unless the page has nothing else.
 - A paragraph's first word is divided if it doesn't fit after the indent.
 - A number that's divided doesn't get a second number sign, since the continuation sign says that it goes on.
@@ -23,8 +30,8 @@ None.
 - Any other `#` is a character, including one that's alone on its line, one after leading spaces and those of `##`.
 - Accents that are separate characters, and bytes that aren't UTF-8, count as part of a word, though an accent that the table lists as a `joiner` acts as one. Those that the table doesn't define are shown by their numbers. A word that's too long for a row may be divided between a letter and such an accent.
 - Invisible format characters count as joiners, and are shown as unknown unless the table defines them. So two soft hyphens end a word, and a zero-width space between two words makes them one.
-- A form feed, or a byte order mark after the start, is a character like any other, so a `#` after it marks no heading.
-- A row has to have room for the table's widest rule and any page number, which is 18 cells with the practice table. A page has at least 2 rows, and neither side may exceed 1,000.
+- A form feed, or a byte order mark after the start, is a character like any other, so a `#` or `|` after it marks nothing.
+- A row has to have room for the table's widest rule in a runover, and for any page number, which is 18 cells with the practice table. A page has at least 2 rows, and neither side may exceed 1,000.
 - No page is reprinted after the table was edited, even if only a comment was. The text has to be run from its start.
 - The embosser's file of bookmarks changes only when a page goes to the paper, and can't be the text or the table. A reprint uses the original's paper, whatever -w and -h say.
 - A reprint checks each page that has a bookmark. It embosses those after them as new, keeps their bookmarks and warns once, and a later reprint checks against those. The warning doesn't change the exit status. A reprint can't start at a page with no bookmark.
