@@ -333,15 +333,17 @@ fn expect_read_back(text: [u8]) {
   expect print + spacing(text, print.size, text.size) == text
 }
 
-// Returns bytes that got no dots, which have to be spacing or the mark of a heading with words.
+// Returns bytes that got no dots, which have to be spacing or the mark of a line with words.
 fn spacing(text: [u8], from: Int, to: Int) -> [u8] {
   skipped = text[from..to].utf8_lossy()
   unmarked = skipped.trim_prefix(if from == 0 { "\u{feff}" } else { "" })
-  chars = unmarked.char_list()
-  for at, char in chars {
-    has_words = to < text.size and chars[at + 1..].all(is_space)
-    is_mark = char == '#' and at + 1 < chars.size and has_words
-    expect is_mark or char is '\r' | '\n' or is_space(char)
+  lines = unmarked.replace("\r", "\n").split('\n').list()
+  for index, line in lines {
+    begins_line = index > 0 or from == 0
+    has_words = index == lines.size - 1 and to < text.size
+    rest = line.strip_prefix("#") else line.strip_prefix("||") else line.trim_prefix("|")
+    expect rest.size == line.size or (begins_line and has_words and not rest.is_empty())
+    expect rest.char_list().all(is_space)
   }
 
   text[from..to]

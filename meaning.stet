@@ -19,7 +19,7 @@ pub spec fn glyphs_of(table: Table, text: [Symbol]) -> [Glyph] {
   text.map(symbol => words.classify(table, symbol))
 }
 
-// The bytes of a text, less its spacing and heading marks. It doesn't depend on any table.
+// The bytes of a text, less its spacing and marks. It doesn't depend on any table.
 pub spec fn without_spacing(text: [u8]) -> [u8] {
   symbols(text, 0, 1, true).flat_map(symbol => bytes_of(symbol))
 }
@@ -49,18 +49,18 @@ pub spec fn cells_of(rule: Rule, cause: Cause) -> [Cell] {
   rule.cells.map(dots => Cell { dots, cause, rule_line: rule.line })
 }
 
-// The characters and bad bytes of `text`, with a gap for each run of spacing and heading marks.
+// The characters and bad bytes of `text`, with a gap for each run of spacing and marks.
 // `text` begins at this offset and column, and `is_in_gap` says that spacing came just before it.
 pub spec fn symbols(text: [u8], offset: Int, column: Int, is_in_gap: Bool) -> [Symbol] {
   decreases text.size
 
   gap: [Symbol] = if is_in_gap { [:gap(:between_words)] } else { [] }
   if text.size == 0 { return gap }
-  (symbol, size) = first_symbol(text)
-  if column_after_spacing(text, offset, column) is some(next) {
-    return symbols(text[size..], offset + size, next, true)
+  if first_spacing(text, offset, column) is some((skipped, next_column)) {
+    return symbols(text[skipped..], offset + skipped, next_column, true)
   }
 
+  (symbol, size) = first_symbol(text)
   gap + [symbol] + symbols(text[size..], offset + size, column + 1, false)
 }
 
@@ -74,16 +74,22 @@ pub spec fn first_symbol(text: [u8]) -> (Symbol, Int) {
   (:char(char), size)
 }
 
-// Is none unless `text` begins with one of the few characters that may go without dots.
-pub spec fn column_after_spacing(text: [u8], offset: Int, column: Int) -> Int? {
+// Is none unless `text` begins with one of the few things that may go without dots. Then it's the
+// size of that, and the column after it.
+pub spec fn first_spacing(text: [u8], offset: Int, column: Int) -> (Int, Int)? {
   require text.size > 0
+  claim if result is some((skipped, _)) { 0 < skipped <= text.size }
 
-  :char(char) = first_symbol(text).0 else return none
-  if char is '\r' | '\n' { return 1 }
-  if char == '\u{feff}' and offset == 0 { return column }
-  is_heading_mark =
-    char == '#' and column == 1 and space_comes_first(text[1..]) and line_has_words(text[1..])
-  if is_heading_mark or space_comes_first(text) { column + 1 } else { none }
+  (symbol, size) = first_symbol(text)
+  :char(char) = symbol else return none
+  if char is '\r' | '\n' { return (size, 1) }
+  if char == '\u{feff}' and offset == 0 { return (size, column) }
+  if space_comes_first(text) { return (size, column + 1) }
+  if column != 1 or char is not '#' | '|' { return none }
+
+  mark_size = if char == '|' and text.get(1) == '|' { 2 } else { 1 }
+  rest = text[mark_size..]
+  if space_comes_first(rest) and line_has_words(rest) { (mark_size, 1 + mark_size) } else { none }
 }
 
 // Something other than a space comes before the first line end of `text`.

@@ -10,7 +10,7 @@ import ./rules { Dots, Table }
 pub data Layout { width: Int, height: Int }
 
 // The source bytes from `from.offset` up to `to`. `print` is those bytes, but is empty for spacing
-// and heading marks. It's borrowed from the page.
+// and marks. It's borrowed from the page.
 pub data Source { from: Place, to: Size, print: [u8] }
 
 // `source` is none for a cell that only the layout put there, such as the page's number.

@@ -12,7 +12,7 @@ pub fn emboss(table: Table, layout: Layout, text: [u8], sizes: [Size]) -> List<P
   // However the text is cut, the pages hold just its characters and contractions, in order.
   claim if succeeds { meaning.items_of(page.units_in(result)) == expected }
 
-  // Nothing but spacing and heading marks is missing, and nothing is doubled or moved.
+  // Nothing but spacing and marks is missing, and nothing is doubled or moved.
   claim if succeeds {
     meaning.print_in(meaning.items_of(page.units_in(result))) == meaning.without_spacing(text)
   }

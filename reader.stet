@@ -1,4 +1,4 @@
-// Turns bytes into characters and the gaps between them, and finds the headings and paragraphs.
+// Turns bytes into characters and the gaps between them, and finds where each block begins.
 
 import unicode
 import ./meaning { LaterBytes }
@@ -7,9 +7,10 @@ import ./meaning { LaterBytes }
 // column is a character.
 pub data Place { offset: Size = 0, line: Size = 1, column: Size = 1 }
 
-pub type Style = paragraph | heading
+// Bookmarks that C has stored hold these by their numbers, so a new case goes last.
+pub type Style = paragraph | heading | item | sub_item
 
-// A whole run of spacing and heading marks, however long it is.
+// A whole run of spacing and marks, however long it is.
 pub type Gap = between_words | opens(Style) | ends_text
 
 pub type Symbol = char(Char) | bad_byte(u8) | gap(Gap)
@@ -17,21 +18,32 @@ pub type Symbol = char(Char) | bad_byte(u8) | gap(Gap)
 // `to` is the offset after the token, and `style` is that of the block that was open before it.
 pub data Token { from: Place, to: Size, style: Style, symbol: Symbol }
 
-// Enough for any UTF-8 character, even after a # or a carriage return.
-const lookahead = 5
+// Enough for any UTF-8 character, even after a mark or a carriage return.
+const lookahead = 6
+
+// What can begin a line to open a block. Each is `size` of one ASCII character.
+table MarkKind | char: Char | size: Size | opens: Style {
+  hash         | '#'        | 1          | :heading
+  bar          | '|'        | 1          | :item
+  two_bars     | '|'        | 2          | :sub_item
+}
+
+type Mark { from: Place, kind: MarkKind }
 
 type OpenGap { from: Place, opens: Style? = none }
 
-// `mark` is a # that began this line, and has had only spaces after it. Those can go on for any
-// length, so the # is held back, with the `gap` before it, until what ends them says what it is.
+// `mark` began this line, and has had only spaces after it. Those can go on for any length, so it's
+// held back, with the `gap` before it, until what ends them says what it is.
 pub type Reader {
   unread: List<u8> = [],
   place: Place,
   style: Style,
   gap: OpenGap?,
-  mark: Place? = none,
+  mark: Mark? = none,
 }
-  claim if @mark is some(mark) { mark.offset < @place.offset and @place.column > 1 }
+  claim if @mark is some(mark) {
+    mark.from.offset + mark.kind.size <= @place.offset and @place.column > 1
+  }
 
 // Starts at the beginning of the text, or where an earlier reader's token began.
 pub fn Reader.new(place: Place, style: Style) -> Reader {
@@ -44,24 +56,27 @@ pub fn Reader.wanted(self) -> Int { @place.offset + @unread.size }
 
 // The offset up to which tokens have been given out.
 spec fn Reader.covered(self) -> Int {
-  if @gap is some(gap) { gap.from.offset } else { (@mark else @place).offset }
+  if @gap is some(gap) { gap.from.offset } else { (@mark?.from else @place).offset }
 }
 
 // The symbols that are still to come, if `later` is the rest of the text.
 pub spec fn Reader.to_come(self, later: [u8]) -> [Symbol] {
   text = @unread + later
-  if @mark is none {
-    return meaning.symbols(text, @place.offset, @place.column, @gap is not none)
+  mark = @mark else return meaning.symbols(text, @place.offset, @place.column, @gap is not none)
+  gap: [Symbol] = if @gap is none { [] } else { [:gap(:between_words)] }
+  chars: [Symbol] = match mark.kind {
+    :hash => [:char('#')]
+    :bar => [:char('|')]
+    :two_bars => [:char('|'), :char('|')]
   }
 
-  gap: [Symbol] = if @gap is none { [] } else { [:gap(:between_words)] }
   rest = meaning.symbols(text, @place.offset, @place.column, true)
-  if meaning.line_has_words(text) { rest } else { gap + [:char('#')] + rest }
+  if meaning.line_has_words(text) { rest } else { gap + chars + rest }
 }
 
 spec fn Reader.is_at_spacing(self, later: [u8]) -> Bool {
   @unread.size > 0
-    and meaning.column_after_spacing(@unread + later, @place.offset, @place.column) is not none
+    and meaning.first_spacing(@unread + later, @place.offset, @place.column) is not none
 }
 
 pub fn Reader.push(edit self, byte: u8) {
@@ -135,8 +150,8 @@ fn Reader.read_symbol(edit self) -> Token {
   Token { from, to: @place.offset, style: @style, symbol }
 }
 
-// Passes over a space after the mark. Anything else on its line makes it a heading's.
-fn Reader.look_past_mark(edit self, mark: Place) {
+// Passes over a space after the mark. Anything else on its line makes it open a block.
+fn Reader.look_past_mark(edit self, mark: Mark) {
   proved require @mark == mark and @unread.size > 0 and @unread[0] is not '\r' | '\n'
   claim @wanted() == (old self).wanted() and @covered() == (old self).covered()
   claim every later: LaterBytes {
@@ -148,14 +163,14 @@ fn Reader.look_past_mark(edit self, mark: Place) {
   if spacing_at(@unread, @place) is some((:space, size)) {
     @advance(size, @place.line, @place.column + 1)
   } else {
-    @gap = OpenGap { from: @gap?.from else mark, opens: :heading }
+    @gap = OpenGap { from: @gap?.from else mark.from, opens: mark.kind.opens }
     @mark = none
   }
 }
 
-// The mark's line has no words, so it's a character. The gap before it is given out first, and the
-// spaces after it begin another.
-fn Reader.read_mark(edit self, mark: Place) -> Token? {
+// The mark's line has no words, so it's given out a character at a time. The gap before it comes
+// first, and the spaces after it begin another.
+fn Reader.read_mark(edit self, mark: Mark) -> Token? {
   proved require @mark == mark
   claim @wanted() == (old self).wanted()
   claim result is some(token)
@@ -168,10 +183,15 @@ fn Reader.read_mark(edit self, mark: Place) -> Token? {
   }
 
   if @gap is not none { return @close_gap(@gap_kind()) }
-  after = Place { ..mark, offset: mark.offset + 1, column: mark.column + 1 }
-  @gap = OpenGap { from: after }
-  @mark = none
-  Token { from: mark, to: after.offset, style: @style, symbol: :char('#') }
+  after = Place { ..mark.from, offset: mark.from.offset + 1, column: mark.from.column + 1 }
+  if mark.kind == :two_bars {
+    @mark = Mark { from: after, kind: :bar }
+  } else {
+    @gap = OpenGap { from: after }
+    @mark = none
+  }
+
+  Token { from: mark.from, to: after.offset, style: @style, symbol: :char(mark.kind.char) }
 }
 
 // What the gap is, if a character follows it.
@@ -181,13 +201,13 @@ fn Reader.gap_kind(self) -> Gap {
 
 fn Reader.close_gap(edit self, kind: Gap) -> Token? {
   gap = try @gap.take()
-  to = (@mark else @place).offset
+  to = (@mark?.from else @place).offset
   token = Token { from: gap.from, to, style: @style, symbol: :gap(kind) }
   if kind is :opens(style) { @style = style }
   token
 }
 
-type Spacing = space | line_end | mark | byte_order_mark
+type Spacing = space | line_end | mark(MarkKind) | byte_order_mark
 
 // Adds the next character to the gap, or holds it back as a mark. Returns false if it's neither.
 fn Reader.skip_spacing(edit self) -> Bool {
@@ -207,14 +227,14 @@ fn Reader.skip_spacing(edit self) -> Bool {
   match spacing {
     :space => @advance(size, @place.line, @place.column + 1)
     :byte_order_mark => @advance(size, @place.line, @place.column)
-    :mark => {
-      mark = @place
-      @advance(size, mark.line, mark.column + 1)
-      @mark = mark
+    :mark(kind) => {
+      from = @place
+      @advance(size, from.line, from.column + size)
+      @mark = Mark { from, kind }
       return true
     }
     :line_end => {
-      // A heading ends with its line, and a paragraph with a blank one.
+      // A heading ends with its line, and any other block with a blank one.
       is_blank_line = @place.line > gap.from.line
       if is_blank_line or @style == :heading or gap.opens is not none { gap.opens = :paragraph }
       @advance(size, @place.line + 1, 1)
@@ -231,7 +251,17 @@ fn spacing_at(bytes: [u8], place: Place) -> (Spacing, Size)? {
   match char {
     '\r' if bytes.get(1) == '\n' => (:line_end, 2)
     '\r' | '\n' => (:line_end, size)
-    '#' if place.column == 1 and begins_with_space(bytes[1..]) => (:mark, size)
+    '#' | '|' if place.column == 1 => {
+      kind: MarkKind = if char == '#' {
+        :hash
+      } else if bytes.get(1) == '|' {
+        :two_bars
+      } else {
+        :bar
+      }
+
+      if begins_with_space(bytes[kind.size..]) { (:mark(kind), kind.size) } else { none }
+    }
     '\u{feff}' if place.offset == 0 => (:byte_order_mark, size)
     else => if is_space(char) { (:space, size) } else { none }
   }

@@ -51,6 +51,33 @@ test "any other # is a character" {
   expect outline("#1 # a\n # b\n## c\n#") == "[paragraph]#1_#_a_#_b_##_c_#"
 }
 
+test "an item goes on over unmarked lines, until a blank line, a heading or another item" {
+  end = each("\n", "\r\n", "\r")
+  expect outline("a{end}| b{end}c{end}|| d{end} e{end}{end}f")
+    == "[paragraph]a[item]b_c[sub_item]d_e[paragraph]f"
+  expect outline("\u{feff}| a{end}# b{end}|| c") == "[item]a[heading]b[sub_item]c"
+}
+
+test "any kind of space may follow an item's mark" {
+  space = each("\t", "\u{a0}", "\u{3000}")
+  expect outline("|{space}a\n||{space}b") == "[item]a[sub_item]b"
+}
+
+test "a paragraph that wraps just before a | makes an item, unless a space comes first" {
+  expect outline("either\n| or") == "[paragraph]either[item]or"
+  expect outline("either\n | or") == "[paragraph]either_|_or"
+}
+
+test "any other | is a character" {
+  expect outline("|a | b\n||c\n||| d\n|# e\n#| f\n|\n||")
+    == "[paragraph]|a_|_b_||c_|||_d_|#_e_#|_f_|_||"
+  expect outline("| a\n|  \n||\t\n\n|| ") == "[item]a_|_||[paragraph]||[end]"
+}
+
+test "a line has one mark at most" {
+  expect outline("| # a\n# | b\n|| |") == "[item]#_a[heading]|_b[sub_item]|"
+}
+
 test "a no-break space is a space, but other invisible characters are kept" {
   expect outline("a\u{a0}b\u{feff}\u{c}") == "[paragraph]a_b\u{feff}\u{c}"
 }
@@ -62,6 +89,12 @@ test "bytes that aren't UTF-8 come out one at a time" {
 
 test "a place counts bytes, lines and characters" {
   expect read_all("\u{feff}é\r\n\né€x").last()?.from == Place { offset: 13, line: 3, column: 3 }
+}
+
+test "a place counts a mark's characters, whether or not it opens an item" {
+  expect read_all("|| a").last()?.from == Place { offset: 3, line: 1, column: 4 }
+  expect read_all("|| ").map(token => (token.from.column, token.to))
+    == [(1, 0), (1, 1), (2, 2), (3, 3)]
 }
 
 test "the tokens cover every byte once" (bytes: List<u8>) {
