@@ -53,6 +53,7 @@ table Scrap       | print: Str {
   last_character  | "\u{10ffff}"
   byte_order_mark | "\u{feff}"
   hash            | "#"
+  bar             | "|"
   space           | " "
   tab             | "\t"
   no_break_space  | "\u{a0}"
@@ -64,6 +65,9 @@ table Scrap       | print: Str {
   heading         | "\n# "
   tab_heading     | "\r#\t"
   scene_break     | "\n#\n"
+  item            | "\n| "
+  sub_item        | "\n|| "
+  tab_sub_item    | "\r||\t"
   bad_byte        | ""
   cut_character   | ""
 }
@@ -199,13 +203,20 @@ test "spaces that can't be seen, at the ends of lines and of the text, change no
   expect run(job, padded).map(picture) == case.pages().map(picture)
 }
 
-test "a line that begins with # is read as the model reads it, whatever is around it" {
-  before: List<Scrap> =
-    each([], [:byte_order_mark], [:a, :cr], [:a, :blank_line], [:heading, :a, :cr])
+test "a line that begins with # or | is read as the model reads it, whatever is around it" {
+  before: List<Scrap> = each(
+    [],
+    [:byte_order_mark],
+    [:a, :cr],
+    [:a, :blank_line],
+    [:heading, :a, :cr],
+    [:item, :a, :cr],
+  )
+  mark: List<Scrap> = each([:hash], [:bar], [:bar, :bar])
   spaces: List<Scrap> = each([], [:space], [:tab, :em_space, :no_break_space, :space, :space])
   after: List<Scrap> =
-    each([], [:line_end], [:cr_lf], [:blank_line], [:hash], [:bad_byte], [:soft_hyphen])
-  case = Case { scraps: before + [:hash] + spaces + after, height: 2 }
+    each([], [:line_end], [:cr_lf], [:blank_line], [:hash], [:bar], [:bad_byte], [:soft_hyphen])
+  case = Case { scraps: before + mark + spaces + after, height: 2 }
   expect_model(case)
 
   pages = case.pages([1])
@@ -215,12 +226,13 @@ test "a line that begins with # is read as the model reads it, whatever is aroun
   }
 }
 
-test "a heading's mark may follow a byte order mark, but nothing else" {
-  scraps: List<Scrap> = [each(Scrap.all), :hash, :space, :a]
+test "a mark may follow a byte order mark, but nothing else" {
+  scraps: List<Scrap> = [each(Scrap.all), each(Scrap.hash, Scrap.bar), :space, :a]
   expect_model(Case { scraps })
 }
 
-// Each of the widest units, opening a paragraph and after a digit, in a word that goes on.
+// Each of the widest units, opening a paragraph or a sub-item and after a digit, in a word that
+// goes on.
 fn widest_units() -> List<Scrap> {
   wide: List<Scrap> = [
     :capital_a,
@@ -231,7 +243,16 @@ fn widest_units() -> List<Scrap> {
     :last_character,
     :bad_byte,
   ]
-  wide.flat_map(scrap => [scrap, :digit, scrap, :digit, scrap, scrap, :blank_line])
+  openings: List<Scrap> = [:blank_line, :sub_item]
+  openings.flat_map(opening => wide.flat_map(scrap => [
+    opening,
+    scrap,
+    :digit,
+    scrap,
+    :digit,
+    scrap,
+    scrap,
+  ]))
 }
 
 test "the narrowest row that's allowed has room for any two long rules" {
@@ -246,11 +267,11 @@ test "the narrowest row that's allowed has room when every rule is long" (length
 }
 
 test "a long rule widens the narrowest row by just the room that it may need" {
-  // An indent, a letter sign, a capital or number sign, the widest rule and a continuation sign.
-  // With a long number sign, the page's number needs more than that.
+  // A runover, a letter sign, a capital or number sign, the widest rule and a continuation sign.
+  // With a long number sign, the page's number needs as much.
   widths =
     Stretched.all.map(rule => Case { lengths: Map.of_pairs([(rule, 30)]), scraps: [] }.width())
-  expect widths == [45, 47, 45, 45, 72, 68, 35, 35, 35, 35]
+  expect widths == [47, 47, 47, 47, 74, 70, 37, 37, 37, 37]
 }
 
 test "how the text is cut makes no difference" (

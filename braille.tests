@@ -149,14 +149,7 @@ const usual = Layout { width: 32, height: 25 }
 // The rows of a text that fills one page, as dot numbers, with _ for a blank cell.
 fn dot_numbers(pages: [Page]) -> List<Text> {
   [made] = pages else panic("the text should fill one page")
-  var rows = List<Text>()
-  for row in 0..usual.height - 1 {
-    cells = made.row(row) else panic("a page has all its rows")
-    last = cells.find_last_where(dots => dots != 0) else continue
-    rows.push(cells[..last + 1].map(dots => numbers_of(dots)).join(" "))
-  }
-
-  rows
+  rows_of(made).filter(row => row != "")
 }
 
 fn numbers_of(dots: u8) -> Text {
@@ -194,4 +187,55 @@ test "a shorter contraction is used where the longest would take a letter from i
   pages = run(Job(practice(), usual), "the\u{301}", [each(1, 999)])
   expect dot_numbers(pages) == ["_ _ 1456 15 4 123456 1245 124 24 4 123456"]
   expect pages[0].unknown_count() == 1
+}
+
+// Each page's rows above its number, as dot numbers, on the narrowest paper. The blank rows at the
+// foot are left out.
+fn sheets(text: Str, height: Int = 12) -> List<List<Text>> {
+  run(Job(practice(), Layout { width: 18, height }), text).map(rows_of)
+}
+
+fn rows_of(made: Page) -> List<Text> {
+  var rows = List.filled_by(made.bookmark().layout.height - 1, row => {
+    cells = made.row(row) else panic("a page has all its rows")
+    last = cells.find_last_where(dots => dots != 0) else return ""
+    cells[..last + 1].map(dots => numbers_of(dots)).join(" ")
+  })
+
+  while rows.last() == "" { _ = rows.pop() }
+  rows
+}
+
+test "a question and its choices start at their margins, and their runovers further in" {
+  text = "| 1. Who kept the light at\nnight?\n|| a. Tom\n|| b. a friend of the old keeper\n"
+  expect sheets(text) == [
+    [
+      "3456 1 256 _ 6 156 135 _ 13 15 1234 2345 _ 2346",
+      "_ _ _ _ 123 24 1245 125 2345 _ 1 2345",
+      "_ _ _ _ 1345 24 1245 125 2345 236",
+      "_ _ 1 256 _ 6 2345 135 134",
+      "_ _ 56 12 256 _ 1 _ 124 1235 _ 12356 _ 2346 _ 135 123 145",
+      "_ _ _ _ 13 15 15 1234 12456",
+    ],
+  ]
+
+  made = run(Job(practice(), Layout { width: 18, height: 12 }), text)[0]
+  source = try made.trace(0, 0)?.source
+  expect source.from == Place { offset: 2, line: 1, column: 3 } and source.print == "1"
+  expect made.trace(1, each(0..4))?.cell.cause == :runover
+}
+
+test "a long word fills an item's first row, but is divided in a runover" {
+  expect sheets("| " + "z".repeat(18)) == [["1356{" 1356".repeat(17)}"]]
+  expect sheets("| 1. " + "z".repeat(16))
+    == [["3456 1 256", "_ _ _ _{" 1356".repeat(13)} 5", "_ _ _ _ 1356 1356 1356"]]
+}
+
+test "a | that marks no item is embossed, or counted if the table lacks it" {
+  text = "a\n| \n||\t\n|a\n | a\n||| a\n"
+  (table, wide) = (practice_after("sign | 456"), Layout { width: 40, height: 12 })
+  expect run(Job(table, wide), text).map(rows_of)
+    == [["_ _ 1 _ 456 _ 456 456 _ 456 1 _ 456 _ 1 _ 456 456 456 _ 1"]]
+  expect run(Job(table, wide), "| # a\n").map(rows_of) == [["456 1456 _ 1"]]
+  expect run(Job(practice(), wide), text).map(made => made.unknown_count()) == [8]
 }

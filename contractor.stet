@@ -9,7 +9,7 @@ import ./words { Glyph }
 const character_code_digits = 7
 const byte_code_digits = 3
 
-// Why a cell is on the page.
+// Why a cell is on the page. C knows these by their numbers, so a new case goes last.
 pub type Cause =
   | letter
   | digit
@@ -26,6 +26,7 @@ pub type Cause =
   | centering
   | page_number
   | blank
+  | runover
 
 // `rule_line` is the line of the table that gave the dots, or 0 for a blank cell.
 pub data Cell { dots: Dots = 0, cause: Cause, rule_line: Size = 0 }

@@ -5,7 +5,17 @@ import ./meaning
 import ./reader { Style }
 import ./rules { Table }
 
-const paragraph_indent = 2
+// The blank cells before a block's first row, and before each later one. A heading is centered
+// afterward.
+table margins(style: Style) -> (Size, Size) {
+  :paragraph => (2, 0)
+  :heading   => (0, 0)
+  :item      => (0, runover_indent)
+  :sub_item  => (2, runover_indent)
+}
+
+// No row is indented further.
+const runover_indent = 4
 
 // The gap that a line was broken at begins the next line, where it gets no cell.
 // `is_divided` says that the last word goes on in the next line.
@@ -20,7 +30,8 @@ pub fn Line.style(self) -> Style {
 }
 
 pub fn indent(units: [Unit]) -> Size {
-  if units.first()?.gap is some(:opens(:paragraph)) { paragraph_indent } else { 0 }
+  first = units.first() else return 0
+  if first.gap is some(:opens(style)) { margins(style).0 } else { margins(first.start.style).1 }
 }
 
 // The position of the first unit whose cells are embossed, if these begin a line.
@@ -31,13 +42,8 @@ pub fn first_shown(units: [Unit]) -> Size {
 // How many cells these take, if they begin a line.
 pub spec fn cells_needed(units: [Unit]) -> Int {
   first = units.first() else return 0
-  lead = match first.gap {
-    none => first.cells.size
-    some(:opens(:paragraph)) => paragraph_indent
-    some(_) => 0
-  }
-
-  lead + units[1..].sum(unit => unit.cells.size)
+  lead = if first.gap is none { first.cells.size } else { 0 }
+  indent(units[..1]) + lead + units[1..].sum(unit => unit.cells.size)
 }
 
 pub fn width_of(units: [Unit]) -> Int {
@@ -46,9 +52,9 @@ pub fn width_of(units: [Unit]) -> Int {
   indent(units) + units[first_shown(units)..].sum(unit => unit.cells.size)
 }
 
-// A line of this width has room for any one unit, with an indent and a continuation sign.
+// A line of this width has room for any one unit, with any indent and a continuation sign.
 pub fn narrowest(table: Table) -> Int {
-  paragraph_indent + contractor.widest_unit(table) + table.indicators.continuation.cells.size
+  runover_indent + contractor.widest_unit(table) + table.indicators.continuation.cells.size
 }
 
 pub type Breaker { width: Size, continuation_width: Size, units: List<Unit> = [] }
@@ -58,7 +64,7 @@ pub type Breaker { width: Size, continuation_width: Size, units: List<Unit> = []
 
 // The most cells that one unit may have.
 spec fn room(width: Int, continuation_width: Int) -> Int {
-  width - paragraph_indent - continuation_width
+  width - runover_indent - continuation_width
 }
 
 pub spec fn Breaker.suits(self, table: Table, width: Int) -> Bool {

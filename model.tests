@@ -15,8 +15,15 @@ type Letter { char: Char?, source: Source }
 // `gap` is the spacing before the word.
 type Word { gap: Source, letters: List<Letter> }
 
-type Block { is_heading: Bool, words: List<Word> }
-type Row { marks: List<Mark>, is_heading: Bool, is_first: Bool }
+table Kind  | mark: Str | indent: Int | runover: Int {
+  paragraph | ""        | 2           | 0
+  heading   | "#"       | 0           | 0
+  item      | "|"       | 0           | 4
+  sub_item  | "||"      | 2           | 4
+}
+
+type Block { kind: Kind, words: List<Word> }
+type Row { marks: List<Mark>, kind: Kind, is_first: Bool }
 
 // Returns each page's cells, row after row.
 pub fn pages(table: Str, text: [u8], width: Int, height: Int) -> List<List<Mark>> {
@@ -26,8 +33,8 @@ pub fn pages(table: Str, text: [u8], width: Int, height: Int) -> List<List<Mark>
   while not rows.is_empty() {
     var count = 1
     while count < rows.size and spaced(rows[..count + 1]).size < height { count += 1 }
-    if count < rows.size and rows[..count].any(row => not row.is_heading) {
-      while rows[count - 1].is_heading { count -= 1 }
+    if count < rows.size and rows[..count].any(row => row.kind != :heading) {
+      while rows[count - 1].kind == :heading { count -= 1 }
     }
 
     var sheet = spaced(rows[..count])
@@ -55,7 +62,7 @@ fn caused(marks: [Mark], cause: Str) -> List<Mark> { marks.map(mark => Mark { ..
 fn spaced(rows: [Row]) -> List<List<Mark>> {
   var sheet = List<List<Mark>>()
   for row in rows {
-    if row.is_heading and row.is_first and not sheet.is_empty() { sheet.push([]) }
+    if row.kind == :heading and row.is_first and not sheet.is_empty() { sheet.push([]) }
     sheet.push(row.marks)
   }
 
@@ -112,26 +119,33 @@ fn read_lines(text: [u8]) -> List<List<Letter>> {
 
 fn is_space(letter: Letter) -> Bool { letter.char is some(' ' | '\t' | '\u{a0}' | '\u{2003}') }
 
+// A mark is all that comes before a line's first space, and needs words after it.
+fn kind_of(line: [Letter]) -> Kind {
+  space = line.find_where(is_space) else return :paragraph
+  if line[space..].all(is_space) { return :paragraph }
+  first = line[..space].flat_map(letter => letter.source.print)
+  Kind.all.first_where(kind => kind.mark.bytes == first) else :paragraph
+}
+
 fn read_blocks(text: [u8]) -> List<Block> {
-  var blocks = List<Block>(), is_in_paragraph = false
+  var blocks = List<Block>(), is_open = false
   var gap = Source { from: 0, to: 0, line: 1, column: 1 }
   for line in read_lines(text) {
-    is_marked = line.get(0)?.char == '#' and line.get(1) is some(second) and is_space(second)
-    is_heading = is_marked and not line[1..].all(is_space)
+    kind = kind_of(line)
     var words = List<Word>()
-    for letters in line[Int(is_heading)..].split_where(is_space) {
+    for letters in line[kind.mark.size..].split_where(is_space) {
       last = letters.last()?.source else continue
       words.push(Word { gap: Source { ..gap, to: letters[0].source.from }, letters })
       gap = Source { from: last.to, to: last.to, line: last.line, column: last.column + 1 }
     }
 
-    if is_in_paragraph and not is_heading {
+    if is_open and kind == :paragraph {
       blocks[blocks.size - 1].words.extend(words)
     } else if not words.is_empty() {
-      blocks.push(Block { is_heading, words })
+      blocks.push(Block { kind, words })
     }
 
-    is_in_paragraph = not is_heading and not words.is_empty()
+    is_open = kind != :heading and not words.is_empty()
   }
 
   blocks
@@ -228,7 +242,8 @@ fn rows_of(entries: [Entry], block: Block, width: Int) -> List<Row> {
   continuation = marks_for(entries, "continuation_sign")
   opening = block.words[0].gap
   indent = Mark { cause: "indent", source: opening }
-  var lines = List<List<Mark>>(), line = List.filled(if block.is_heading { 0 } else { 2 }, indent)
+  runover = List.filled(block.kind.runover, Mark { cause: "runover" })
+  var lines = List<List<Mark>>(), line = List.filled(block.kind.indent, indent)
   for index, word in block.words {
     groups = groups_of(entries, word.letters)
     var left = groups.sum(group => group.size)
@@ -236,13 +251,13 @@ fn rows_of(entries: [Entry], block: Block, width: Int) -> List<Row> {
       if line.size + 1 + left <= width {
         line.push(Mark { cause: "space", source: word.gap })
       } else {
-        lines.push(replace(edit line, []))
+        lines.push(replace(edit line, runover))
       }
     }
 
     for group in groups {
       if line.size + left > width and line.size + group.size + continuation.size > width {
-        lines.push(replace(edit line, []) + continuation)
+        lines.push(replace(edit line, runover) + continuation)
       }
 
       line.extend(group)
@@ -253,8 +268,10 @@ fn rows_of(entries: [Entry], block: Block, width: Int) -> List<Row> {
   lines.push(line)
   List.filled_by(lines.size, index => {
     centering = Mark { cause: "centering", source: if index == 0 { opening } else { none } }
-    margin =
-      List.filled(if block.is_heading { (width - lines[index].size) / 2 } else { 0 }, centering)
-    Row { marks: margin + lines[index], is_heading: block.is_heading, is_first: index == 0 }
+    margin = List.filled(
+      if block.kind == :heading { (width - lines[index].size) / 2 } else { 0 },
+      centering,
+    )
+    Row { marks: margin + lines[index], kind: block.kind, is_first: index == 0 }
   })
 }

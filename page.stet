@@ -85,7 +85,8 @@ fn text_row(table: Table, width: Int, take line: Line) -> Row {
     return Row { margin, margin_cause: :centering, units: line.units, tail }
   }
 
-  Row { margin: lines.indent(line.units), margin_cause: :indent, units: line.units, tail }
+  margin_cause: Cause = if line.opens_block() { :indent } else { :runover }
+  Row { margin: lines.indent(line.units), margin_cause, units: line.units, tail }
 }
 
 fn number_row(table: Table, width: Int, number: Size) -> Row {

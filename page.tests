@@ -41,6 +41,14 @@ test "each kind of cell is traced to its rule and its source" {
   expect story(page, 5, 17) == "page_number, digit 2 12"
 }
 
+test "a sub-item's indent is traced to its gap, and a runover's to nothing" {
+  page = page_of("| a\n|| {"z".repeat(17)} {"z".repeat(14)}")
+  expect story(page, 0, 0) == "letter, letter a 1, 1:3 2..3 'a'"
+  expect story(page, 1, each(0, 1)) == "indent, no rule, 1:4 3..7 ''"
+  expect story(page, 1, 2) == "letter, letter z 1356, 2:4 7..8 'z'"
+  expect story(page, each(2, 3), each(0..4)) == "runover, no rule"
+}
+
 test "there's nothing off the page" {
   page = page_of("a")
   expect page.trace(each(-1, 6), 0) is none

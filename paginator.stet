@@ -109,7 +109,6 @@ fn page_break(text: [Line]) -> Size {
   claim 0 < result < text.size
 
   fitting = text[..text.size - 1]
-  last_paragraph =
-    fitting.find_last_where(line => line.style() == :paragraph) else return fitting.size
-  last_paragraph + 1
+  last_text = fitting.find_last_where(line => line.style() != :heading) else return fitting.size
+  last_text + 1
 }
