@@ -68,6 +68,7 @@ table Scrap       | print: Str {
   item            | "\n| "
   sub_item        | "\n|| "
   tab_sub_item    | "\r||\t"
+  stanza          | "\n\n| "
   bad_byte        | ""
   cut_character   | ""
 }
@@ -224,6 +225,12 @@ test "a line that begins with # or | is read as the model reads it, whatever is 
     job = Job.reprint(Table.parse(case.table()), page.bookmark())
     expect run(job, case.text(), made: pages) == pages[index..]
   }
+}
+
+test "any two blocks are spaced as the model spaces them, whatever parts them" {
+  marks: List<List<Scrap>> = [[], [:hash, :space], [:bar, :space], [:bar, :bar, :tab]]
+  between: List<Scrap> = each([:cr_lf], [:space, :line_end], [:cr, :cr], [:blank_line, :line_end])
+  expect_model(Case { scraps: each(marks) + [:a] + between + each(marks) + [:z, :line_end] })
 }
 
 test "a mark may follow a byte order mark, but nothing else" {

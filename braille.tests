@@ -239,3 +239,21 @@ test "a | that marks no item is embossed, or counted if the table lacks it" {
   expect run(Job(table, wide), "| # a\n").map(rows_of) == [["456 1456 _ 1"]]
   expect run(Job(practice(), wide), text).map(made => made.unknown_count()) == [8]
 }
+
+test "a blank row parts items from paragraphs, and stanzas from each other" {
+  expect sheets("Read.\n| one\n| two\n\n\n| six\n\nStop.\n# End\n| ten\n") == [
+    [
+      "_ _ 6 1235 2 145 256",
+      "",
+      "135 1345 15",
+      "2345 2456 135",
+      "",
+      "234 24 1346",
+      "",
+      "_ _ 6 34 135 1234 256",
+      "",
+      "_ _ _ _ _ _ _ 6 26 145",
+      "2345 26",
+    ],
+  ]
+}

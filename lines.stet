@@ -23,10 +23,27 @@ pub data Line { units: List<Unit>, is_divided: Bool = false } where units.size >
 
 pub fn Line.opens_block(self) -> Bool { @units[0].gap is some(:opens(_)) }
 
-pub fn Line.opens_heading(self) -> Bool { @opens_block() and @style() == :heading }
-
 pub fn Line.style(self) -> Style {
   if @units[0].gap is some(:opens(style)) { style } else { @units[0].start.style }
+}
+
+// The block that this line opens has a blank line of the source above it. Its gap begins just after
+// the last character, so any source line between that one's and the next character's is blank.
+fn Line.follows_blank_line(self) -> Bool {
+  @units.get(1) is some(first) and first.start.place.line - @units[0].start.place.line > 1
+}
+
+// A blank row parts this line from the one above, if they're on the same page.
+pub fn Line.is_set_apart(self) -> Bool {
+  @opens_block() and has_blank_row(@units[0].start.style, @style(), @follows_blank_line())
+}
+
+table has_blank_row(above: Style, below: Style, has_blank_line: Bool) -> Bool {
+  _                  | :heading           | _ => true
+  :heading           | _                  | _ => false
+  :paragraph         | :paragraph         | _ => false
+  :item or :sub_item | :item or :sub_item | _ => has_blank_line
+  _                  | _                  | _ => true
 }
 
 pub fn indent(units: [Unit]) -> Size {

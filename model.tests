@@ -22,8 +22,10 @@ table Kind  | mark: Str | indent: Int | runover: Int {
   sub_item  | "||"      | 2           | 4
 }
 
-type Block { kind: Kind, words: List<Word> }
-type Row { marks: List<Mark>, kind: Kind, is_first: Bool }
+fn Kind.is_item(self) -> Bool { self == :item or self == :sub_item }
+
+type Block { kind: Kind, is_after_blank: Bool, words: List<Word> }
+type Row { marks: List<Mark>, kind: Kind, is_after_blank: Bool, is_first: Bool }
 
 // Returns each page's cells, row after row.
 pub fn pages(table: Str, text: [u8], width: Int, height: Int) -> List<List<Mark>> {
@@ -61,12 +63,19 @@ fn caused(marks: [Mark], cause: Str) -> List<Mark> { marks.map(mark => Mark { ..
 
 fn spaced(rows: [Row]) -> List<List<Mark>> {
   var sheet = List<List<Mark>>()
-  for row in rows {
-    if row.kind == :heading and row.is_first and not sheet.is_empty() { sheet.push([]) }
+  for index, row in rows {
+    if row.is_first and index > 0 and has_blank_between(rows[index - 1], row) { sheet.push([]) }
     sheet.push(row.marks)
   }
 
   sheet
+}
+
+fn has_blank_between(above: Row, below: Row) -> Bool {
+  below.kind == :heading
+    or (above.kind == :paragraph and below.kind.is_item())
+    or (above.kind.is_item() and below.kind == :paragraph)
+    or (above.kind.is_item() and below.kind.is_item() and below.is_after_blank)
 }
 
 fn read_entries(table: Str) -> List<Entry> {
@@ -128,7 +137,7 @@ fn kind_of(line: [Letter]) -> Kind {
 }
 
 fn read_blocks(text: [u8]) -> List<Block> {
-  var blocks = List<Block>(), is_open = false
+  var blocks = List<Block>(), is_open = false, is_after_blank = false
   var gap = Source { from: 0, to: 0, line: 1, column: 1 }
   for line in read_lines(text) {
     kind = kind_of(line)
@@ -142,10 +151,11 @@ fn read_blocks(text: [u8]) -> List<Block> {
     if is_open and kind == :paragraph {
       blocks[blocks.size - 1].words.extend(words)
     } else if not words.is_empty() {
-      blocks.push(Block { kind, words })
+      blocks.push(Block { kind, is_after_blank, words })
     }
 
     is_open = kind != :heading and not words.is_empty()
+    is_after_blank = words.is_empty()
   }
 
   blocks
@@ -272,6 +282,11 @@ fn rows_of(entries: [Entry], block: Block, width: Int) -> List<Row> {
       if block.kind == :heading { (width - lines[index].size) / 2 } else { 0 },
       centering,
     )
-    Row { marks: margin + lines[index], kind: block.kind, is_first: index == 0 }
+    Row {
+      marks: margin + lines[index],
+      kind: block.kind,
+      is_after_blank: block.is_after_blank,
+      is_first: index == 0,
+    }
   })
 }

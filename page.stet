@@ -103,8 +103,8 @@ fn number_row(table: Table, width: Int, number: Size) -> Row {
 // A width that has room for any page's number, since a Size has at most 17 digits.
 pub fn narrowest(table: Table) -> Int { table.indicators.number.cells.size + 17 }
 
-// A heading has a blank row above it, except at the top of a page.
-pub fn has_blank_above(line: Line, index: Size) -> Bool { index > 0 and line.opens_heading() }
+// There's never a blank row at the top of a page.
+pub fn has_blank_above(line: Line, index: Size) -> Bool { index > 0 and line.is_set_apart() }
 
 // All that's needed to make a page again. It's plain data, so firmware can keep one for each page.
 // The page holds the source from `start.place.offset` up to `to`, where the next page starts.
@@ -162,7 +162,7 @@ pub proof fn every_cell_is_embossed(page: Page, row: Size, index: Size, at: Size
 
 // How many rows these lines take, if they begin a page.
 pub spec fn rows_needed(text: [Line]) -> Int {
-  if text.size == 0 { 0 } else { text.size + text[1..].count(line => line.opens_heading()) }
+  if text.size == 0 { 0 } else { text.size + text[1..].count(line => line.is_set_apart()) }
 }
 
 // If all but the last line fit on a page, so do those before a break, and those carried over it.

@@ -24,3 +24,8 @@ test "a heading isn't left at the foot of a page" {
 test "a page of nothing but headings still ends" {
   expect paged("# z\n# o\na", 2) == ["⠵/⠼⠁", "⠕/⠼⠃", "⠁/⠼⠉"]
 }
+
+test "an item has no blank row below a heading, or at the top of a page" {
+  expect paged("# z\n\n| a\n# o", 5) == ["⠵/⠁//⠕/⠼⠁"]
+  expect paged("| a\n\n| o\n\nz", 3) == ["⠁//⠼⠁", "⠕//⠼⠃", "⠵//⠼⠉"]
+}
