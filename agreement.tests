@@ -304,6 +304,89 @@ test "no contraction parts a letter from its accent, however the text is cut" (
   }
 }
 
+// A line of a worksheet, or a blank one. A long one takes two or three rows.
+table Entry     | print: Str {
+  question      | "| q\n"
+  long_question | "| qqqqqqqqqq qqqqqqqqqq\n"
+  choice        | "|| z\n"
+  long_choice   | "|| zzzzzzzzzz\nzzzzzzzzzzzzzzz\n"
+  heading       | "# a\n"
+  long_heading  | "# aaaaaaaaaa aaaaaaaaaa\n"
+  prose         | "\no\n"
+  blank         | "\n"
+}
+
+type Entries = List<Entry> where it.size <= 24
+type Tall = Int where 2 <= it <= 9
+
+fn text_of(entries: [Entry]) -> Text { entries.map(entry => entry.print).join("") }
+
+fn worksheet(text: Str, height: Int, size: Int = 1 << 30) -> List<Page> {
+  run(Job(Table.parse(practice_bytes), Layout { width: 18, height }), text, [size])
+}
+
+test "a worksheet is laid out as the model does it, and reprints from every page" (
+  entries: Entries,
+  height: Tall,
+) {
+  text = text_of(entries + entries)
+  pages = worksheet(text, height)
+  expect pages.map(marks_of) == model.pages(practice_bytes.utf8_lossy(), text, 18, height)
+  for index, page in pages {
+    job = Job.reprint(Table.parse(practice_bytes), page.bookmark())
+    expect run(job, text, [3], pages) == pages[index..]
+  }
+}
+
+// This needs no model. A group fits on a page if it takes just one when it's embossed by itself.
+test "a group is on one page with its headings whenever they fit on one" (
+  before: Entries,
+  after: Entries,
+  height: Tall,
+) {
+  headings: List<Entry> = each([], [:heading], [:long_heading, :heading, :blank])
+  group: List<Entry> =
+    each([:long_question], [:question, :choice, :long_choice], [:choice, :choice])
+  text = text_of(headings + group)
+  if worksheet(text, height).size > 1 { return }
+
+  parting: Entry = if group[0] == :choice { :prose } else { :choice }
+  start = text_of(before + [parting])
+  (first, last) = (start.size, start.size + text.size - 1)
+  for page in worksheet(start + text + text_of([Entry.question] + after), height) {
+    expect not first < page.bookmark().to < last
+  }
+}
+
+// This needs no model either.
+test "a finger on the margin finds each item, however the text is cut" (
+  entries: Entries,
+  height: Tall,
+  size: PieceSize,
+) {
+  // Each row of a question or a choice, by its first letter and the blank cells before that.
+  var found = List<(Char, Int)>()
+  for page in worksheet(text_of(entries), height, size) {
+    for row in 0..height - 1 {
+      margin = page.row(row)?.find_where(dots => dots != 0) else continue
+      letter = Char(try page.trace(row, margin)?.source?.print.first())
+      if letter is 'q' | 'z' { found.push((letter, margin)) }
+    }
+  }
+
+  expect found == entries.flat_map(entry => {
+    rows: List<(Char, Int)> = match entry {
+      :question => [('q', 0)]
+      :long_question => [('q', 0), ('q', 4)]
+      :choice => [('z', 2)]
+      :long_choice => [('z', 2), ('z', 4), ('z', 4)]
+      else => []
+    }
+
+    rows
+  })
+}
+
 test "a reprint from any page matches" (case: Case, which: u8) {
   pages = case.pages()
   if pages.is_empty() { return }

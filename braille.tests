@@ -257,3 +257,34 @@ test "a blank row parts items from paragraphs, and stanzas from each other" {
     ],
   ]
 }
+
+test "a question goes to the next page with its choices and its heading" {
+  text = "Read.\n\n# Quiz\n| 1. Who?\n|| a. Tom\n|| b. Ann\n| 2. Why?\n|| a. fog\n"
+  [intro, "", quiz, who, tom, ann, why, fog] = sheets(text)[0] else panic("a line takes one row")
+  expect sheets(text, 7) == [[intro, "", quiz, who, tom, ann], [why, fog]]
+  expect sheets(text, 6) == [[intro], [quiz, who, tom, ann], [why, fog]]
+  expect sheets(text, 4) == [[intro], [quiz, who, tom], [ann, why, fog]]
+}
+
+const long_item = "| one\n| Who kept the light at night, and who lit the lamp at six?\n| two\n"
+
+test "an item that's longer than a page starts a page, and goes on to the next" {
+  expect sheets(long_item, 3) == [
+    ["135 1345 15"],
+    [
+      "6 156 135 _ 13 15 1234 2345 _ 2346 _ 123 24 1245 125 2345",
+      "_ _ _ _ 1 2345 _ 1345 24 1245 125 2345 2 _ 12346 _ 156 135",
+    ],
+    ["_ _ _ _ 123 24 2345 _ 2346 _ 123 1 134 1234 _ 1 2345", "_ _ _ _ 234 24 1346 236"],
+    ["2345 2456 135"],
+  ]
+}
+
+test "a reprint can start in mid-item, and stops at a page that a new mark has changed" {
+  pages = run(Job(practice(), small), long_item)
+  job = Job.reprint(practice(), pages[2].bookmark())
+  expect run(job, long_item, [each(1, 999)], pages) == pages[2..]
+
+  outcome = attempt(job, long_item.replace("| two", "|| two"), [999], pages)
+  expect outcome.pages == pages[2..3] and outcome.problem == :page_changed
+}

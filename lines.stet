@@ -38,6 +38,13 @@ pub fn Line.is_set_apart(self) -> Bool {
   @opens_block() and has_blank_row(@units[0].start.style, @style(), @follows_blank_line())
 }
 
+// This line is in the same group as the one above: it's a runover, or opens a sub-item that's
+// directly after an item.
+pub fn Line.continues_group(self) -> Bool {
+  if @units[0].start.style is not :item | :sub_item { return false }
+  not @opens_block() or (@style() == :sub_item and not @follows_blank_line())
+}
+
 table has_blank_row(above: Style, below: Style, has_blank_line: Bool) -> Bool {
   _                  | :heading           | _ => true
   :heading           | _                  | _ => false

@@ -24,8 +24,9 @@ table Kind  | mark: Str | indent: Int | runover: Int {
 
 fn Kind.is_item(self) -> Bool { self == :item or self == :sub_item }
 
-type Block { kind: Kind, is_after_blank: Bool, words: List<Word> }
-type Row { marks: List<Mark>, kind: Kind, is_after_blank: Bool, is_first: Bool }
+// The blocks of one group have the same `group`, and so do their rows.
+type Block { kind: Kind, is_after_blank: Bool, group: Int?, words: List<Word> }
+type Row { marks: List<Mark>, kind: Kind, is_after_blank: Bool, group: Int?, is_first: Bool }
 
 // Returns each page's cells, row after row.
 pub fn pages(table: Str, text: [u8], width: Int, height: Int) -> List<List<Mark>> {
@@ -35,8 +36,10 @@ pub fn pages(table: Str, text: [u8], width: Int, height: Int) -> List<List<Mark>
   while not rows.is_empty() {
     var count = 1
     while count < rows.size and spaced(rows[..count + 1]).size < height { count += 1 }
-    if count < rows.size and rows[..count].any(row => row.kind != :heading) {
-      while rows[count - 1].kind == :heading { count -= 1 }
+    if rows.get(count) is some(left_over) {
+      var staying = rows[..count].count(row => row.group is none or row.group != left_over.group)
+      while rows.get(staying - 1)?.kind == :heading { staying -= 1 }
+      if staying > 0 { count = staying }
     }
 
     var sheet = spaced(rows[..count])
@@ -151,7 +154,9 @@ fn read_blocks(text: [u8]) -> List<Block> {
     if is_open and kind == :paragraph {
       blocks[blocks.size - 1].words.extend(words)
     } else if not words.is_empty() {
-      blocks.push(Block { kind, is_after_blank, words })
+      earlier = if kind == :sub_item and not is_after_blank { blocks.last()?.group } else { none }
+      group: Int? = if kind.is_item() { earlier else blocks.size } else { none }
+      blocks.push(Block { kind, is_after_blank, group, words })
     }
 
     is_open = kind != :heading and not words.is_empty()
@@ -286,6 +291,7 @@ fn rows_of(entries: [Entry], block: Block, width: Int) -> List<Row> {
       marks: margin + lines[index],
       kind: block.kind,
       is_after_blank: block.is_after_blank,
+      group: block.group,
       is_first: index == 0,
     }
   })

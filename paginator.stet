@@ -102,13 +102,15 @@ fn rows_of(text: [Line]) -> Int {
   rows
 }
 
-// How many lines stay on a page that the last one overflows. Headings at the foot of the page go
-// over with the text below them, unless they're all that the page has.
+// How many lines stay on a page that the last one overflows. A group goes over whole, and headings
+// go over with the text below them, unless that would leave the page with nothing.
 fn page_break(text: [Line]) -> Size {
   proved require text.size >= 2
   claim 0 < result < text.size
 
-  fitting = text[..text.size - 1]
-  last_text = fitting.find_last_where(line => line.style() != :heading) else return fitting.size
-  last_text + 1
+  for count in reverse 1..text.size {
+    if text[count - 1].style() != :heading and not text[count].continues_group() { return count }
+  }
+
+  text.size - 1
 }

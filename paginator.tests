@@ -29,3 +29,13 @@ test "an item has no blank row below a heading, or at the top of a page" {
   expect paged("# z\n\n| a\n# o", 5) == ["⠵/⠁//⠕/⠼⠁"]
   expect paged("| a\n\n| o\n\nz", 3) == ["⠁//⠼⠁", "⠕//⠼⠃", "⠵//⠼⠉"]
 }
+
+test "a blank line or an item ends a group, and a sub-item can begin one" {
+  expect paged("| a\n|| o\n\n|| z\n|| i", 5) == ["⠁/⠕///⠼⠁", "⠵/⠊///⠼⠃"]
+  expect paged("| a\n| o\n| z\n| i", 4) == ["⠁/⠕/⠵/⠼⠁", "⠊///⠼⠃"]
+  expect paged("a\n|| o\n|| z", 4) == ["⠁///⠼⠁", "⠕/⠵//⠼⠃"]
+}
+
+test "a group that follows the end of a longer one is still kept whole" {
+  expect paged("| a\n|| a\n|| a\n| o\n|| z", 3) == ["⠁/⠁/⠼⠁", "⠁//⠼⠃", "⠕/⠵/⠼⠉"]
+}
