@@ -43,6 +43,24 @@ refused -k "$work/bookmarks" -r 2 practice.table "$work/changed" > "$work/pages"
 sed -n '10,18p' hosts/c/reading.braille | cmp - "$work/pages"
 logged "the text has changed since this page was made, or its bookmark is damaged"
 
+echo "Bookmarks that were kept before there were items still work"
+for page in 1 2 3; do
+  cp hosts/c/reading.bookmarks "$work/old"
+  emboss -k "$work/old" -r "$page" practice.table "$text" > "$work/pages"
+  tail -n +$((9 * page - 8)) hosts/c/reading.braille | cmp - "$work/pages"
+done
+
+echo "The worksheet's pages are right, and so is a reprint from each"
+worksheet() { emboss -w 24 -h 11 -k "$work/kept" "$@" practice.table hosts/c/worksheet.txt; }
+for options in "-b 1" "-j 2" ""; do
+  worksheet $options > "$work/pages"
+  cmp "$work/pages" hosts/c/worksheet.braille
+done
+for page in 1 2 3; do
+  worksheet -r "$page" > "$work/pages"
+  tail -n +$((12 * page - 11)) hosts/c/worksheet.braille | cmp - "$work/pages"
+done
+
 echo "A run that embosses nothing changes no file"
 mkdir "$work/before"
 cp practice.table "$work/before/table"
@@ -206,6 +224,23 @@ head -n 1 "$work/pages" | grep -qx '⠀⠀⠸⠹\(⠀\)*'
 printf a >> "$work/spaces"
 emboss practice.table "$work/spaces" > "$work/pages"
 head -n 1 "$work/pages" | grep -qx '\(⠀\)\{15\}⠁\(⠀\)\{16\}'
+
+echo "However many spaces follow ||, it marks a sub-item only if words follow them"
+printf '||%4000000s' '' > "$work/spaces"
+emboss practice.table "$work/spaces" > "$work/pages"
+test "$(wc -l < "$work/pages")" = 9
+head -n 1 "$work/pages" | grep -qx '⠀⠀⠈⠿⠁⠃⠙⠈⠿⠈⠿⠁⠃⠙⠈⠿\(⠀\)*'
+logged "page 1: characters that the table doesn't know: 2"
+printf a >> "$work/spaces"
+emboss practice.table "$work/spaces" > "$work/pages"
+head -n 1 "$work/pages" | grep -qx '⠀⠀⠁\(⠀\)*'
+
+echo "An endless group fills every page but the last"
+{ echo '| a'; yes '|| b' | head -n 500000; } > "$work/group"
+emboss -w 18 -h 12 practice.table "$work/group" > "$work/pages"
+test "$(grep -c '^⠀⠀⠰⠃' "$work/pages")" = 500000
+test "$(grep -c "$(printf '\f')" "$work/pages")" = $(((500001 + 10) / 11))
+test "$(head -n -13 "$work/pages" | grep -cx '\(⠀\)*')" = 0
 
 echo "Memory doesn't grow with the text"
 compile memory

@@ -36,9 +36,10 @@ static void take_pages(braille_Job *job, Tally *tally) {
   }
 }
 
-// The text is `pattern` over and over, between two bytes. It's all offered as one piece.
-static void run(const braille_Table *table, const char *name, char first, const char *pattern,
-                char last) {
+// The text is `pattern` over and over, between `first` and one last byte. It's all offered as one
+// piece.
+static void run(const braille_Table *table, const char *name, const char *first,
+                const char *pattern, char last) {
   static uint8_t text[TEXT_SIZE];
   static braille_JobOrProblem made;
   static braille_IntOrProblem fed;
@@ -46,7 +47,7 @@ static void run(const braille_Table *table, const char *name, char first, const 
   testing = name;
   size_t pattern_size = strlen(pattern);
   for (size_t at = 0; at < TEXT_SIZE; at++) text[at] = pattern[at % pattern_size];
-  text[0] = first;
+  memcpy(text, first, strlen(first));
   text[TEXT_SIZE - 1] = last;
 
   Tally tally = {0};
@@ -74,15 +75,20 @@ int main(void) {
   CALL(table = braille_Table_parse((braille_Bytes){source, size}));
   expect(table.kind == braille_TableOrBadTable_ok, "it's accepted");
 
-  run(&table.ok, "a book", 'a',
+  run(&table.ok, "a book", "a",
       "# A Chapter\nThe keeper lit 12 lamps, and didn't sleep at the café.\n\n", 'a');
-  run(&table.ok, "one word", 'a', "a", 'a');
-  run(&table.ok, "one gap", 'a', " \n \t", 'a');
-  run(&table.ok, "only scene breaks", 'a', " \n# \t", 'a');
-  run(&table.ok, "one scene break", '#', " ", ' ');
-  run(&table.ok, "one heading", '#', " ", 'a');
-  run(&table.ok, "only headings", 'a', "\n# The Heading That Never Ends", 'a');
-  run(&table.ok, "bad bytes", 'a', "\xff\xe2\x82", 'a');
+  run(&table.ok, "one word", "a", "a", 'a');
+  run(&table.ok, "one gap", "a", " \n \t", 'a');
+  run(&table.ok, "only scene breaks", "a", " \n# \t", 'a');
+  run(&table.ok, "one scene break", "#", " ", ' ');
+  run(&table.ok, "one heading", "#", " ", 'a');
+  run(&table.ok, "only headings", "a", "\n# The Heading That Never Ends", 'a');
+  run(&table.ok, "bad bytes", "a", "\xff\xe2\x82", 'a');
+  run(&table.ok, "two bars", "||", " ", ' ');
+  run(&table.ok, "one sub-item", "||", " ", 'a');
+  run(&table.ok, "one endless item", "| ", "on and\n", 'a');
+  run(&table.ok, "one endless group", "| aa", "|| b\n", '\n');
+  run(&table.ok, "one endless list", "", "| Who kept the light?\n|| a. Tom\n|| b. Ann\n", 'a');
 
   CALL(braille_drop_Table(&table.ok));
   expect(heap.blocks_in_use == 0, "everything was freed");

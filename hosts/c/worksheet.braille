@@ -1,0 +1,36 @@
+⠀⠀⠀⠀⠀⠀⠀⠠⠮⠀⠠⠅⠑⠑⠏⠻⠀⠀⠀⠀⠀⠀⠀⠀
+⠀⠀⠠⠁⠝⠎⠺⠻⠀⠑⠁⠡⠀⠟⠥⠑⠌⠊⠕⠝⠲⠀⠀⠀
+⠀⠀⠀⠀⠀⠀⠀⠀⠀⠀⠀⠀⠀⠀⠀⠀⠀⠀⠀⠀⠀⠀⠀⠀
+⠼⠁⠲⠀⠠⠱⠕⠀⠅⠑⠏⠞⠀⠮⠀⠇⠊⠛⠓⠞⠀⠁⠞⠀
+⠀⠀⠀⠀⠝⠊⠛⠓⠞⠂⠀⠯⠀⠱⠕⠀⠇⠊⠞⠀⠮⠀⠀⠀
+⠀⠀⠀⠀⠇⠁⠍⠏⠀⠁⠞⠀⠎⠊⠭⠦⠀⠀⠀⠀⠀⠀⠀⠀
+⠀⠀⠁⠲⠀⠠⠞⠕⠍⠀⠀⠀⠀⠀⠀⠀⠀⠀⠀⠀⠀⠀⠀⠀
+⠀⠀⠰⠃⠲⠀⠁⠀⠋⠗⠀⠷⠀⠮⠀⠕⠇⠙⠀⠅⠑⠑⠏⠻
+⠀⠀⠀⠀⠀⠀⠀⠀⠀⠀⠀⠀⠀⠀⠀⠀⠀⠀⠀⠀⠀⠀⠀⠀
+⠀⠀⠀⠀⠀⠀⠀⠀⠀⠀⠀⠀⠀⠀⠀⠀⠀⠀⠀⠀⠀⠀⠀⠀
+⠀⠀⠀⠀⠀⠀⠀⠀⠀⠀⠀⠀⠀⠀⠀⠀⠀⠀⠀⠀⠀⠀⠼⠁
+
+⠼⠃⠲⠀⠠⠱⠽⠀⠙⠊⠙⠀⠮⠀⠃⠕⠁⠞⠎⠀⠌⠁⠽⠀
+⠀⠀⠀⠀⠔⠦⠀⠀⠀⠀⠀⠀⠀⠀⠀⠀⠀⠀⠀⠀⠀⠀⠀⠀
+⠀⠀⠁⠲⠀⠋⠕⠛⠀⠀⠀⠀⠀⠀⠀⠀⠀⠀⠀⠀⠀⠀⠀⠀
+⠀⠀⠰⠃⠲⠀⠝⠕⠀⠺⠔⠙⠀⠀⠀⠀⠀⠀⠀⠀⠀⠀⠀⠀
+⠀⠀⠀⠀⠀⠀⠀⠀⠀⠀⠀⠀⠀⠀⠀⠀⠀⠀⠀⠀⠀⠀⠀⠀
+⠀⠀⠀⠀⠀⠀⠠⠝⠊⠛⠓⠞⠀⠠⠺⠁⠞⠡⠀⠀⠀⠀⠀⠀
+⠠⠮⠀⠇⠁⠍⠏⠀⠊⠎⠀⠇⠊⠞⠂⠀⠮⠀⠌⠁⠊⠗⠀⠀
+⠀⠀⠀⠀⠊⠎⠀⠌⠑⠑⠏⠂⠀⠀⠀⠀⠀⠀⠀⠀⠀⠀⠀⠀
+⠠⠮⠀⠞⠪⠝⠀⠓⠁⠎⠀⠛⠕⠝⠑⠀⠞⠕⠀⠀⠀⠀⠀⠀
+⠀⠀⠀⠀⠎⠇⠑⠑⠏⠲⠀⠀⠀⠀⠀⠀⠀⠀⠀⠀⠀⠀⠀⠀
+⠀⠀⠀⠀⠀⠀⠀⠀⠀⠀⠀⠀⠀⠀⠀⠀⠀⠀⠀⠀⠀⠀⠼⠃
+
+⠠⠮⠀⠃⠕⠁⠞⠎⠀⠜⠑⠀⠳⠞⠂⠀⠮⠀⠞⠊⠙⠑⠀⠀
+⠀⠀⠀⠀⠊⠎⠀⠇⠪⠂⠀⠀⠀⠀⠀⠀⠀⠀⠀⠀⠀⠀⠀⠀
+⠠⠯⠀⠗⠳⠝⠙⠀⠮⠀⠇⠊⠛⠓⠞⠀⠺⠀⠛⠲⠀⠀⠀⠀
+⠀⠀⠀⠀⠀⠀⠀⠀⠀⠀⠀⠀⠀⠀⠀⠀⠀⠀⠀⠀⠀⠀⠀⠀
+⠀⠀⠀⠀⠀⠀⠀⠀⠀⠀⠀⠀⠀⠀⠀⠀⠀⠀⠀⠀⠀⠀⠀⠀
+⠀⠀⠀⠀⠀⠀⠀⠀⠀⠀⠀⠀⠀⠀⠀⠀⠀⠀⠀⠀⠀⠀⠀⠀
+⠀⠀⠀⠀⠀⠀⠀⠀⠀⠀⠀⠀⠀⠀⠀⠀⠀⠀⠀⠀⠀⠀⠀⠀
+⠀⠀⠀⠀⠀⠀⠀⠀⠀⠀⠀⠀⠀⠀⠀⠀⠀⠀⠀⠀⠀⠀⠀⠀
+⠀⠀⠀⠀⠀⠀⠀⠀⠀⠀⠀⠀⠀⠀⠀⠀⠀⠀⠀⠀⠀⠀⠀⠀
+⠀⠀⠀⠀⠀⠀⠀⠀⠀⠀⠀⠀⠀⠀⠀⠀⠀⠀⠀⠀⠀⠀⠀⠀
+⠀⠀⠀⠀⠀⠀⠀⠀⠀⠀⠀⠀⠀⠀⠀⠀⠀⠀⠀⠀⠀⠀⠼⠉
+
