@@ -79,6 +79,7 @@ pub fn Paginator.flush(edit self, table: Table, edit pages: Deque<Page>) {
 fn Paginator.add_page(edit self, table: Table, count: Size, edit pages: Deque<Page>) {
   proved require 0 < count <= @lines.size and page.rows_needed(@lines[..count]) < @layout.height
   proved require page.fit_across(@lines, table, @layout.width)
+  proved require parts_nothing_that_fits(@lines, count, @layout.height)
   claim identical(@lines, (old @lines)[count..])
   claim @number == old @number + 1 and pages.size == (old pages).size + 1
   claim pages.last()?.number() == old @number
@@ -87,6 +88,20 @@ fn Paginator.add_page(edit self, table: Table, count: Size, edit pages: Deque<Pa
 
   pages.push_back(Page(table, @layout, @number, lines.take_first(edit @lines, count)))
   @number += 1
+}
+
+// No page should end between these two lines: the first is a heading's, or both are one group's.
+spec fn belong_together(above: Line, below: Line) -> Bool {
+  above.style() == :heading or below.continues_group()
+}
+
+// If a page of `count` lines parts two that belong together, then all of its lines belong with the
+// next one, and no page could have held them.
+spec fn parts_nothing_that_fits(text: [Line], count: Int, height: Int) -> Bool {
+  if 0 < count < text.size and belong_together(text[count - 1], text[count]) {
+    (every at in 1..count { belong_together(text[at - 1], text[at]) })
+      and page.rows_needed(text[..count + 1]) >= height
+  }
 }
 
 fn rows_of(text: [Line]) -> Int {
@@ -107,6 +122,14 @@ fn rows_of(text: [Line]) -> Int {
 fn page_break(text: [Line]) -> Size {
   proved require text.size >= 2
   claim 0 < result < text.size
+
+  // It parts lines that belong together only if there's no other place, and then fills the page.
+  claim if belong_together(text[result - 1], text[result]) {
+    result == text.size - 1 and every at in 1..text.size { belong_together(text[at - 1], text[at]) }
+  }
+
+  // Only lines that belong with the last one go over.
+  claim every at in result + 1..text.size { belong_together(text[at - 1], text[at]) }
 
   for count in reverse 1..text.size {
     if text[count - 1].style() != :heading and not text[count].continues_group() { return count }
