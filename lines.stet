@@ -19,7 +19,14 @@ const runover_indent = 4
 
 // The gap that a line was broken at begins the next line, where it gets no cell.
 // `is_divided` says that the last word goes on in the next line.
-pub data Line { units: List<Unit>, is_divided: Bool = false } where units.size > 0
+pub type Line { pub readonly units: List<Unit>, pub readonly is_divided: Bool = false }
+  where units.size > 0
+  claim is_one_block(@units)
+
+// A block can open only at the start of these, so none begins in mid-row.
+pub spec fn is_one_block(units: [Unit]) -> Bool {
+  every at in 1..units.size { units[at].gap is not some(:opens(_)) }
+}
 
 pub fn Line.opens_block(self) -> Bool { @units[0].gap is some(:opens(_)) }
 
@@ -82,7 +89,7 @@ pub fn narrowest(table: Table) -> Int {
 }
 
 pub type Breaker { width: Size, continuation_width: Size, units: List<Unit> = [] }
-  claim cells_needed(@units) <= @width
+  claim cells_needed(@units) <= @width and is_one_block(@units)
   claim room(@width, @continuation_width) >= 0
   claim every unit in @units { unit.cells.size <= room(@width, @continuation_width) }
 

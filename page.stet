@@ -28,6 +28,21 @@ spec fn Row.cells_needed(self) -> Int {
   @margin + lines.cells_needed(@units) - lines.indent(@units) + @tail.size
 }
 
+// The blank cells that a row must begin with, or none if it isn't an item's.
+spec fn item_margin(units: [Unit]) -> Int? {
+  first = try units.first()
+  match first.gap {
+    some(:opens(:item)) => 0
+    some(:opens(:sub_item)) => 2
+    some(:opens(_)) => none
+    else => if first.start.style is :item | :sub_item { 4 } else { none }
+  }
+}
+
+spec fn Row.keeps_margin(self) -> Bool {
+  lines.is_one_block(@units) and if item_margin(@units) is some(margin) { @margin == margin }
+}
+
 fn Row.width(self) -> Int {
   claim result == @cells_needed()
 
@@ -42,6 +57,7 @@ spec fn Row.column_of(self, index: Int) -> Int {
 }
 
 fn Row.trace(self, column: Size) -> Trace {
+  claim if column < @margin { result.cell.dots == 0 }
   claim every index in lines.first_shown(@units)..@units.size {
     if @units[index].cells.get(column - @column_of(index)) is some(cell) {
       result.cell == cell and result.source == source_of(@units[index])
@@ -74,6 +90,7 @@ fn source_of(unit: Unit) -> Source {
 fn text_row(table: Table, width: Int, take line: Line) -> Row {
   proved require fit_across([line], table, width)
   claim result.cells_needed() <= width and identical(result.units, (old line).units)
+  claim result.keeps_margin()
 
   var tail = List<Cell>()
   if line.is_divided {
@@ -128,6 +145,7 @@ pub fn Bookmark.is_possible(self) -> Bool {
 pub type Page { bookmark: Bookmark, rows: List<Row>, dots: List<List<Dots>> }
   claim @dots.size == @rows.size and @rows.size == @bookmark.layout.height
   claim every row in @rows { row.cells_needed() <= @bookmark.layout.width }
+  claim every row in @rows { row.keeps_margin() }
   claim every row in 0..@dots.size {
     @dots[row].size == @bookmark.layout.width and every column in 0..@dots[row].size {
       @dots[row][column] == @rows[row].trace(column).cell.dots
@@ -158,6 +176,22 @@ pub proof fn every_cell_is_embossed(page: Page, row: Size, index: Size, at: Size
     and trace.source == source_of(unit)
     and trace.source is some(source)
     and source.print == unit.print
+}
+
+// A finger on the margin finds every item. None begins in mid-row, an item's or a sub-item's text
+// starts within two cells of the edge, and a runover has nothing to feel until after four.
+pub proof fn margin_shows_items(page: Page, row: Size, index: Size, column: Size) {
+  require row < page.rows.size, index < page.rows[row].units.size
+
+  spec units = page.rows[row].units
+  spec is_runover =
+    units[0].gap is not some(:opens(_)) and units[0].start.style is :item | :sub_item
+
+  claim if units[index].gap is some(:opens(:item | :sub_item)) {
+    index == 0 and page.rows[row].column_of(1) <= 2
+  }
+
+  claim if is_runover and column < 4 { page.row(row)?.get(column) == 0 }
 }
 
 // How many rows these lines take, if they begin a page.
@@ -196,7 +230,7 @@ pub fn Page.new(table: Table, layout: Layout, number: Size, take text: List<Line
   for index, line in take text {
     invariant rows.size == rows_needed((old text)[..index])
     invariant identical(units_on(rows), lines.units_in((old text)[..index]))
-    invariant every row in rows { row.cells_needed() <= layout.width }
+    invariant every row in rows { row.cells_needed() <= layout.width and row.keeps_margin() }
 
     if has_blank_above(line, index) { rows.push(Row {}) }
     rows.push(text_row(table, layout.width, line))
