@@ -384,7 +384,7 @@ fn paginate(
   claim paginator.keeps_order(old stage, (old pages).items(), stage, pages.items())
   spec all = (old stage).units_after((old pages).items()) + lines.units_in(old text)
   claim identical(stage.units_after(pages.items()), all)
-  claim if is_last { stage.held().size == 0 }
+  claim if is_last { stage.held().size == 0 } else { Paginator.flush never called }
 
   for index, line in take text {
     invariant identical(

@@ -56,6 +56,9 @@ pub fn Paginator.push(edit self, table: Table, take line: Line, edit pages: Dequ
   claim identical(@units_after(pages.items()), all)
   claim keeps_order(old self, (old pages).items(), self, pages.items())
 
+  // No page is ended without seeing the line after it, which may belong with its last.
+  claim before Paginator.add_page(stage, _, staying, _) { staying < stage.lines.size }
+
   @lines.push(line)
   while rows_of(@lines) > @layout.height - 1 {
     invariant @lines.size > 0 and page.rows_needed(@lines[..@lines.size - 1]) < @layout.height
