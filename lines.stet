@@ -73,8 +73,15 @@ pub fn first_shown(units: [Unit]) -> Size {
 // How many cells these take, if they begin a line.
 pub spec fn cells_needed(units: [Unit]) -> Int {
   first = units.first() else return 0
-  lead = if first.gap is none { first.cells.size } else { 0 }
-  indent(units[..1]) + lead + units[1..].sum(unit => unit.cells.size)
+  runover = if first.start.style is :item | :sub_item { runover_indent } else { 0 }
+  lead = match first.gap {
+    none => runover + first.cells.size
+    some(:opens(:paragraph | :sub_item)) => 2
+    some(:opens(_)) => 0
+    some(_) => runover
+  }
+
+  lead + units[1..].sum(unit => unit.cells.size)
 }
 
 pub fn width_of(units: [Unit]) -> Int {
