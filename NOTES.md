@@ -1,7 +1,8 @@
 # Notes
 
 ## Open questions about the spec
-- The lists ticket lets the narrowest paper grow by two cells, and also says that old bookmarks still work. Those clash only for a table with longer rules than the practice table's, on one of the two narrowest widths that it used to be allowed. That paper is now refused, in a reprint too and even if the text has no items, with the width that's needed. Should such a reprint be let through?
+- The capitals ticket puts no limit on a word's length, but its sign can't be written until the word's end has been seen, so an endless word would break rule 7. The rule wins: a word of more than 1,000 characters, which is a whole page of 40 by 25, keeps a capital sign for each letter. Is that long enough?
+- The `capital_word_sign` is checked like the other indicators, so a table may give it the same cells as `capital_sign`. The student then can't tell "THE" from "The". Should such a table be refused?
 
 ## Rules that must always hold
 1. A contraction is used only in a part of a word where my table allows it.
@@ -14,6 +15,8 @@
 8. No contraction parts a letter from its accent, however the text is cut into pieces.
 9. Each item starts a row of its own, at its margin, and every runover begins further in than any item starts, however the text is cut into pieces.
 10. A group is on one page whenever it fits on one, together with the headings just above it.
+11. The student can always tell which letters were capitals, and the capital word sign never stands before a word that has a small letter.
+12. A table with no `capital_word_sign` gives the pages and traces that it gave before there was one, and its old bookmarks still work.
 
 ## Other rules that a user would notice
 - Headings and paragraphs are marked in the text, and a heading needs no blank line before it. So a paragraph that wraps just before "# 5" makes a heading, with no warning.
@@ -24,6 +27,8 @@
 - A group is an item, or a sub-item that belongs to no earlier group, with the sub-items directly after it, up to any blank line. One that doesn't fit in the rows left starts on the next page, with the headings just above it, unless the page has nothing else.
 - Headings at the foot of a page move to the next one with their text, unless the page has nothing else.
 - A paragraph's first word is divided if it doesn't fit after the indent.
+- If the table has a `capital_word_sign`, a word in capitals gets it once, at its start, has no capital signs, and is contracted as it would be in small letters. That's a word of two or more letters, each a capital of one of the table's letters, with nothing else but joiners, and at most 1,000 characters in all.
+- A word in capitals that's divided doesn't get a second sign, even on a new page. A reprint that starts inside one is refused if the rest of the word is no longer in capitals.
 - A number that's divided doesn't get a second number sign, since the continuation sign says that it goes on.
 - In the text and in the table, a line ends with LF, CR LF or CR. A no-break space, or any other Unicode space, is an ordinary space, and can't have a rule. A byte order mark at the start is spacing.
 - A tab, or a space of any kind, may follow a heading's `#`, and then its words have to. A text with no characters has no pages.
@@ -31,7 +36,8 @@
 - Accents that are separate characters, and bytes that aren't UTF-8, count as part of a word, though an accent that the table lists as a `joiner` acts as one. Those that the table doesn't define are shown by their numbers. A word that's too long for a row may be divided between a letter and such an accent.
 - Invisible format characters count as joiners, and are shown as unknown unless the table defines them. So two soft hyphens end a word, and a zero-width space between two words makes them one.
 - A form feed, or a byte order mark after the start, is a character like any other, so a `#` or `|` after it marks nothing.
-- A row has to have room for the table's widest rule in a runover, and for any page number, which is 18 cells with the practice table. A page has at least 2 rows, and neither side may exceed 1,000.
+- A row has to have room for the table's widest rule in a runover, and for any page number, which is 18 cells with the practice table. A `capital_word_sign` of one or two cells adds nothing to that. A page has at least 2 rows, and neither side may exceed 1,000.
+- A reprint on paper that has become too narrow for its table is refused, with the width that's needed.
 - No page is reprinted after the table was edited, even if only a comment was. The text has to be run from its start.
 - The embosser's file of bookmarks changes only when a page goes to the paper, and can't be the text or the table. A reprint uses the original's paper, whatever -w and -h say.
 - A reprint checks each page that has a bookmark. It embosses those after them as new, keeps their bookmarks and warns once, and a later reprint checks against those. The warning doesn't change the exit status. A reprint can't start at a page with no bookmark.
