@@ -28,6 +28,7 @@ export fn Table.parse(bytes: [u8]) -> Table fails BadTable {
     digits: draft.digits(),
     indicators: Indicators {
       capital: draft.indicator(:capital_sign),
+      capital_word: draft.indicators.get(:capital_word_sign),
       number: draft.indicator(:number_sign),
       letter: draft.indicator(:letter_sign),
       continuation: draft.indicator(:continuation_sign),
@@ -71,6 +72,7 @@ fn Line.mistake(self, take message: Text) -> BadTable { BadTable { line: @number
 
 type IndicatorName =
   | capital_sign
+  | capital_word_sign
   | number_sign
   | letter_sign
   | continuation_sign

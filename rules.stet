@@ -21,6 +21,7 @@ pub data Character { kind: Kind, rule: Rule }
 // The signs that stand for no print character.
 pub data Indicators {
   capital: Rule,
+  capital_word: Rule?,
   number: Rule,
   letter: Rule,
   continuation: Rule,

@@ -1,4 +1,4 @@
-import ./fixtures { practice, practice_after, practice_without }
+import ./fixtures { practice, practice_after, practice_without, with_word_sign }
 
 fn refusal(lines: Str) -> Text {
   _ = practice_after(lines) catch e { return "{e.line}: {e.message}" }
@@ -112,6 +112,15 @@ test "a table needs every digit and indicator" {
   keyword = each("digit 4", "capital_sign", "unknown_sign", "bad_byte_sign")
   expect practice_without(keyword) fails BadTable { line: 0, message }
     and message == "the table has no {keyword}"
+}
+
+test "a table may have a capital word sign, which is checked like any other indicator" {
+  expect practice().indicators.capital_word is none
+  expect with_word_sign().indicators.capital_word == Rule { cells: [0b100000, 0b100000], line: 156 }
+  expect with_word_sign("capital_word_sign 6-6") fails BadTable { line: 157, message }
+    and message == "line 156 already defines capital_word_sign"
+  expect refusal("\ncapital_word_sign") == "2: write: capital_word_sign DOTS"
+  expect refusal("capital_word_sign 6-0").starts_with("1: \"6-0\" isn't dots")
 }
 
 test "any line is either accepted or explained" (bytes: List<u8>, line: Text) {
