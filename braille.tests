@@ -1,4 +1,4 @@
-import ./fixtures { attempt, picture, practice, practice_after, run }
+import ./fixtures { attempt, picture, practice, practice_after, run, with_word_sign }
 import ./reader { Place }
 
 const small = Layout { width: 18, height: 3 }
@@ -287,4 +287,59 @@ test "a reprint can start in mid-item, and stops at a page that a new mark has c
 
   outcome = attempt(job, long_item.replace("| two", "|| two"), [999], pages)
   expect outcome.pages == pages[2..3] and outcome.problem == :page_changed
+}
+
+fn signed(text: Str, width: Int = 40) -> List<Page> {
+  run(Job(with_word_sign(), Layout { width, height: 25 }), text)
+}
+
+test "a word in capitals gets one sign, in a heading or an item too" {
+  expect dot_numbers(signed("# CHAPTER ONE: THE STORM")) == [
+    "_ _ _ _ _ _ _ 6 6 16 1 1234 2345 12456 _ 6 6 135 1345 15 25 _ 6 6 2346 _ 6 6 34 135 1235 134",
+  ]
+  expect dot_numbers(signed("| 1. Which one is NOT RED?", 18))
+    == ["3456 1 256 _ 6 156 24 16 _ 135 1345 15 _ 24 234", "_ _ _ _ 6 6 1345 _ 6 6 1235 1246 236"]
+}
+
+test "the capital word sign is traced to its line, and to the source of what follows it" {
+  pages = signed("THE END")
+  expect dot_numbers(pages) == ["_ _ 6 6 2346 _ 6 6 26 145"]
+
+  column = each(2, 3, 4)
+  trace = try pages[0].trace(0, column)
+  source = try trace.source
+  expect source.from == Place { offset: 0, line: 1, column: 1 } and source.print == "THE"
+  expect trace.cell.cause == if column < 4 { :capital_word_sign } else { :contraction }
+  expect trace.cell.rule_line == if column < 4 { 156 } else { 131 }
+}
+
+test "a table without the capital word sign gives each capital its own" {
+  expect dot_numbers(run(Job(practice(), Layout { width: 40, height: 25 }), "THE END"))
+    == ["_ _ 6 2345 6 125 6 15 _ 6 15 6 1345 6 145"]
+}
+
+test "a word in capitals is contracted as it would be in small letters" {
+  expect dot_numbers(signed("BUT SING INGOT MISHAP"))
+    == ["_ _ 6 6 12 _ 6 6 234 346 _ 6 6 35 1245 135 2345 _ 6 6 134 24 234 125 1 1234"]
+}
+
+test "a word in capitals goes on over a joiner, and ends at any other sign" {
+  expect dot_numbers(signed("DON'T X-RAY (CAFÉ)")) == [
+    "_ _ 6 6 145 135 1345 3 2345 _ 6 56 1346 36 6 6 1235 1 13456"
+      + " _ 5 126 6 6 14 1 124 45 34 15 5 345",
+  ]
+}
+
+test "a lone capital, or a word with anything else in it, keeps its capital signs" {
+  expect dot_numbers(signed("I The TVs MP3 UN's"))
+    == ["_ _ 6 24 _ 6 2346 _ 6 2345 6 1236 234 _ 6 134 6 1234 3456 14 _ 6 136 6 1345 3 234"]
+
+  pages = signed("AÑO")
+  expect dot_numbers(pages) == ["_ _ 6 1 4 123456 12 245 24 4 123456 6 135"]
+  expect pages[0].unknown_count() == 1
+}
+
+test "a capital word sign of two cells needs no wider paper, but a longer one does" {
+  expect Job(with_word_sign(), Layout { width: 17, height: 2 }) fails :too_narrow(18)
+  expect Job(practice_after("capital_word_sign 6{"-6".repeat(19)}"), small) fails :too_narrow(36)
 }

@@ -1,4 +1,5 @@
-// Turns tokens into cells. It holds back only as many characters as the longest rule needs.
+// Turns tokens into cells. It holds back only as many characters as the longest rule needs, or as
+// it takes to tell whether a word is in capitals.
 
 import ./meaning { Item, LaterGlyphs }
 import ./reader { Gap, Place, Style, Token }
@@ -27,12 +28,14 @@ pub type Cause =
   | page_number
   | blank
   | runover
+  | capital_word_sign
 
 // `rule_line` is the line of the table that gave the dots, or 0 for a blank cell.
 pub data Cell { dots: Dots = 0, cause: Cause, rule_line: Size = 0 }
 
-// What the previous character was part of.
-pub type Context = outside_word | in_word | in_number
+// What the previous character was part of. `in_capitals` is a word that has had the capital word
+// sign. Bookmarks that C has stored hold these by their numbers, so a new case goes last.
+pub type Context = outside_word | in_word | in_number | in_capitals
 
 // All that's needed to translate the text from some point on.
 pub data Cursor {
@@ -65,9 +68,11 @@ pub fn widest_unit(table: Table) -> Int {
   widest_prefix(table) + widest
 }
 
+// The capital word sign begins a word, so it never follows a digit or needs the letter sign.
 fn widest_prefix(table: Table) -> Int {
   signs = table.indicators
-  signs.letter.cells.size + max(signs.capital.cells.size, signs.number.cells.size)
+  widest = signs.letter.cells.size + max(signs.capital.cells.size, signs.number.cells.size)
+  if signs.capital_word is some(sign) { max(widest, sign.cells.size) } else { widest }
 }
 
 pub spec fn are_narrow(units: [Unit], table: Table) -> Bool {
@@ -101,7 +106,7 @@ pub spec fn Contractor.suits(self, table: Table) -> Bool {
 
 // The items that are still to come, if `later` is the rest of the text.
 pub spec fn Contractor.to_come(self, table: Table, later: [Glyph]) -> [Item] {
-  meaning.contracted(table.contractions, @before, @run + later)
+  meaning.contracted(table, @before, @run + later, @context == :in_capitals)
 }
 
 pub spec fn Contractor.is_empty(self) -> Bool { @run.is_empty() }
@@ -134,9 +139,9 @@ pub fn Contractor.push(edit self, table: Table, token: Token, edit units: List<U
   if token.symbol is :gap(gap) {
     prove every later: LaterGlyphs {
       @to_come(table, [glyph] + later.glyphs)
-        == @to_come(table, []) + meaning.contracted(table.contractions, [], later.glyphs)
+        == @to_come(table, []) + meaning.contracted(table, [], later.glyphs, false)
     } by {
-      meaning.gap_ends_word(table.contractions, @before, @run, glyph, later.glyphs)
+      meaning.gap_ends_word(table, @before, @run, glyph, later.glyphs, @context == :in_capitals)
     }
 
     @flush(table, edit units)
@@ -144,17 +149,38 @@ pub fn Contractor.push(edit self, table: Table, token: Token, edit units: List<U
   } else {
     @tokens.push(token)
     @run.push(words.classify(table, token.symbol))
-    if @run.size >= @lookahead {
+    while @has_seen_enough(table) {
+      spec was_in_capitals = @context == :in_capitals
       prove every later: LaterGlyphs {
-        meaning.first_item(table.contractions, @before, @run + later.glyphs)
-          == meaning.first_item(table.contractions, @before, @run)
+        meaning.first_item(table, @before, @run + later.glyphs, was_in_capitals)
+          == meaning.first_item(table, @before, @run, was_in_capitals)
       } by {
-        meaning.lookahead_settles_item(table.contractions, @before, @run, later.glyphs)
+        meaning.lookahead_settles_item(table, @before, @run, later.glyphs, was_in_capitals)
       }
 
       units.push(@take_unit(table))
     }
   }
+}
+
+// No later token can change the next unit.
+fn Contractor.has_seen_enough(self, table: Table) -> Bool {
+  @run.size >= @lookahead
+    and (@run.size >= words.capitals_lookahead or not @may_be_in_capitals(table))
+}
+
+// The next unit is part of a word that gets the capital word sign, if the rest of the word allows.
+fn Contractor.may_be_in_capitals(self, table: Table) -> Bool {
+  table.indicators.capital_word is not none
+    and (@context == :in_capitals or (@context == :outside_word and @run[0].is_capital))
+}
+
+fn Contractor.is_in_capitals(self, table: Table) -> Bool {
+  require @run.size > 0
+  claim result == meaning.is_in_capitals(table, @before, @run, @context == :in_capitals)
+
+  least = if @context == :in_capitals { 1 } else { 2 }
+  @may_be_in_capitals(table) and words.capitals_ahead(@run) >= least
 }
 
 // Adds the units that were held back, when a gap or the end of the text follows them.
@@ -187,7 +213,7 @@ fn gap_unit(token: Token, gap: Gap) -> Unit {
 
 fn Contractor.take_unit(edit self, table: Table) -> Unit {
   require @run.size > 0
-  spec expected = meaning.first_item(table.contractions, old @before, old @run)
+  spec expected = meaning.first_item(table, old @before, old @run, old @context == :in_capitals)
   spec taken = expected.1
 
   // The glyphs that leave the run are the ones that the unit stands for, and it has dots to feel.
@@ -196,17 +222,19 @@ fn Contractor.take_unit(edit self, table: Table) -> Unit {
   claim @before == old @before + (old @run)[..taken]
   claim result.start.place == (old @tokens)[0].from and result.to == (old @tokens)[taken - 1].to
 
-  chosen = words.choose(table.contractions, @run, @context == :outside_word)
-  prove chosen == meaning.longest(table.contractions, @run, meaning.starts_word(@before))
+  in_capitals = @is_in_capitals(table)
+  chosen = words.choose(table.contractions, @run, @context == :outside_word, in_capitals)
+  prove chosen
+    == meaning.longest(table.contractions, @run, meaning.starts_word(@before), in_capitals)
   size = if chosen is some(index) { table.contractions[index].letters.size } else { 1 }
   unit = Unit {
     start: Cursor { place: @tokens[0].from, style: @tokens[0].style, context: @context },
     to: @tokens[size - 1].to,
     print: print_of(@run[..size]),
-    cells: unit_cells(table, @run[0], chosen, @context),
+    cells: unit_cells(table, @run[0], chosen, @context, in_capitals),
   }
 
-  @context = context_after(@run, @context)
+  @context = if in_capitals { :in_capitals } else { context_after(@run, @context) }
   @before = proof_only(@before + @run[..size])
   @run.remove_range(0, size)
   @tokens.remove_range(0, size)
@@ -214,7 +242,13 @@ fn Contractor.take_unit(edit self, table: Table) -> Unit {
 }
 
 // The cells of the `chosen` contraction, or else of `first` alone, after the signs that they need.
-fn unit_cells(table: Table, first: Glyph, chosen: Size?, context: Context) -> List<Cell> {
+fn unit_cells(
+  table: Table,
+  first: Glyph,
+  chosen: Size?,
+  context: Context,
+  in_capitals: Bool,
+) -> List<Cell> {
   claim 0 < result.size <= widest_unit(table) and meaning.none_blank(result)
   claim meaning.contraction_in(result)
     == if chosen is some(index) {
@@ -224,7 +258,11 @@ fn unit_cells(table: Table, first: Glyph, chosen: Size?, context: Context) -> Li
     }
 
   var cells = List<Cell>()
-  if first.is_capital {
+  if in_capitals {
+    if context == :outside_word and table.indicators.capital_word is some(sign) {
+      add_rule(edit cells, sign, :capital_word_sign)
+    }
+  } else if first.is_capital {
     add_rule(edit cells, table.indicators.capital, :capital_sign)
   } else if is_digit(first) and context != :in_number {
     add_rule(edit cells, table.indicators.number, :number_sign)

@@ -1,5 +1,5 @@
 import unicode
-import ./fixtures { practice, practice_after, shown, units_of }
+import ./fixtures { practice, practice_after, shown, units_of, with_word_sign }
 
 // Puts brackets around the letters that were contracted.
 fn contracted(text: [u8], table: Table = practice()) -> Text {
@@ -12,8 +12,8 @@ fn contracted(text: [u8], table: Table = practice()) -> Text {
     .join("")
 }
 
-fn braille(text: [u8]) -> Text {
-  shown(units_of(practice(), text).flat_map(unit => unit.cells.map(cell => cell.dots)))
+fn braille(text: [u8], table: Table = practice()) -> Text {
+  shown(units_of(table, text).flat_map(unit => unit.cells.map(cell => cell.dots)))
 }
 
 test "a contraction is used only in the parts of a word that it names" {
@@ -75,6 +75,17 @@ test "no combining mark of any script follows a contraction, unless it's one of 
 test "no contraction swallows a capital" {
   expect braille("The tHe É") == "⠠⠮ ⠞⠠⠓⠑ ⠠⠘⠌⠑"
   expect contracted("CAN THe") == "CAN THe"
+}
+
+test "a word of 1,000 characters gets the capital word sign, whatever is around it" {
+  (before, after) = (each("", "'", "Oh-"), each("", "'", "' a", "''a", "-a".repeat(600)))
+  expect braille(before + "Z".repeat(998) + "'Z" + after, with_word_sign())
+    == braille(before) + "⠠⠠" + "⠵".repeat(998) + "⠄⠵" + braille(after)
+}
+
+test "a longer word keeps its capital signs, and so does a long one that ends in a small letter" {
+  text = "Z".repeat(998) + each("ZZZ", "ZZ'Z", "Z".repeat(2000), "Zz", "'z", "ZZz", "Z'z", "ZZ'z")
+  expect units_of(with_word_sign(), text) == units_of(practice(), text)
 }
 
 test "a number is marked, and so is what could be taken for more of it" {

@@ -12,7 +12,7 @@ pub spec data Item { print: List<u8>, contraction: List<Cell> }
 
 // The whole of a text, as this table translates it.
 pub spec fn items(table: Table, text: [u8]) -> [Item] {
-  contracted(table.contractions, [], glyphs_of(table, symbols(text, 0, 1, true)))
+  contracted(table, [], glyphs_of(table, symbols(text, 0, 1, true)), false)
 }
 
 pub spec fn glyphs_of(table: Table, text: [Symbol]) -> [Glyph] {
@@ -118,6 +118,42 @@ pub spec fn starts_word(before: [Glyph]) -> Bool {
   last != :in_word and not is_joined
 }
 
+// A word that reaches `text[at]` goes on there.
+pub spec fn goes_on(text: [Glyph], at: Int) -> Bool {
+  role = text.get(at)?.role
+  role == :in_word or (role == :joiner and text.get(at + 1)?.role == :in_word)
+}
+
+// How many glyphs a word that reaches `text` has left.
+pub spec fn word_size(text: [Glyph]) -> Int {
+  decreases text.size
+
+  claim 0 <= result <= text.size and not goes_on(text, result)
+  claim every at in 0..result { goes_on(text, at) }
+
+  if goes_on(text, 0) { 1 + word_size(text[1..]) } else { 0 }
+}
+
+// The same, if they're all capitals or joiners and aren't too many, and otherwise 0.
+pub spec fn capitals_ahead(text: [Glyph]) -> Int {
+  size = word_size(text)
+  are_capitals = every at in 0..size { text[at].is_capital or text[at].role == :joiner }
+  if are_capitals and size <= words.max_capital_word { size } else { 0 }
+}
+
+// `text` begins with a word that gets the capital word sign, or with the rest of one.
+// `was_in_capitals` says that the glyph before it was part of one.
+pub spec fn is_in_capitals(
+  table: Table,
+  before: [Glyph],
+  text: [Glyph],
+  was_in_capitals: Bool,
+) -> Bool {
+  if table.indicators.capital_word is none { return false }
+  if was_in_capitals { return capitals_ahead(text) > 0 }
+  starts_word(before) and capitals_ahead(text) >= 2 and text[0].is_capital
+}
+
 // A combining mark that isn't one of the table's letters.
 pub spec fn is_separate_accent(glyph: Glyph) -> Bool {
   glyph.letter is none
@@ -126,34 +162,52 @@ pub spec fn is_separate_accent(glyph: Glyph) -> Bool {
 }
 
 // The index of the longest contraction that's allowed at the start of `text`.
-pub spec fn longest(contractions: [Contraction], text: [Glyph], is_start: Bool) -> Int? {
+pub spec fn longest(
+  contractions: [Contraction],
+  text: [Glyph],
+  is_start: Bool,
+  in_capitals: Bool,
+) -> Int? {
   contractions.find_where(
-    one => words.is_allowed(one, text, is_start) and every other in contractions {
-      other.letters.size <= one.letters.size or not words.is_allowed(other, text, is_start)
+    one => words.is_allowed(one, text, is_start, in_capitals) and every other in contractions {
+      other.letters.size <= one.letters.size
+        or not words.is_allowed(other, text, is_start, in_capitals)
     }
   )
 }
 
 // Reads `text` from the left, and takes the longest allowed contraction at each point. `before` is
 // what lies between the last gap and `text`.
-pub spec fn contracted(contractions: [Contraction], before: [Glyph], text: [Glyph]) -> [Item] {
+pub spec fn contracted(
+  table: Table,
+  before: [Glyph],
+  text: [Glyph],
+  was_in_capitals: Bool,
+) -> [Item] {
   decreases text.size
 
   first = text.first() else return []
-  if first.symbol is :gap(_) { return contracted(contractions, [], text[1..]) }
-  (item, size) = first_item(contractions, before, text)
-  [item] + contracted(contractions, before + text[..size], text[size..])
+  if first.symbol is :gap(_) { return contracted(table, [], text[1..], false) }
+  in_capitals = is_in_capitals(table, before, text, was_in_capitals)
+  (item, size) = first_item(table, before, text, was_in_capitals)
+  [item] + contracted(table, before + text[..size], text[size..], in_capitals)
 }
 
 // The item that `text` begins with, and how many glyphs it stands for.
-pub spec fn first_item(contractions: [Contraction], before: [Glyph], text: [Glyph]) -> (Item, Int) {
+pub spec fn first_item(
+  table: Table,
+  before: [Glyph],
+  text: [Glyph],
+  was_in_capitals: Bool,
+) -> (Item, Int) {
   require text.size > 0
   claim 0 < result.1 <= text.size and result.0.print == print_of(text[..result.1])
 
-  chosen = longest(contractions, text, starts_word(before))
+  in_capitals = is_in_capitals(table, before, text, was_in_capitals)
+  chosen = longest(table.contractions, text, starts_word(before), in_capitals)
     else return (Item { print: print_of(text[..1]), contraction: [] }, 1)
 
-  (size, rule) = (contractions[chosen].letters.size, contractions[chosen].rule)
+  (size, rule) = (table.contractions[chosen].letters.size, table.contractions[chosen].rule)
   (Item { print: print_of(text[..size]), contraction: cells_of(rule, :contraction) }, size)
 }
 
@@ -177,44 +231,58 @@ pub spec data LaterBytes { bytes: List<u8> }
 pub spec data LaterGlyphs { glyphs: List<Glyph> }
 
 // Once there's a gap, or room for each contraction and two glyphs more, later text changes nothing.
+// A word that may be in capitals needs the same room for the longest of those.
 pub proof fn lookahead_settles_item(
-  contractions: [Contraction],
+  table: Table,
   before: [Glyph],
   run: [Glyph],
   later: [Glyph],
+  was_in_capitals: Bool,
 ) {
   require run.size > 0
-  require later.first()?.symbol is some(:gap(_))
-    or every one in contractions { one.letters.size + 2 <= run.size }
 
-  claim first_item(contractions, before, run + later) == first_item(contractions, before, run)
+  spec is_start = starts_word(before)
+  spec gap_follows = later.first()?.symbol is some(:gap(_))
+  spec in_capitals = is_in_capitals(table, before, run, was_in_capitals)
+  spec may_be_in_capitals = table.indicators.capital_word is not none
+    and (was_in_capitals or (is_start and run[0].is_capital))
 
-  is_start = starts_word(before)
-  prove every one in contractions {
-    words.is_allowed(one, run + later, is_start) == words.is_allowed(one, run, is_start)
+  require gap_follows or every one in table.contractions { one.letters.size + 2 <= run.size }
+  require gap_follows or not may_be_in_capitals or words.capitals_lookahead <= run.size
+
+  claim is_in_capitals(table, before, run + later, was_in_capitals) == in_capitals
+  claim first_item(table, before, run + later, was_in_capitals)
+    == first_item(table, before, run, was_in_capitals)
+
+  prove every one in table.contractions {
+    words.is_allowed(one, run + later, is_start, in_capitals)
+      == words.is_allowed(one, run, is_start, in_capitals)
   }
 
-  prove longest(contractions, run + later, is_start) == longest(contractions, run, is_start)
+  prove longest(table.contractions, run + later, is_start, in_capitals)
+    == longest(table.contractions, run, is_start, in_capitals)
 }
 
 // What's on one side of a gap doesn't affect the other.
 pub proof fn gap_ends_word(
-  contractions: [Contraction],
+  table: Table,
   before: [Glyph],
   run: [Glyph],
   gap: Glyph,
   later: [Glyph],
+  was_in_capitals: Bool,
 ) {
   require gap.symbol is :gap(_), every glyph in run { glyph.symbol is not :gap(_) }
   decreases run.size
 
-  claim contracted(contractions, before, run + ([gap] + later))
-    == contracted(contractions, before, run) + contracted(contractions, [], later)
+  claim contracted(table, before, run + ([gap] + later), was_in_capitals)
+    == contracted(table, before, run, was_in_capitals) + contracted(table, [], later, false)
 
   if run.size > 0 {
-    lookahead_settles_item(contractions, before, run, [gap] + later)
-    size = first_item(contractions, before, run).1
-    gap_ends_word(contractions, before + run[..size], run[size..], gap, later)
+    lookahead_settles_item(table, before, run, [gap] + later, was_in_capitals)
+    in_capitals = is_in_capitals(table, before, run, was_in_capitals)
+    size = first_item(table, before, run, was_in_capitals).1
+    gap_ends_word(table, before + run[..size], run[size..], gap, later, in_capitals)
   }
 }
 
@@ -223,7 +291,7 @@ pub proof fn items_keep_print(table: Table, text: [u8]) {
   claim print_in(items(table, text)) == without_spacing(text)
 
   all = symbols(text, 0, 1, true)
-  contracting_keeps_print(table.contractions, [], glyphs_of(table, all))
+  contracting_keeps_print(table, [], glyphs_of(table, all), false)
   flat_map_same(
     glyphs_of(table, all),
     glyph => bytes_of(glyph.symbol),
@@ -232,15 +300,21 @@ pub proof fn items_keep_print(table: Table, text: [u8]) {
   )
 }
 
-proof fn contracting_keeps_print(contractions: [Contraction], before: [Glyph], text: [Glyph]) {
+proof fn contracting_keeps_print(
+  table: Table,
+  before: [Glyph],
+  text: [Glyph],
+  was_in_capitals: Bool,
+) {
   decreases text.size
 
-  claim print_in(contracted(contractions, before, text)) == print_of(text)
+  claim print_in(contracted(table, before, text, was_in_capitals)) == print_of(text)
 
   if text.size > 0 {
-    size = first_item(contractions, before, text).1
-    contracting_keeps_print(contractions, [], text[1..])
-    contracting_keeps_print(contractions, before + text[..size], text[size..])
+    in_capitals = is_in_capitals(table, before, text, was_in_capitals)
+    size = first_item(table, before, text, was_in_capitals).1
+    contracting_keeps_print(table, [], text[1..], false)
+    contracting_keeps_print(table, before + text[..size], text[size..], in_capitals)
   }
 }
 

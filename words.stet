@@ -17,6 +17,7 @@ pub type Glyph {
   pub readonly is_capital: Bool = false,
 }
   claim if @letter is not none or (@symbol is :char(char) and char.is_digit()) { @role == :in_word }
+  claim if @is_capital { @letter is not none }
   claim if @symbol is :gap(_) { @role == :outside_word }
 
 pub fn classify(table: Table, symbol: Symbol) -> Glyph {
@@ -69,6 +70,29 @@ pub fn word_goes_on(run: [Glyph], at: Size) -> Bool {
   }
 }
 
+// The most characters in a word in capitals. Its sign comes first and depends on its last letter,
+// so the word is held back whole, and an endless one would take endless memory. This many fill a
+// page of 40 by 25 cells.
+pub const max_capital_word = 1000
+
+// How many glyphs `capitals_ahead` may look at: the longest word, a joiner, and what follows that.
+pub const capitals_lookahead = max_capital_word + 2
+
+// How many glyphs a word that reaches `run` has left. It's 0 if there are too many, or if any of
+// them is neither a capital nor a joiner.
+pub fn capitals_ahead(run: [Glyph]) -> Size {
+  claim result == meaning.capitals_ahead(run)
+
+  var size = 0
+  while word_goes_on(run, size) {
+    if size == max_capital_word { return 0 }
+    if not run[size].is_capital and run[size].role != :joiner { return 0 }
+    size += 1
+  }
+
+  size
+}
+
 table part_of_word(starts_word: Bool, goes_on: Bool) -> Part {
   true  | false => :word
   true  | true  => :start
@@ -77,7 +101,12 @@ table part_of_word(starts_word: Bool, goes_on: Bool) -> Part {
 }
 
 // The rule for using a contraction, written out apart from the code that follows it.
-pub spec fn is_allowed(contraction: Contraction, run: [Glyph], starts_word: Bool) -> Bool {
+pub spec fn is_allowed(
+  contraction: Contraction,
+  run: [Glyph],
+  starts_word: Bool,
+  in_capitals: Bool,
+) -> Bool {
   size = contraction.letters.size
   if size > run.size { return false }
   letter_follows = size < run.size and run[size].role == :in_word
@@ -85,7 +114,7 @@ pub spec fn is_allowed(contraction: Contraction, run: [Glyph], starts_word: Bool
   ends_word = not letter_follows and not joined
 
   (every at in 0..size { run[at].letter == contraction.letters[at] })
-    and (every at in 1..size { not run[at].is_capital })
+    and (in_capitals or every at in 1..size { not run[at].is_capital })
     and not (size < run.size and meaning.is_separate_accent(run[size]))
     and any part in contraction.parts {
       match part {
@@ -98,13 +127,16 @@ pub spec fn is_allowed(contraction: Contraction, run: [Glyph], starts_word: Bool
 }
 
 // Only the first letter may be a capital, since there's nowhere to put a later one's capital sign.
-fn fits(contraction: Contraction, run: [Glyph], starts_word: Bool) -> Bool {
-  claim result == is_allowed(contraction, run, starts_word)
+// A word that's `in_capitals` has no such signs.
+fn fits(contraction: Contraction, run: [Glyph], starts_word: Bool, in_capitals: Bool) -> Bool {
+  claim result == is_allowed(contraction, run, starts_word, in_capitals)
 
   size = contraction.letters.size
   if size > run.size { return false }
   for at, letter in contraction.letters {
-    if run[at].letter != letter or (at > 0 and run[at].is_capital) { return false }
+    if run[at].letter != letter or (at > 0 and run[at].is_capital and not in_capitals) {
+      return false
+    }
   }
 
   if size < run.size and run[size].is_accent() { return false }
@@ -113,38 +145,43 @@ fn fits(contraction: Contraction, run: [Glyph], starts_word: Bool) -> Bool {
 
 // Returns the index of the longest contraction that's allowed at the start of `run`. There's never
 // a tie, since a table can't have two rules for the same letters in the same part of a word.
-pub fn choose(contractions: [Contraction], run: [Glyph], starts_word: Bool) -> Size? {
+pub fn choose(
+  contractions: [Contraction],
+  run: [Glyph],
+  starts_word: Bool,
+  in_capitals: Bool,
+) -> Size? {
   claim if result is some(chosen) {
-    chosen < contractions.size and is_allowed(contractions[chosen], run, starts_word)
+    chosen < contractions.size and is_allowed(contractions[chosen], run, starts_word, in_capitals)
   }
 
   // No allowed contraction is passed over for a shorter one, or for none.
   claim every other in 0..contractions.size {
-    if is_allowed(contractions[other], run, starts_word) {
+    if is_allowed(contractions[other], run, starts_word, in_capitals) {
       result is some(chosen) and wins(contractions, chosen, other)
     }
   }
 
-  claim result == meaning.longest(contractions, run, starts_word)
+  claim result == meaning.longest(contractions, run, starts_word, in_capitals)
 
   var best: Size? = none, best_size = 0
   for index, contraction in contractions {
     invariant if best is some(chosen) {
       chosen < index
         and best_size == contractions[chosen].letters.size
-        and is_allowed(contractions[chosen], run, starts_word)
+        and is_allowed(contractions[chosen], run, starts_word, in_capitals)
     } else {
       best_size == 0
     }
 
     // The best so far beats every allowed contraction that has been looked at.
     invariant every other in 0..index {
-      if is_allowed(contractions[other], run, starts_word) {
+      if is_allowed(contractions[other], run, starts_word, in_capitals) {
         best is some(chosen) and wins(contractions, chosen, other)
       }
     }
 
-    if contraction.letters.size > best_size and fits(contraction, run, starts_word) {
+    if contraction.letters.size > best_size and fits(contraction, run, starts_word, in_capitals) {
       (best, best_size) = (index, contraction.letters.size)
     }
   }
@@ -172,8 +209,10 @@ pub proof fn later_text_changes_nothing(
   run: [Glyph],
   seen: Size,
   starts_word: Bool,
+  in_capitals: Bool,
 ) {
   require lookahead(contractions) <= seen <= run.size
 
-  claim choose(contractions, run[..seen], starts_word) == choose(contractions, run, starts_word)
+  claim choose(contractions, run[..seen], starts_word, in_capitals)
+    == choose(contractions, run, starts_word, in_capitals)
 }
