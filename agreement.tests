@@ -41,6 +41,10 @@ table Scrap       | print: Str {
   a               | "a"
   capital_a       | "A"
   capital_ing     | "Ing"
+  capitals        | "QZ"
+  long_capitals   | "QZQZQZQZQZ"
+  capital_can     | " CAN"
+  unknown_capital | "Ñ"
   comma           | ","
   accent          | "é"
   capital_accent  | "É"
@@ -100,8 +104,10 @@ type Spare = Int where 0 <= it <= 6
 type Height = Int where 2 <= it <= 6
 type PieceSize = Int where 1 <= it <= 9
 
-// `spare` is how much wider the paper is than the narrowest that the table is allowed.
+// `spare` is how much wider the paper is than the narrowest that the table is allowed. `word_sign`
+// is how many cells the capital word sign has, if there is one.
 type Case {
+  word_sign: Length? = none,
   rules: Set<(Where, Letters)> = Set(),
   lengths: Map<Stretched, Length> = Map(),
   scraps: List<Scrap>,
@@ -121,6 +127,7 @@ fn Case.stretch(self, line: Str) -> Text {
 fn Case.table(self) -> Text {
   var text = practice_bytes.utf8_lossy().lines().map(line => @stretch(line) + "\n").join("")
   text.add("sign \u{302} 45-146\njoiner \u{303} 45-12456\nletter \u{304} 4-36\n")
+  if @word_sign is some(length) { text.add("capital_word_sign 6{"-6".repeat(length - 1)}\n") }
   for (where_used, letters) in @rules {
     if where_used != :word or letters != :q {  // The practice table has that one.
       text.add(
@@ -184,6 +191,65 @@ test "any two scraps are read as the model reads them, inside a word and around 
   first = each(Scrap.all)
   scraps = Scrap.all.flat_map(second => [first, second, :can, first, second, :ing, :line_end])
   expect_model(Case { scraps })
+}
+
+test "any two scraps are read as the model reads them, in and around a word in capitals" {
+  first = each(Scrap.all)
+  scraps =
+    Scrap.all.flat_map(second => [first, second, :capital_can, first, second, :capitals, :space])
+  expect_model(Case { word_sign: 2, scraps })
+}
+
+// Mostly capitals, so that words in capitals run over rows and pages, or only just fail to be one.
+// A dozen scraps make about 900 characters.
+fn Case.in_capitals(self) -> Case {
+  scraps = @scraps.first_items(12).flat_map(scrap => [
+    Scrap.long_capitals,
+    :capital_accent,
+    :capitals,
+    :apostrophe,
+    :long_capitals,
+    scrap,
+  ])
+  Case { ..self, word_sign: @word_sign else 2, scraps, height: 2 }
+}
+
+test "a text that's mostly capitals is the model's, however it's cut" (
+  case: Case,
+  size: PieceSize,
+) {
+  shouted = case.in_capitals()
+  expect_model(shouted)
+  expect shouted.pages([Int(size)]) == shouted.pages()
+}
+
+// This needs no model. It reads the signs as a student does, and then looks at the print.
+test "the signs tell just which letters were capitals" (case: Case) {
+  marks = each(case, case.in_capitals()).pages().flat_map(marks_of)
+  felt = marks.filter(mark => mark.dots != 0 and mark.source is not none)
+  var is_under_sign = false, after_joiner = false, last_end = 0
+  for unit in felt.chunks_by(mark => mark.source?.from) {
+    source = try unit[0].source
+    if source.from != last_end { is_under_sign = false }
+    last_end = source.to
+    if unit[0].cause == "capital_word_sign" {
+      expect not is_under_sign
+      is_under_sign = true
+    }
+
+    has_own_sign = unit.any(mark => mark.cause == "capital_sign")
+    expect not (has_own_sign and is_under_sign)
+    for at, char in source.print.utf8_lossy().char_list() {
+      is_joiner = char is '\'' | '\u{ad}' | '\u{feff}' | '\u{303}'
+      if unicode.is_letter(char) or char.is_digit() {
+        expect (char is 'A'..='Z' | 'É') == (is_under_sign or (has_own_sign and at == 0))
+      } else if after_joiner or not is_joiner {
+        is_under_sign = false
+      }
+
+      after_joiner = is_joiner
+    }
+  }
 }
 
 // This needs no model, so it can't share a mistake with one.
@@ -271,6 +337,11 @@ test "the narrowest row that's allowed has room for any two long rules" {
 test "the narrowest row that's allowed has room when every rule is long" (lengths: [Length; 10]) {
   all = Map.of(Stretched.all, rule => (rule, lengths[Int(rule)]))
   expect_model(Case { lengths: all, scraps: widest_units() })
+}
+
+test "the narrowest row that's allowed has room for a long capital word sign before a long rule" {
+  scraps: List<Scrap> = [:sub_item, :a, :space, :capital_a, :capital_a, :capital_a]
+  expect_model(Case { word_sign: each(1..=30), lengths: Map.of_pairs([(Stretched.a, 30)]), scraps })
 }
 
 test "a long rule widens the narrowest row by just the room that it may need" {

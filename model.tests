@@ -168,7 +168,7 @@ fn read_blocks(text: [u8]) -> List<Block> {
 
 fn is_alphanumeric(word: [Letter], at: Int) -> Bool {
   letter = word.get(at) else return false
-  letter.char is none | some('a'..='z' | 'A'..='Z' | '0'..='9' | 'é' | 'É' | 'ñ')
+  letter.char is none | some('a'..='z' | 'A'..='Z' | '0'..='9' | 'é' | 'É' | 'ñ' | 'Ñ')
     or letter.char is some('\u{301}' | '\u{302}' | '\u{304}')
 }
 
@@ -186,11 +186,34 @@ fn is_accent(entries: [Entry], word: [Letter], at: Int) -> Bool {
     and marks_for(entries, "letter", "{char}").is_empty()
 }
 
+fn is_capital(letter: Letter) -> Bool { letter.char is some('A'..='Z' | 'É') }
+
+fn small(char: Char) -> Char {
+  if char == 'É' { 'é' } else { char.lower_ascii() }
+}
+
+// Where each word that gets the capital word sign begins and ends.
+fn words_in_capitals(entries: [Entry], word: [Letter]) -> Map<Int, Int> {
+  var found = Map<Int, Int>()
+  if marks_for(entries, "capital_word_sign").is_empty() { return found }
+  for from in 0..word.size {
+    if is_in_word(word, from - 1) { continue }
+    var to = from, letters = List<Letter>()
+    while is_in_word(word, to) {
+      if is_alphanumeric(word, to) { letters.push(word[to]) }
+      to += 1
+    }
+
+    if letters.size >= 2 and letters.all(is_capital) and to - from <= 1000 { found[from] = to }
+  }
+
+  found
+}
+
 // The print from `from` up to `to`, with a small first letter.
 fn spelled(word: [Letter], from: Int, to: Int) -> Text {
   rest = word[from + 1..to].map(letter => "{letter.char else '?'}").join("")
-  first = word[from].char else '?'
-  "{if first == 'É' { 'é' } else { first.lower_ascii() }}{rest}"
+  "{small(word[from].char else '?')}{rest}"
 }
 
 // Returns the cells for the print at `at`, and where that print ends.
@@ -231,12 +254,18 @@ fn coded(entries: [Entry], sign: Str, code: Int) -> List<Mark> {
 }
 
 // A word's cells, in the groups that a line can't end inside.
-fn groups_of(entries: [Entry], word: [Letter]) -> List<List<Mark>> {
+fn groups_of(entries: [Entry], take word: List<Letter>) -> List<List<Mark>> {
+  in_capitals = words_in_capitals(entries, word)
+  for from, to in in_capitals {
+    for edit letter in word[from..to] { letter.char = letter.char.map(small) }
+  }
+
   var groups = List<List<Mark>>(), at = 0
   while at < word.size {
     (body, to) = translate(entries, word, at)
     var marks = copy body
-    if word[at].char is some('A'..='Z' | 'É') { marks = marks_for(entries, "capital_sign") + marks }
+    if in_capitals.has(at) { marks = marks_for(entries, "capital_word_sign") + marks }
+    if is_capital(word[at]) { marks = marks_for(entries, "capital_sign") + marks }
     if is_digit(word, at) {
       if not is_digit(word, at - 1) { marks = marks_for(entries, "number_sign") + marks }
     } else if is_digit(word, at - 1) {
