@@ -458,13 +458,19 @@ test "a finger on the margin finds each item, however the text is cut" (
   })
 }
 
-test "a reprint from any page matches" (case: Case, which: u8) {
+fn expect_reprint(case: Case, which: u8) {
   pages = case.pages()
   if pages.is_empty() { return }
   index = which % pages.size
   job = Job.reprint(Table.parse(case.table()), pages[index].bookmark())
   expect run(job, case.text()) == pages[index..]
   expect run(job, case.text(), made: pages) == pages[index..]
+}
+
+test "a reprint from any page matches" (case: Case, which: u8) { expect_reprint(case, which) }
+
+test "so does one of a text that's mostly capitals" (case: Case, which: u8) {
+  expect_reprint(case.in_capitals(), which)
 }
 
 test "whatever is done to the text, each page is reprinted as it was, or there's a refusal" (

@@ -343,3 +343,25 @@ test "a capital word sign of two cells needs no wider paper, but a longer one do
   expect Job(with_word_sign(), Layout { width: 17, height: 2 }) fails :too_narrow(18)
   expect Job(practice_after("capital_word_sign 6{"-6".repeat(19)}"), small) fails :too_narrow(36)
 }
+
+test "a reprint can start inside a word in capitals, or one that only looks like it from there" {
+  text = each("", "a", "7") + "THING'S".repeat(each(20, 150)) + each("", "a", "-ON")
+  pages = run(Job(with_word_sign(), small), text)
+  for index, made in pages {
+    job = Job.reprint(with_word_sign(), made.bookmark())
+    expect run(job, text, [5], pages) == pages[index..]
+  }
+}
+
+test "a reprint from inside a word in capitals is refused if the rest of it no longer is" {
+  pages = run(Job(with_word_sign(), small), "Z".repeat(34))
+  expect dot_numbers(pages[1..]) == ["1356 1356 1356 1356"]
+
+  edited = "Z".repeat(30) + each("zzzz", "zZZZ", "ZZZz")
+  expect run(Job.reprint(with_word_sign(), pages[1].bookmark()), edited) fails :page_changed
+}
+
+test "a reprint on paper that's too narrow for its table is refused, with the width that's needed" {
+  bookmark = Bookmark { ..second_bookmark(), layout: Layout { width: 16, height: 3 } }
+  expect Job.reprint(practice(), bookmark) fails :too_narrow(18)
+}

@@ -223,6 +223,11 @@ fn Contractor.take_unit(edit self, table: Table) -> Unit {
   claim result.start.place == (old @tokens)[0].from and result.to == (old @tokens)[taken - 1].to
 
   in_capitals = @is_in_capitals(table)
+
+  // A page begins `in_capitals` only if the rest of its word is. So if that was edited, a reprint
+  // has another bookmark and is refused, though small letters would give the same cells.
+  if @context == :in_capitals and not in_capitals { @context = :in_word }
+
   chosen = words.choose(table.contractions, @run, @context == :outside_word, in_capitals)
   prove chosen
     == meaning.longest(table.contractions, @run, meaning.starts_word(@before), in_capitals)
