@@ -242,6 +242,23 @@ test "$(grep -c '^⠀⠀⠰⠃' "$work/pages")" = 500000
 test "$(grep -c "$(printf '\f')" "$work/pages")" = $(((500001 + 10) / 11))
 test "$(head -n -13 "$work/pages" | grep -cx '\(⠀\)*')" = 0
 
+echo "A word in capitals gets one sign, which is traced, and isn't repeated after a jam"
+{ cat practice.table; echo 'capital_word_sign 6-6'; } > "$work/signed"
+printf 'THE END %0400d' 0 | tr 0 Z > "$work/capitals"
+emboss -k "$work/kept" "$work/signed" "$work/capitals" > "$work/expected"
+head -n 1 "$work/expected" | grep -qx '⠀⠀⠠⠠⠮⠀⠠⠠⠢⠙\(⠀\)*'
+test "$(grep -o '⠠' "$work/expected" | wc -l)" = 6
+emboss -b 1 -j 2 "$work/signed" "$work/capitals" > "$work/pages"
+cmp "$work/expected" "$work/pages"
+grep -q "^page 2: jammed" "$work/log"
+emboss -k "$work/kept" -r 2 "$work/signed" "$work/capitals" > "$work/pages"
+tail -n +10 "$work/expected" | cmp - "$work/pages"
+emboss -t 1 "$work/signed" "$work/capitals" > "$work/trace"
+grep -qxF "$(printf '1,3\t⠠\ttext 1:1 "THE"\ttable 156: capital_word_sign 6-6')" "$work/trace"
+
 echo "Memory doesn't grow with the text"
 compile memory
 "$work/memory" < practice.table
+
+echo "Nor does it with a capital word sign"
+"$work/memory" < "$work/signed"

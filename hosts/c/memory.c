@@ -89,6 +89,14 @@ int main(void) {
   run(&table.ok, "one endless item", "| ", "on and\n", 'a');
   run(&table.ok, "one endless group", "| aa", "|| b\n", '\n');
   run(&table.ok, "one endless list", "", "| Who kept the light?\n|| a. Tom\n|| b. Ann\n", 'a');
+  run(&table.ok, "one word in capitals", "A", "A", 'A');
+  run(&table.ok, "capitals up to the last letter", "A", "AB'", 'a');
+  run(&table.ok, "capitals with no gap", "A", "NO-GO-", 'A');
+
+  static char longest[1002];
+  memset(longest, 'A', 1000);
+  longest[1000] = ' ';
+  run(&table.ok, "the longest words in capitals", "", longest, 'A');
 
   CALL(braille_drop_Table(&table.ok));
   expect(heap.blocks_in_use == 0, "everything was freed");
