@@ -365,3 +365,8 @@ test "a reprint on paper that's too narrow for its table is refused, with the wi
   bookmark = Bookmark { ..second_bookmark(), layout: Layout { width: 16, height: 3 } }
   expect Job.reprint(practice(), bookmark) fails :too_narrow(18)
 }
+
+test "no page waits for the end of a word that's known not to be in capitals" {
+  var job = Job(with_word_sign(), small)
+  expect job.feed(0, "Z".repeat(20) + "z".repeat(2000)) < 50
+}

@@ -163,10 +163,12 @@ pub fn Contractor.push(edit self, table: Table, token: Token, edit units: List<U
   }
 }
 
-// No later token can change the next unit.
+// No later token can change the next unit. Any glyph but a capital or a joiner settles whether a
+// word before it is in capitals.
 fn Contractor.has_seen_enough(self, table: Table) -> Bool {
-  @run.size >= @lookahead
-    and (@run.size >= words.capitals_lookahead or not @may_be_in_capitals(table))
+  if @run.size < @lookahead { return false }
+  is_in_doubt = @may_be_in_capitals(table) and @run[@run.size - 1].suits_capitals()
+  not is_in_doubt or @run.size >= words.capitals_lookahead
 }
 
 // The next unit is part of a word that gets the capital word sign, if the rest of the word allows.

@@ -246,6 +246,7 @@ pub proof fn lookahead_settles_item(
   spec in_capitals = is_in_capitals(table, before, run, was_in_capitals)
   spec may_be_in_capitals = table.indicators.capital_word is not none
     and (was_in_capitals or (is_start and run[0].is_capital))
+    and (run[run.size - 1].is_capital or run[run.size - 1].role == :joiner)
 
   require gap_follows or every one in table.contractions { one.letters.size + 2 <= run.size }
   require gap_follows or not may_be_in_capitals or words.capitals_lookahead <= run.size

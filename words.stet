@@ -78,6 +78,8 @@ pub const max_capital_word = 1000
 // How many glyphs `capitals_ahead` may look at: the longest word, a joiner, and what follows that.
 pub const capitals_lookahead = max_capital_word + 2
 
+pub fn Glyph.suits_capitals(self) -> Bool { @is_capital or @role == :joiner }
+
 // How many glyphs a word that reaches `run` has left. It's 0 if there are too many, or if any of
 // them is neither a capital nor a joiner.
 pub fn capitals_ahead(run: [Glyph]) -> Size {
@@ -85,8 +87,7 @@ pub fn capitals_ahead(run: [Glyph]) -> Size {
 
   var size = 0
   while word_goes_on(run, size) {
-    if size == max_capital_word { return 0 }
-    if not run[size].is_capital and run[size].role != :joiner { return 0 }
+    if size == max_capital_word or not run[size].suits_capitals() { return 0 }
     size += 1
   }
 
