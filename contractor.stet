@@ -150,6 +150,11 @@ pub fn Contractor.push(edit self, table: Table, token: Token, edit units: List<U
     @tokens.push(token)
     @run.push(words.classify(table, token.symbol))
     while @has_seen_enough(table) {
+      invariant every later: LaterGlyphs {
+        meaning.items_of(units) + @to_come(table, later.glyphs)
+          == meaning.items_of(old units) + (old self).to_come(table, [glyph] + later.glyphs)
+      }
+
       spec was_in_capitals = @context == :in_capitals
       prove every later: LaterGlyphs {
         meaning.first_item(table, @before, @run + later.glyphs, was_in_capitals)
@@ -256,7 +261,13 @@ fn unit_cells(
   context: Context,
   in_capitals: Bool,
 ) -> List<Cell> {
+  proved require if in_capitals {
+    table.indicators.capital_word is not none and context is :outside_word | :in_capitals
+  }
+
   claim 0 < result.size <= widest_unit(table) and meaning.none_blank(result)
+  claim meaning.capitals_in(result)
+    == meaning.capitals_for(table, first, context == :in_capitals, in_capitals)
   claim meaning.contraction_in(result)
     == if chosen is some(index) {
       meaning.cells_of(table.contractions[index].rule, :contraction)
@@ -306,6 +317,7 @@ fn reads_as_digit(table: Table, cell: Cell) -> Bool {
 fn add_glyph(edit cells: List<Cell>, table: Table, glyph: Glyph) {
   claim if meaning.none_blank(old cells) { meaning.none_blank(cells) }
   claim meaning.contraction_in(cells) == meaning.contraction_in(old cells)
+  claim meaning.capitals_in(cells) == meaning.capitals_in(old cells)
 
   match glyph.symbol {
     :char(char) => if table.characters.get(glyph.letter else char) is some(known) {
@@ -338,6 +350,10 @@ pub fn add_digits(edit cells: List<Cell>, table: Table, number: Size, cause: Cau
     meaning.contraction_in(cells) == meaning.contraction_in(old cells)
   }
 
+  claim if cause is not :capital_sign | :capital_word_sign {
+    meaning.capitals_in(cells) == meaning.capitals_in(old cells)
+  }
+
   for digit in "{number}".bytes { add_rule(edit cells, table.digits[digit - '0'], cause) }
 }
 
@@ -354,6 +370,8 @@ fn add_rule(edit cells: List<Cell>, rule: Rule, cause: Cause) {
   claim cells == old cells + meaning.cells_of(rule, cause)
   claim meaning.contraction_in(cells)
     == meaning.contraction_in(old cells) + meaning.contraction_in(meaning.cells_of(rule, cause))
+  claim meaning.capitals_in(cells)
+    == meaning.capitals_in(old cells) + meaning.capitals_in(meaning.cells_of(rule, cause))
 
   for dots in rule.cells { cells.push(Cell { dots, cause, rule_line: rule.line }) }
 }

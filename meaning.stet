@@ -7,8 +7,9 @@ import ./reader { Symbol }
 import ./rules { Contraction, Rule, Table }
 import ./words { Glyph }
 
-// One character, bad byte or contraction. `contraction` is the cells that a contraction gave it.
-pub spec data Item { print: List<u8>, contraction: List<Cell> }
+// One character, bad byte or contraction. `contraction` is the cells that a contraction gave it,
+// and `capitals` is those of its capital sign or capital word sign.
+pub spec data Item { print: List<u8>, capitals: List<Cell>, contraction: List<Cell> }
 
 // The whole of a text, as this table translates it.
 pub spec fn items(table: Table, text: [u8]) -> [Item] {
@@ -31,7 +32,13 @@ pub spec fn items_of(units: [Unit]) -> [Item] { units.flat_map(unit => item_of(u
 
 pub spec fn item_of(unit: Unit) -> [Item] {
   if unit.gap is not none or unit.cells.size == 0 or not none_blank(unit.cells) { return [] }
-  [Item { print: unit.print, contraction: contraction_in(unit.cells) }]
+  [
+    Item {
+      print: unit.print,
+      capitals: capitals_in(unit.cells),
+      contraction: contraction_in(unit.cells),
+    },
+  ]
 }
 
 pub spec fn none_blank(cells: [Cell]) -> Bool {
@@ -42,9 +49,14 @@ pub spec fn contraction_in(cells: [Cell]) -> [Cell] {
   cells.filter(cell => cell.cause == :contraction)
 }
 
+pub spec fn capitals_in(cells: [Cell]) -> [Cell] {
+  cells.filter(cell => cell.cause is :capital_sign | :capital_word_sign)
+}
+
 pub spec fn cells_of(rule: Rule, cause: Cause) -> [Cell] {
   claim none_blank(result)
   claim contraction_in(result) == if cause == :contraction { result } else { [] }
+  claim capitals_in(result) == if cause is :capital_sign | :capital_word_sign { result } else { [] }
 
   rule.cells.map(dots => Cell { dots, cause, rule_line: rule.line })
 }
@@ -154,6 +166,20 @@ pub spec fn is_in_capitals(
   starts_word(before) and capitals_ahead(text) >= 2 and text[0].is_capital
 }
 
+// The sign for capitals, if any, of an item that begins with `first`.
+pub spec fn capitals_for(
+  table: Table,
+  first: Glyph,
+  was_in_capitals: Bool,
+  in_capitals: Bool,
+) -> [Cell] {
+  if in_capitals and table.indicators.capital_word is some(sign) {
+    return if was_in_capitals { [] } else { cells_of(sign, :capital_word_sign) }
+  }
+
+  if first.is_capital { cells_of(table.indicators.capital, :capital_sign) } else { [] }
+}
+
 // A combining mark that isn't one of the table's letters.
 pub spec fn is_separate_accent(glyph: Glyph) -> Bool {
   glyph.letter is none
@@ -204,11 +230,15 @@ pub spec fn first_item(
   claim 0 < result.1 <= text.size and result.0.print == print_of(text[..result.1])
 
   in_capitals = is_in_capitals(table, before, text, was_in_capitals)
+  capitals = capitals_for(table, text[0], was_in_capitals, in_capitals)
   chosen = longest(table.contractions, text, starts_word(before), in_capitals)
-    else return (Item { print: print_of(text[..1]), contraction: [] }, 1)
+    else return (Item { print: print_of(text[..1]), capitals, contraction: [] }, 1)
 
   (size, rule) = (table.contractions[chosen].letters.size, table.contractions[chosen].rule)
-  (Item { print: print_of(text[..size]), contraction: cells_of(rule, :contraction) }, size)
+  (
+    Item { print: print_of(text[..size]), capitals, contraction: cells_of(rule, :contraction) },
+    size,
+  )
 }
 
 pub spec fn print_of(glyphs: [Glyph]) -> [u8] { glyphs.flat_map(glyph => bytes_of(glyph.symbol)) }
@@ -284,6 +314,69 @@ pub proof fn gap_ends_word(
     in_capitals = is_in_capitals(table, before, run, was_in_capitals)
     size = first_item(table, before, run, was_in_capitals).1
     gap_ends_word(table, before + run[..size], run[size..], gap, later, in_capitals)
+  }
+}
+
+// A student takes a letter for a capital if it comes just after a capital sign, or anywhere between
+// a capital word sign and the end of that word. She's never wrong, and misses none.
+//
+// This is one step of `contracted`. `was_under_sign` is false at the start and after a gap, and the
+// last claim gives each step what it requires of the one before.
+pub proof fn signs_tell_capitals(
+  table: Table,
+  before: [Glyph],
+  text: [Glyph],
+  was_under_sign: Bool,
+) {
+  require text.size > 0
+  require not was_under_sign or can_be_under_sign(table, text)
+
+  spec signs = first_item(table, before, text, was_under_sign).0.capitals
+  spec size = first_item(table, before, text, was_under_sign).1
+  spec sign = signs.first()?.cause
+  spec is_under_sign = sign == :capital_word_sign or (was_under_sign and goes_on(text, 0))
+
+  claim every at in 0..size {
+    if text[at].role == :in_word {
+      text[at].is_capital == (is_under_sign or (at == 0 and sign == :capital_sign))
+    }
+  }
+
+  // The capital word sign begins a word that has no small letter, and that word has no other sign.
+  claim if sign == :capital_word_sign {
+    starts_word(before)
+      and every at in 0..word_size(text) { text[at].letter is none or text[at].is_capital }
+  }
+
+  claim if was_under_sign { signs.size == 0 }
+  claim is_under_sign == is_in_capitals(table, before, text, was_under_sign)
+  claim not is_under_sign or can_be_under_sign(table, text[size..])
+}
+
+spec fn can_be_under_sign(table: Table, text: [Glyph]) -> Bool {
+  table.indicators.capital_word is not none and capitals_ahead(text) == word_size(text)
+}
+
+// In a word in capitals, the same contraction is chosen as if its letters were small.
+pub proof fn capitals_contract_alike(
+  contractions: [Contraction],
+  text: [Glyph],
+  small: [Glyph],
+  is_start: Bool,
+) {
+  require small.size == text.size
+  require every at, glyph in text {
+    if at < word_size(text) and glyph.is_capital {
+      small[at].letter == glyph.letter and not small[at].is_capital
+    } else {
+      small[at] == glyph
+    }
+  }
+
+  claim longest(contractions, text, is_start, true) == longest(contractions, small, is_start, false)
+
+  prove every one in contractions {
+    words.is_allowed(one, text, is_start, true) == words.is_allowed(one, small, is_start, false)
   }
 }
 

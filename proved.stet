@@ -9,7 +9,8 @@ import ./rules { Table }
 pub fn emboss(table: Table, layout: Layout, text: [u8], sizes: [Size]) -> List<Page> fails Problem {
   spec expected = meaning.items(table, text)
 
-  // However the text is cut, the pages hold just its characters and contractions, in order.
+  // However the text is cut, the pages hold just its characters and contractions, in order, with
+  // their signs for capitals.
   claim if succeeds { meaning.items_of(page.units_in(result)) == expected }
 
   // Nothing but spacing and marks is missing, and nothing is doubled or moved.
