@@ -155,15 +155,21 @@ pub fn Contractor.push(edit self, table: Table, token: Token, edit units: List<U
           == meaning.items_of(old units) + (old self).to_come(table, [glyph] + later.glyphs)
       }
 
-      spec was_in_capitals = @context == :in_capitals
+      spec held = self
+      unit = @take_unit(table)
       prove every later: LaterGlyphs {
-        meaning.first_item(table, @before, @run + later.glyphs, was_in_capitals)
-          == meaning.first_item(table, @before, @run, was_in_capitals)
+        held.to_come(table, later.glyphs) == meaning.item_of(unit) + @to_come(table, later.glyphs)
       } by {
-        meaning.lookahead_settles_item(table, @before, @run, later.glyphs, was_in_capitals)
+        meaning.lookahead_settles_item(
+          table,
+          held.before,
+          held.run,
+          later.glyphs,
+          held.context == :in_capitals,
+        )
       }
 
-      units.push(@take_unit(table))
+      units.push(unit)
     }
   }
 }
@@ -354,7 +360,17 @@ pub fn add_digits(edit cells: List<Cell>, table: Table, number: Size, cause: Cau
     meaning.capitals_in(cells) == meaning.capitals_in(old cells)
   }
 
-  for digit in "{number}".bytes { add_rule(edit cells, table.digits[digit - '0'], cause) }
+  for done, digit in "{number}".bytes {
+    // Each digit is one cell.
+    invariant cells.size == (old cells).size + done
+
+    // The prover doesn't always find this by itself.
+    invariant if cause is not :capital_sign | :capital_word_sign {
+      meaning.capitals_in(cells) == meaning.capitals_in(old cells)
+    }
+
+    add_rule(edit cells, table.digits[digit - '0'], cause)
+  }
 }
 
 pub proof fn has_few_digits(number: Int, digits: Int) {
