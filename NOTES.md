@@ -1,7 +1,7 @@
 # Notes
 
 ## Open questions about the spec
-- The capitals ticket puts no limit on a word's length, but its sign can't be written until the word's end has been seen, so an endless word would break rule 7. The rule wins: a word of more than 1,000 characters, which is a whole page of 40 by 25, keeps a capital sign for each letter. Is that long enough?
+- The capitals ticket puts no limit on a word's length, but its sign can't be written until the word's end has been seen, so an endless word would break rule 7. The rule wins: a word of more than 500 characters, which is half a page of 40 by 25, keeps a capital sign for each letter. Is that long enough?
 - The `capital_word_sign` is checked like the other indicators, so a table may give it the same cells as `capital_sign`. The student then can't tell "THE" from "The". Should such a table be refused?
 
 ## Rules that must always hold
@@ -27,7 +27,7 @@
 - A group is an item, or a sub-item that belongs to no earlier group, with the sub-items directly after it, up to any blank line. One that doesn't fit in the rows left starts on the next page, with the headings just above it, unless the page has nothing else.
 - Headings at the foot of a page move to the next one with their text, unless the page has nothing else.
 - A paragraph's first word is divided if it doesn't fit after the indent.
-- If the table has a `capital_word_sign`, a word in capitals gets it once, at its start, has no capital signs, and is contracted as it would be in small letters. That's a word of two or more letters, each a capital of one of the table's letters, with nothing else but joiners, and at most 1,000 characters in all.
+- If the table has a `capital_word_sign`, a word in capitals gets it once, at its start, has no capital signs, and is contracted as it would be in small letters. That's a word of two or more letters, each a capital of one of the table's letters, with nothing else but joiners, and at most 500 characters in all.
 - A word in capitals that's divided doesn't get a second sign, even on a new page. A reprint that starts inside one is refused if the rest of the word is no longer in capitals.
 - A number that's divided doesn't get a second number sign, since the continuation sign says that it goes on.
 - In the text and in the table, a line ends with LF, CR LF or CR. A no-break space, or any other Unicode space, is an ordinary space, and can't have a rule. A byte order mark at the start is spacing.

@@ -77,14 +77,14 @@ test "no contraction swallows a capital" {
   expect contracted("CAN THe") == "CAN THe"
 }
 
-test "a word of 1,000 characters gets the capital word sign, whatever is around it" {
+test "a word of 500 characters gets the capital word sign, whatever is around it" {
   (before, after) = (each("", "'", "Oh-"), each("", "'", "' a", "''a", "-a".repeat(600)))
-  expect braille(before + "Z".repeat(998) + "'Z" + after, with_word_sign())
-    == braille(before) + "⠠⠠" + "⠵".repeat(998) + "⠄⠵" + braille(after)
+  expect braille(before + "Z".repeat(498) + "'Z" + after, with_word_sign())
+    == braille(before) + "⠠⠠" + "⠵".repeat(498) + "⠄⠵" + braille(after)
 }
 
 test "a longer word keeps its capital signs, and so does a long one that ends in a small letter" {
-  text = "Z".repeat(998) + each("ZZZ", "ZZ'Z", "Z".repeat(2000), "Zz", "'z", "ZZz", "Z'z", "ZZ'z")
+  text = "Z".repeat(498) + each("ZZZ", "ZZ'Z", "Z".repeat(2000), "Zz", "'z", "ZZz", "Z'z", "ZZ'z")
   expect units_of(with_word_sign(), text) == units_of(practice(), text)
 }
 

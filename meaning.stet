@@ -146,11 +146,11 @@ pub spec fn word_size(text: [Glyph]) -> Int {
   if goes_on(text, 0) { 1 + word_size(text[1..]) } else { 0 }
 }
 
-// The same, if they're all capitals or joiners and aren't too many, and otherwise 0.
+// The same, if they're all capitals or joiners and there are at most 500, and otherwise 0.
 pub spec fn capitals_ahead(text: [Glyph]) -> Int {
   size = word_size(text)
   are_capitals = every at in 0..size { text[at].is_capital or text[at].role == :joiner }
-  if are_capitals and size <= words.max_capital_word { size } else { 0 }
+  if are_capitals and size <= 500 { size } else { 0 }
 }
 
 // `text` begins with a word that gets the capital word sign, or with the rest of one.

@@ -204,7 +204,7 @@ fn words_in_capitals(entries: [Entry], word: [Letter]) -> Map<Int, Int> {
       to += 1
     }
 
-    if letters.size >= 2 and letters.all(is_capital) and to - from <= 1000 { found[from] = to }
+    if letters.size >= 2 and letters.all(is_capital) and to - from <= 500 { found[from] = to }
   }
 
   found

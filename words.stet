@@ -71,9 +71,9 @@ pub fn word_goes_on(run: [Glyph], at: Size) -> Bool {
 }
 
 // The most characters in a word in capitals. Its sign comes first and depends on its last letter,
-// so the word is held back whole, and an endless one would take endless memory. This many fill a
-// page of 40 by 25 cells.
-pub const max_capital_word = 1000
+// so the word is held back whole, and an endless one would take endless memory. With twice this
+// many, hosts/c/memory.c's most awkward words would outgrow its heap.
+pub const max_capital_word = 500
 
 // How many glyphs `capitals_ahead` may look at: the longest word, a joiner, and what follows that.
 pub const capitals_lookahead = max_capital_word + 2

@@ -67,6 +67,13 @@ static void run(const braille_Table *table, const char *name, const char *first,
   printf("%s: %ld pages, in a heap of %zu KB\n", name, (long)tally.pages, tally.most_held >> 10);
 }
 
+static void add_word(char *text, const char *first, const char *middle, int count,
+                     const char *last) {
+  strcat(text, first);
+  while (count-- > 0) strcat(text, middle);
+  strcat(text, last);
+}
+
 // Reads the table from standard input.
 int main(void) {
   static uint8_t source[1 << 16];
@@ -93,10 +100,14 @@ int main(void) {
   run(&table.ok, "capitals up to the last letter", "A", "AB'", 'a');
   run(&table.ok, "capitals with no gap", "A", "NO-GO-", 'A');
 
-  static char longest[1002];
-  memset(longest, 'A', 1000);
-  longest[1000] = ' ';
-  run(&table.ok, "the longest words in capitals", "", longest, 'A');
+  // Each of these is held back to its end, and then all of its cells come at once.
+  static char words[1 << 14];
+  add_word(words, "A", "A", 498, "A ");
+  add_word(words, "A", "\U000e0001", 499, " ");
+  add_word(words, "", "É\U000e0001", 249, "Éa ");
+  add_word(words, "", "É", 499, "a ");
+  add_word(words, "", "É\u00ad", 249, "ÉÉ ");
+  run(&table.ok, "the longest words that are held back", "", words, 'A');
 
   CALL(braille_drop_Table(&table.ok));
   expect(heap.blocks_in_use == 0, "everything was freed");
