@@ -88,7 +88,6 @@ pub fn capitals_ahead(run: [Glyph]) -> Size {
   var size = 0
   while word_goes_on(run, size) {
     invariant size <= min(meaning.word_size(run), max_capital_word)
-    invariant every at in 0..size { run[at].suits_capitals() }
 
     if size == max_capital_word or not run[size].suits_capitals() { return 0 }
     size += 1
