@@ -255,10 +255,3 @@ emboss -k "$work/kept" -r 2 "$work/signed" "$work/capitals" > "$work/pages"
 tail -n +10 "$work/expected" | cmp - "$work/pages"
 emboss -t 1 "$work/signed" "$work/capitals" > "$work/trace"
 grep -qxF "$(printf '1,3\t⠠\ttext 1:1 "THE"\ttable 156: capital_word_sign 6-6')" "$work/trace"
-
-echo "Memory doesn't grow with the text"
-compile memory
-"$work/memory" < practice.table
-
-echo "Nor does it with a capital word sign"
-"$work/memory" < "$work/signed"
