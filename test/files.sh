@@ -10,6 +10,7 @@ compile() {
     "$work/c/libbraille.a" -pthread "$@"
 }
 compile -o "$work/embosser"
+compile -o "$work/meddled" -U_FORTIFY_SOURCE test/meddler.c -Wl,--wrap=fread
 cp practice.table "$work/table"
 cd "$work"
 
@@ -39,5 +40,39 @@ echo "Pages that are added to the text's own file aren't embossed"
 cp original text
 (ulimit -f 4000 && ./embosser table text >> text) 2> log || fault "the run didn't end by itself"
 cat original expected | cmp -s - text || fault "wrong pages were added to the text"
+
+echo "Whenever and however the text is saved, each page is the original's, or the run says why not"
+paragraphs 1 400 > original
+./embosser -h 100 -k all table original > pages
+bookmark_size=$(($(wc -c < all) / 5))
+for options in "" "-j 2" "-r 2" "-r 2 -j 4" "-t 4"; do
+  # Pages 3 to 5 have no bookmarks, so nothing in the library can check them.
+  prepare() {
+    cp original text
+    touch -t 202601010000 text
+    head -c $((2 * bookmark_size)) all > kept
+    rm -f saved
+  }
+  prepare
+  ./embosser -h 100 -k kept $options table text > expected 2> log
+
+  for save in "tail -n +3 original > text" ": > text" "cat original >> text" \
+    "tr g k < original 1<> text" "tr g k < original > new; mv new text"; do
+    for read in $(seq 1000); do
+      prepare
+      status=0
+      AT_READ=$read MEDDLING="$save; : > saved" ./meddled -h 100 -b 4000 -k kept $options \
+        table text > pages 2> log || status=$?
+      test -e saved || break
+
+      if test "$status" = 1 && grep -q "text has changed" log; then
+        head -n $((101 * $(grep -c "$(printf '\f')" pages || true))) expected | cmp -s - pages
+      else
+        test "$status" = 0 && cmp -s expected pages
+      fi || fault "status $status or wrong pages, with \"$save\" at read $read of: $options"
+    done
+    test "$read" -gt 5
+  done
+done
 
 test "$faults" = 0
