@@ -17,6 +17,7 @@
 10. A group is on one page whenever it fits on one, together with the headings just above it.
 11. The student can always tell which letters were capitals, and the capital word sign never stands before a word that has a small letter.
 12. A table with no `capital_word_sign` gives the pages and traces that it gave before there was one, and its old bookmarks still work.
+13. Each embossed page comes from the text as it was when the run began, after a jam and in a reprint too.
 
 ## Other rules that a user would notice
 - Headings and paragraphs are marked in the text, and a heading needs no blank line before it. So a paragraph that wraps just before "# 5" makes a heading, with no warning.

@@ -155,6 +155,7 @@ export fn Job.wanted(self) -> Int { @reader.wanted() }
 
 // Takes a piece of the text, which may be cut anywhere, even inside a character. `offset` is where
 // the piece lies in the text, and has to be `wanted`, so that no byte is lost or doubled unnoticed.
+// Nothing here can tell if the text was edited between two pieces, so the caller must prevent that.
 //
 // Returns how many bytes it took. It stops as soon as a page is ready, so that pages never pile up.
 // Then call `next_page` until it gives none, and feed the rest.

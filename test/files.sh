@@ -75,4 +75,16 @@ for options in "" "-j 2" "-r 2" "-r 2 -j 4" "-t 4"; do
   done
 done
 
+echo "With a standard stream closed, nothing is written to the text's copy or the bookmarks"
+{ echo @; paragraphs 1 400; } > text
+./embosser table text > expected 2> log
+for closed in ">&-" "<&- >&-" "2>&-" "<&- 2>&-"; do
+  status=0
+  (ulimit -f 4000 && eval "./embosser -k kept table text $closed") > pages 2> log || status=$?
+  case $closed in
+    *2*) test "$status" = 0 && cmp -s expected pages ;;
+    *) test "$status" = 1 && grep -qx "can't write the pages" log ;;
+  esac && ./embosser -k kept -r 1 table text 2> log | cmp -s expected - || fault "with $closed"
+done
+
 test "$faults" = 0

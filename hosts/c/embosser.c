@@ -1,6 +1,7 @@
 // An embosser's firmware, with simulated paper feed and pins. Finished sheets go to standard output
 // as Unicode braille.
 #include <errno.h>
+#include <fcntl.h>
 #include <inttypes.h>
 #include <stdarg.h>
 #include <stdio.h>
@@ -224,6 +225,40 @@ static FILE *open_file(const char *path) {
   return file;
 }
 
+static bool is_same_time(struct timespec a, struct timespec b) {
+  return a.tv_sec == b.tv_sec && a.tv_nsec == b.tv_nsec;
+}
+
+// The library can't tell if its pieces come from different versions of a text, and the transcriber
+// may save hers at any time. So the whole run reads a copy that nobody else can reach.
+static FILE *copy_text(const char *path) {
+  FILE *text = open_file(path), *copy = tmpfile();
+  if (!copy) die("can't open a file for a copy of the text");
+  struct stat before, after;
+  if (fstat(fileno(text), &before) != 0) die("can't read the text");
+  off_t left = fseeko(text, 0, SEEK_END) == 0 ? ftello(text) : -1;
+  if (left < 0 || fseeko(text, 0, SEEK_SET) != 0) die("can't seek in the text");
+
+  uint8_t block[BUFSIZ];
+  for (size_t size; left >= 0 && (size = fread(block, 1, sizeof block, text)) > 0; left -= size) {
+    if (fwrite(block, 1, size, copy) != size || fflush(copy) != 0) die("can't copy the text");
+  }
+  if (ferror(text) || fstat(fileno(text), &after) != 0) die("can't read the text");
+  if (left != 0 || !is_same_time(before.st_mtim, after.st_mtim) ||
+      !is_same_time(before.st_ctim, after.st_ctim)) {
+    die("the text has changed since the run began");
+  }
+  fclose(text);
+  return copy;
+}
+
+// A file would take the place of a standard stream that's closed, and so get the pages or warnings.
+static void fill_closed_streams(void) {
+  int file;
+  do file = open("/dev/null", O_RDONLY); while (0 <= file && file <= STDERR_FILENO);
+  if (file >= 0) close(file);
+}
+
 static braille_Table load_table(const char *path) {
   FILE *file = open_file(path);
   uint8_t *bytes = NULL;
@@ -293,8 +328,9 @@ int main(int argc, char **argv) {
     die("the bookmarks need a file of their own");
   }
 
+  fill_closed_streams();
+  FILE *text = copy_text(argv[optind + 1]);
   braille_Table table = load_table(argv[optind]);
-  FILE *text = open_file(argv[optind + 1]);
   braille_Bookmark last = {0};
   braille_JobOrProblem job = start(&table);
   while (!run(job, &table, text, &last)) {
