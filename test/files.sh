@@ -87,4 +87,26 @@ for closed in ">&-" "<&- >&-" "2>&-" "<&- 2>&-"; do
   esac && ./embosser -k kept -r 1 table text 2> log | cmp -s expected - || fault "with $closed"
 done
 
+# Runs the embosser with the file "given" for its bookmarks.
+emboss_with_given() {
+  cp given before
+  status=0
+  ./embosser -k given "$@" > pages 2> log || status=$?
+}
+was_refused() { test "$status" = 1 && grep -q given log && test ! -s pages && cmp -s before given; }
+
+echo "A first run doesn't replace another reading"
+paragraphs 1 60 > text
+./embosser -k three table text > expected
+echo "Chapter two." > given
+emboss_with_given table text
+was_refused || fault "a reading was taken for bookmarks"
+
+echo "A reprint is refused if the first bookmark has been cut out"
+for page in 1 2; do
+  tail -c $((2 * bookmark_size)) three > given
+  emboss_with_given -r "$page" table text
+  was_refused || fault "-r $page wasn't refused"
+done
+
 test "$faults" = 0
