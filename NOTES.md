@@ -18,6 +18,7 @@
 11. The student can always tell which letters were capitals, and the capital word sign never stands before a word that has a small letter.
 12. A table with no `capital_word_sign` gives the pages and traces that it gave before there was one, and its old bookmarks still work.
 13. Each embossed page comes from the text as it was when the run began, after a jam and in a reprint too.
+14. The embosser never overwrites a file that isn't one of bookmarks, and a reprint starts at the page that I asked for or not at all.
 
 ## Other rules that a user would notice
 - Headings and paragraphs are marked in the text, and a heading needs no blank line before it. So a paragraph that wraps just before "# 5" makes a heading, with no warning.
@@ -41,5 +42,6 @@
 - A reprint on paper that has become too narrow for its table is refused, with the width that's needed.
 - No page is reprinted after the table was edited, even if only a comment was. The text has to be run from its start.
 - The embosser's file of bookmarks changes only when a page goes to the paper, and can't be the text or the table. A reprint uses the original's paper, whatever -w and -h say.
+- A first run refuses a file that isn't one of bookmarks even if the text has no pages. With `-t` and no `-r`, the file isn't looked at. Any refusal before a reprint's first page begins with the file's name.
 - A reprint checks each page that has a bookmark. It embosses those after them as new, keeps their bookmarks and warns once, and a later reprint checks against those. The warning doesn't change the exit status. A reprint can't start at a page with no bookmark.
 - A table's rule can't have a blank cell. Two rules may have the same cells, and nothing warns of that.

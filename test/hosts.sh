@@ -180,7 +180,7 @@ test "$wrong" = 0
 echo "A bookmark that reads as erased flash is refused"
 head -c "$bookmark_size" /dev/zero | tr '\0' '\377' > "$work/damaged"
 refused -k "$work/damaged" -r 1 practice.table "$text"
-logged "a bookmark is damaged"
+logged "$work/damaged: a bookmark is damaged"
 
 echo "A cell is traced to its source and its rule"
 emboss -t 1 practice.table "$text" > "$work/trace"

@@ -26,7 +26,11 @@ static struct {
   const char *bookmarks_path;
 } options = {.layout = {.width = 32, .height = 25}, .piece_size = 256};
 
+// Until a reprint has its first page, a refusal names its file, which may well be the wrong one.
+static bool is_starting_reprint;
+
 static _Noreturn void die(const char *format, ...) {
+  if (is_starting_reprint) fprintf(stderr, "%s: ", options.bookmarks_path);
   va_list arguments;
   va_start(arguments, format);
   vfprintf(stderr, format, arguments);
@@ -63,10 +67,41 @@ static void open_bookmarks(const char *mode) {
   if (!bookmarks) die("can't open %s", path ? path : "a file for the bookmarks");
 }
 
+// Page 1 starts where its text does. The bookmark may be of any text, table and paper.
+static bool is_of_first_page(const braille_Bookmark *bookmark) {
+  braille_Layout paper = bookmark->layout;
+  braille_Cursor start = bookmark->start;
+  return bookmark->number == 1 && 0 < bookmark->to && bookmark->to <= INT64_C(1) << 56 &&
+         0 < paper.width && paper.width <= braille_max_side &&
+         0 < paper.height && paper.height <= braille_max_side &&
+         start.place.offset == 0 && start.place.line == 1 && start.place.column == 1 &&
+         start.style == braille_Style_paragraph && start.context == braille_Context_outside_word;
+}
+
+// A first run may replace only a file that's empty, or that has an earlier run's bookmarks.
+static void check_replaceable(void) {
+  const char *path = options.bookmarks_path;
+  if (!path) return;
+  int file = open(path, O_RDONLY | O_NONBLOCK);
+  if (file < 0 && errno == ENOENT) return;
+  if (file < 0) die("can't open %s", path);
+
+  braille_Bookmark first;
+  ssize_t size = pread(file, &first, sizeof first, 0);
+  close(file);
+  if (size < 0) die("can't read %s", path);
+  if (size > 0 && !(size == sizeof first && is_of_first_page(&first))) {
+    die("%s: this doesn't begin with a bookmark of page 1, so it won't be replaced", path);
+  }
+}
+
 // The file vouches for what's on paper, so only a page that's about to be embossed is kept, and the
 // last text's bookmarks stay until then.
 static void keep_bookmark(const braille_Bookmark *bookmark) {
-  if (!bookmarks) open_bookmarks("w+b");
+  if (!bookmarks) {
+    check_replaceable();  // It may have been saved to since the run began.
+    open_bookmarks("w+b");
+  }
   if (fseeko(bookmarks, (bookmark->number - 1) * sizeof *bookmark, SEEK_SET) != 0 ||
       fwrite(bookmark, sizeof *bookmark, 1, bookmarks) != 1 || fflush(bookmarks) != 0) {
     die("can't keep a bookmark");
@@ -178,6 +213,7 @@ static braille_PageOrNone next_page(braille_Job *job) {
 static bool take_pages(braille_Job *job, const braille_Table *table, braille_Bookmark *last) {
   bool is_clear = true;
   for (braille_PageOrNone next; is_clear && (next = next_page(job)).is_some;) {
+    is_starting_reprint = false;
     braille_Page *page = &next.value;
     *last = braille_Page_bookmark(page);
     if (options.traced_page == 0) is_clear = emboss(page);
@@ -294,9 +330,13 @@ static bool is_bookmarks_file(const char *path) {
 
 // Starts a new text, or else a reprint from the bookmarks that were kept.
 static braille_JobOrProblem start(const braille_Table *table) {
-  if (!options.reprinted_page) return braille_Job_new(table, &options.layout);
+  if (!options.reprinted_page) {
+    if (!options.traced_page) check_replaceable();
+    return braille_Job_new(table, &options.layout);
+  }
 
   open_bookmarks(options.traced_page ? "rb" : "r+b");
+  is_starting_reprint = true;
   braille_Bookmark first;
   if (!find_bookmark(options.reprinted_page, &first)) {
     die("page %" PRId64 " has no bookmark", options.reprinted_page);
@@ -304,6 +344,9 @@ static braille_JobOrProblem start(const braille_Table *table) {
   options.layout = first.layout;
   static braille_JobOrProblem made;
   check_stopped(braille_TRY(NULL, made = braille_Job_reprint(table, &first)));
+  if (first.number != options.reprinted_page) {
+    die("page %" PRId64 "'s bookmark is missing or out of place", options.reprinted_page);
+  }
   return made;
 }
 
