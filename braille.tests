@@ -1,4 +1,6 @@
-import ./fixtures { attempt, picture, practice, practice_after, run, with_word_sign }
+import ./fixtures {
+  attempt, picture, practice, practice_after, practice_before, run, with_word_sign,
+}
 import ./reader { Place }
 
 const small = Layout { width: 18, height: 3 }
@@ -337,6 +339,15 @@ test "a lone capital, or a word with anything else in it, keeps its capital sign
   pages = signed("AÑO")
   expect dot_numbers(pages) == ["_ _ 6 1 4 123456 12 245 24 4 123456 6 135"]
   expect pages[0].unknown_count() == 1
+}
+
+test "a word in capitals doesn't get the cells of one with a single capital" {
+  expect dot_numbers(signed("THE The")) == ["_ _ 6 6 2346 _ 6 2346"]
+}
+
+test "a capital that none of the table's letters defines can be a sign" {
+  expect dot_numbers(run(Job(practice_before("sign İ 6-24\nsign Ñ 6-12456"), usual), "İ Ñ"))
+    == ["_ _ 6 24 _ 6 12456"]
 }
 
 test "a capital word sign of two cells needs no wider paper, but a longer one does" {

@@ -14,9 +14,12 @@ pub fn practice() -> Table { Table.parse(practice_bytes) }
 // The practice table with more lines before it, so that they're numbered from 1.
 pub fn practice_after(lines: Str) -> Table { Table.parse(concat([lines, "\n", practice_bytes])) }
 
+// The practice table with more lines after it, which are numbered from 156.
+pub fn practice_before(lines: Str) -> Table { Table.parse(concat([practice_bytes, lines])) }
+
 // The practice table with a capital word sign as line 156, and then these lines.
 pub fn with_word_sign(lines: Str = "") -> Table {
-  Table.parse(concat([practice_bytes, "capital_word_sign 6-6\n", lines]))
+  practice_before("capital_word_sign 6-6\n{lines}")
 }
 
 // The practice table without the lines that begin with `keyword`.

@@ -1,4 +1,4 @@
-import ./fixtures { practice, practice_after, practice_without, with_word_sign }
+import ./fixtures { practice, practice_after, practice_before, practice_without, with_word_sign }
 
 fn refusal(lines: Str) -> Text {
   _ = practice_after(lines) catch e { return "{e.line}: {e.message}" }
@@ -121,6 +121,28 @@ test "a table may have a capital word sign, which is checked like any other indi
     and message == "line 156 already defines capital_word_sign"
   expect refusal("\ncapital_word_sign") == "2: write: capital_word_sign DOTS"
   expect refusal("capital_word_sign 6-0").starts_with("1: \"6-0\" isn't dots")
+}
+
+// What's said of lines that are added at the end, from line 156 on.
+fn late_refusal(lines: Str) -> Text {
+  _ = practice_before(lines) catch e { return "{e.line}: {e.message}" }
+  "accepted"
+}
+
+test "a capital word sign with the capital sign's cells is refused, at the later line" {
+  expect late_refusal("capital_word_sign 6")
+    == "156: line 4 already gives these cells to capital_sign"
+  expect refusal("capital_word_sign 6")
+    == "5: line 1 already gives these cells to capital_word_sign"
+  expect late_refusal("capital_word_sign 6-6") == "accepted"
+}
+
+test "a rule for the capital of one of the table's letters is refused, at the later line" {
+  kind = each("sign", "joiner")
+  expect late_refusal("{kind} É 45-34-15")
+    == "156: line 37 already defines \"É\", as the capital of \"é\""
+  expect late_refusal("{kind} Ñ 12456\nletter ñ 12456")
+    == "157: line 156 already defines \"Ñ\", which is this letter's capital"
 }
 
 test "any line is either accepted or explained" (bytes: List<u8>, line: Text) {
