@@ -1,4 +1,7 @@
-import ./fixtures { practice, practice_after, practice_before, practice_without, with_word_sign }
+import unicode
+import ./fixtures {
+  practice, practice_after, practice_before, practice_without, units_of, with_word_sign,
+}
 
 fn refusal(lines: Str) -> Text {
   _ = practice_after(lines) catch e { return "{e.line}: {e.message}" }
@@ -143,6 +146,59 @@ test "a rule for the capital of one of the table's letters is refused, at the la
     == "156: line 37 already defines \"É\", as the capital of \"é\""
   expect late_refusal("{kind} Ñ 12456\nletter ñ 12456")
     == "157: line 156 already defines \"Ñ\", which is this letter's capital"
+}
+
+// A table of these lines, and then of just the other lines that every table needs.
+fn least_table(lines: Str) -> Table {
+  signs = ["number", "letter", "continuation", "unknown", "bad_byte"].map(name => "{name}_sign 5\n")
+  digits = List.filled_by(10, digit => "digit {digit} 1\n")
+  Table.parse("{lines}\n{signs.join("")}{digits.join("")}")
+}
+
+fn dots_of(table: Table, text: Str) -> List<Dots> {
+  units_of(table, text).flat_map(unit => unit.cells.map(cell => cell.dots))
+}
+
+test "any two signs for capitals are refused if they're the same, and else tell AB from Ab" {
+  signs = ["6", "46", "64", "6-6", "4-6", "6-4", "46-6", "64-6", "6-6-6"]
+  (single, whole) = (each(signs), each(signs))
+  pair: List<Text> = ["capital_sign {single}", "capital_word_sign {whole}"]
+  lines = each(pair, pair.reversed()).join("\n") + "\nletter a 1\nletter b 12"
+  if single.replace("64", "46") == whole.replace("64", "46") {
+    expect least_table(lines) fails BadTable { line: 2, message } and message.starts_with("line 1 ")
+  } else {
+    expect dots_of(least_table(lines), "AB") != dots_of(least_table(lines), "Ab")
+  }
+}
+
+// Each small letter of any script, with each other character that Unicode gives as its other case.
+fn case_pairs() -> Set<(Char, Char)> {
+  var pairs = Set<(Char, Char)>()
+  for code in 0..0x110000 {
+    char = Char.of(u32(code)) else continue
+    (lower, upper) = (unicode.lower_char(char), unicode.upper_char(char))
+    if lower != char { pairs.add((lower, char)) } else if upper != char { pairs.add((char, upper)) }
+  }
+
+  pairs
+}
+
+// It asks the contractor what's a capital, so İ, the Kelvin sign and Σ for ς are tried too.
+test "no rule takes the capital sign from a capital, and any other character can have a rule" {
+  (kind, pairs) = (each("sign", "joiner"), case_pairs())
+  expect pairs.size > 1400
+  for (small, other) in pairs {
+    (letter, rule) = ("letter {small} 1", "{kind} {other} 2")
+    is_capital = dots_of(least_table("{letter}\ncapital_sign 6"), "{other}") == [0b100000, 1]
+    for lines in ["{letter}\n{rule}\ncapital_sign 6", "{rule}\n{letter}\ncapital_sign 6"] {
+      if is_capital {
+        expect least_table(lines) fails BadTable { line: 2, message }
+          and message.starts_with("line 1 ")
+      } else {
+        expect dots_of(least_table(lines), "{other}{small}") == [2, 1]
+      }
+    }
+  }
 }
 
 test "any line is either accepted or explained" (bytes: List<u8>, line: Text) {
