@@ -1,8 +1,7 @@
 # Notes
 
 ## Open questions about the spec
-- The capitals ticket puts no limit on a word's length, but its sign can't be written until the word's end has been seen, so an endless word would break rule 7. The rule wins: a word of more than 500 characters, which is half a page of 40 by 25, keeps a capital sign for each letter. Is that long enough?
-- The `capital_word_sign` is checked like the other indicators, so a table may give it the same cells as `capital_sign`. The student then can't tell "THE" from "The". Should such a table be refused?
+None.
 
 ## Rules that must always hold
 1. A contraction is used only in a part of a word where my table allows it.
@@ -15,8 +14,8 @@
 8. No contraction parts a letter from its accent, however the text is cut into pieces.
 9. Each item starts a row of its own, at its margin, and every runover begins further in than any item starts, however the text is cut into pieces.
 10. A group is on one page whenever it fits on one, together with the headings just above it.
-11. The student can always tell which letters were capitals, and the capital word sign never stands before a word that has a small letter.
-12. A table with no `capital_word_sign` gives the pages and traces that it gave before there was one, and its old bookmarks still work.
+11. The student can tell which letters were capitals, as far as my table's cells can be told apart, and the capital word sign never stands before a word that has a small letter. A table is refused if its two signs for capitals have the same cells, or it has a `sign` or `joiner` for such a capital. Other cells that feel alike, as in "ID,list" and "IDEALIST", are the table's concern.
+12. A table that's still accepted gives the pages and traces that it always gave, and its old bookmarks still work.
 13. Each embossed page comes from the text as it was when the run began, after a jam and in a reprint too.
 14. The embosser never overwrites a file that isn't one of bookmarks, and a reprint starts at the page that I asked for or not at all.
 
@@ -44,4 +43,5 @@
 - The embosser's file of bookmarks changes only when a page goes to the paper, and can't be the text or the table. A reprint uses the original's paper, whatever -w and -h say.
 - A first run refuses a file that isn't one of bookmarks even if the text has no pages. With `-t` and no `-r`, the file isn't looked at. Any refusal before a reprint's first page begins with the file's name.
 - A reprint checks each page that has a bookmark. It embosses those after them as new, keeps their bookmarks and warns once, and a later reprint checks against those. The warning doesn't change the exit status. A reprint can't start at a page with no bookmark.
-- A table's rule can't have a blank cell. Two rules may have the same cells, and nothing warns of that.
+- A letter's capital is the character that turns into it, and that it turns back into. So İ isn't the capital of i, nor the Kelvin sign of k, nor Σ of ς, and those letters don't stop them from having a rule.
+- A table's rule can't have a blank cell. Two rules may have the same cells, unless they're the two signs for capitals, and nothing warns of that.

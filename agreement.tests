@@ -127,7 +127,11 @@ fn Case.stretch(self, line: Str) -> Text {
 fn Case.table(self) -> Text {
   var text = practice_bytes.utf8_lossy().lines().map(line => @stretch(line) + "\n").join("")
   text.add("sign \u{302} 45-146\njoiner \u{303} 45-12456\nletter \u{304} 4-36\n")
-  if @word_sign is some(length) { text.add("capital_word_sign 6{"-6".repeat(length - 1)}\n") }
+  if @word_sign is some(length) {
+    // A lone 6 is the capital sign, and would be refused.
+    text.add("capital_word_sign {if length == 1 { "46" } else { "6" + "-6".repeat(length - 1) }}\n")
+  }
+
   for (where_used, letters) in @rules {
     if where_used != :word or letters != :q {  // The practice table has that one.
       text.add(

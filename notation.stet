@@ -2,7 +2,6 @@
 
 part of rules
 
-import unicode
 import xxh
 import ./reader
 
@@ -105,7 +104,17 @@ fn Draft.add_indicator(edit self, name: IndicatorName, line: Line) {
     fail line.mistake("line {earlier.line} already defines {name.name}")
   }
 
-  @indicators[name] = parse_rule(dots, line)
+  rule = parse_rule(dots, line)
+
+  // With the same cells for both, "THE" would feel like "The".
+  if name is :capital_sign | :capital_word_sign {
+    other: IndicatorName = if name == :capital_sign { :capital_word_sign } else { :capital_sign }
+    if @indicators.get(other) is some(earlier) and earlier.cells == rule.cells {
+      fail line.mistake("line {earlier.line} already gives these cells to {other.name}")
+    }
+  }
+
+  @indicators[name] = rule
 }
 
 fn Draft.add_character(edit self, kind: Kind, line: Line) {
@@ -117,7 +126,24 @@ fn Draft.add_character(edit self, kind: Kind, line: Line) {
     fail line.mistake("line {earlier.rule.line} already defines \"{print}\"")
   }
 
+  if @capital_clash(kind, char) is some(message) { fail line.mistake(message) }
   @characters[char] = Character { kind, rule }
+}
+
+// A letter defines its capital too, which would lose its capital sign if it had a rule of its own.
+// Says which earlier line this character clashes with in that way, if any.
+fn Draft.capital_clash(self, kind: Kind, char: Char) -> Text? {
+  if kind == :letter {
+    capital = unicode.upper_char(char)
+    if small_letter(capital) != char { return none }
+    earlier = try @characters.get(capital)
+    return "line {earlier.rule.line} already defines \"{capital}\", which is this letter's capital"
+  }
+
+  small = try small_letter(char)
+  earlier = try @characters.get(small)
+  if earlier.kind != :letter { return none }
+  "line {earlier.rule.line} already defines \"{char}\", as the capital of \"{small}\""
 }
 
 // Says why a character can't be of this kind, or returns none if it can.

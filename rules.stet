@@ -2,6 +2,8 @@
 
 part notation
 
+import unicode
+
 // One cell. Bit 0 is dot 1 and bit 5 is dot 6, as in Unicode's braille patterns.
 pub type Dots = u8 where it < 64
 
@@ -17,6 +19,13 @@ pub data Contraction { letters: List<Char>, parts: List<Part>, rule: Rule } wher
 pub type Kind = letter | digit | joiner | sign
 
 pub data Character { kind: Kind, rule: Rule }
+
+// The small letter that this is the capital of, if any. The way back is tested too, or the Kelvin
+// sign would silently become a K.
+pub fn small_letter(capital: Char) -> Char? {
+  small = unicode.lower_char(capital)
+  if small != capital and unicode.upper_char(small) == capital { small } else { none }
+}
 
 // The signs that stand for no print character.
 pub data Indicators {

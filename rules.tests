@@ -1,4 +1,3 @@
-import unicode
 import ./fixtures {
   practice, practice_after, practice_before, practice_without, units_of, with_word_sign,
 }
@@ -146,6 +145,12 @@ test "a rule for the capital of one of the table's letters is refused, at the la
     == "156: line 37 already defines \"É\", as the capital of \"é\""
   expect late_refusal("{kind} Ñ 12456\nletter ñ 12456")
     == "157: line 156 already defines \"Ñ\", which is this letter's capital"
+}
+
+test "a character that no letter has as its capital can have a rule" {
+  lines =
+    each("sign ñ 1\nsign Ñ 2", "joiner Ñ 2\njoiner ñ 1", "letter ς 1\nsign Σ 2", "sign \u{212a} 2")
+  expect late_refusal(lines) == "accepted"
 }
 
 // A table of these lines, and then of just the other lines that every table needs.

@@ -33,12 +33,9 @@ pub fn classify(table: Table, symbol: Symbol) -> Glyph {
   if table.characters.get(char) is some(known) {
     if known.kind == :letter { return Glyph { symbol, role: :in_word, letter: char } }
     if known.kind == :joiner { return Glyph { symbol, role: :joiner } }
-  } else {
-    // The way back is tested too, or the Kelvin sign would silently become a K.
-    small = unicode.lower_char(char)
-    if table.characters.get(small)?.kind == :letter and unicode.upper_char(small) == char {
-      return Glyph { symbol, role: :in_word, letter: small, is_capital: true }
-    }
+  } else if rules.small_letter(char) is some(small)
+      and table.characters.get(small)?.kind == :letter {
+    return Glyph { symbol, role: :in_word, letter: small, is_capital: true }
   }
 
   Glyph { symbol, role: unicode_role(char) }
