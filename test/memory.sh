@@ -1,5 +1,5 @@
 #!/bin/sh
-# Checks from C that memory doesn't grow with the text, with a capital word sign and without one.
+# Checks from C that memory stays within README.md's limits, with a capital word sign and without.
 set -eu
 
 work=$(mktemp -d)
@@ -8,7 +8,9 @@ stet build --lib c braille.stet -o "$work/c"
 cc -O2 -Wall -Wextra -Werror -iquote "$work/c" hosts/c/memory.c "$work/c/braille_rt.c" \
   "$work/c/libbraille.a" -pthread -o "$work/memory"
 
-"$work/memory" < practice.table &
+limit() { sed -n "s/.*$1 \([0-9]*\) KB.*/\1/p" README.md; }
+"$work/memory" "$(limit 'a book takes about')" < practice.table &
 without_sign=$!
-{ cat practice.table; echo 'capital_word_sign 6-6'; } | "$work/memory"
+{ cat practice.table; echo 'capital_word_sign 6-6'; } > "$work/signed"
+"$work/memory" "$(limit 'tried takes about')" < "$work/signed"
 wait "$without_sign"

@@ -4,10 +4,10 @@
 #include <string.h>
 #include "braille.h"
 
-enum { TEXT_SIZE = 4 << 20, HEAP_LIMIT = 1 << 20 };
+enum { TEXT_SIZE = 4 << 20, ENDLESS_LIMIT = 1 << 20 };
 
 static const char *testing = "the table";
-static braille_Heap heap = {.limit = HEAP_LIMIT};
+static braille_Heap heap;
 
 static void expect(bool is_true, const char *what) {
   if (is_true) return;
@@ -36,35 +36,42 @@ static void take_pages(braille_Job *job, Tally *tally) {
   }
 }
 
-// The text is `pattern` over and over, between `first` and one last byte. It's all offered as one
-// piece.
-static void run(const braille_Table *table, const char *name, const char *first,
-                const char *pattern, char last) {
-  static uint8_t text[TEXT_SIZE];
+// Offers the whole text as one piece, and returns how many pages it makes.
+static int64_t emboss(const braille_Table *table, const char *name, const char *text,
+                      int64_t size) {
   static braille_JobOrProblem made;
   static braille_IntOrProblem fed;
   static braille_NothingOrProblem ended;
   testing = name;
-  size_t pattern_size = strlen(pattern);
-  for (size_t at = 0; at < TEXT_SIZE; at++) text[at] = pattern[at % pattern_size];
-  memcpy(text, first, strlen(first));
-  text[TEXT_SIZE - 1] = last;
 
   Tally tally = {0};
   CALL(made = braille_Job_new(table, &(braille_Layout){.width = 40, .height = 25}));
   expect(made.kind == braille_JobOrProblem_ok, "the job starts");
-  for (volatile int64_t at = 0; at < TEXT_SIZE; at += fed.ok) {
-    CALL(fed = braille_Job_feed(&made.ok, at, (braille_Bytes){text + at, TEXT_SIZE - at}));
+  for (volatile int64_t at = 0; at < size; at += fed.ok) {
+    braille_Bytes rest = {(const uint8_t *)text + at, size - at};
+    CALL(fed = braille_Job_feed(&made.ok, at, rest));
     expect(fed.kind == braille_IntOrProblem_ok && fed.ok > 0, "the text is taken");
     take_pages(&made.ok, &tally);
   }
 
-  CALL(ended = braille_Job_finish(&made.ok, TEXT_SIZE));
+  CALL(ended = braille_Job_finish(&made.ok, size));
   expect(ended.kind == braille_NothingOrProblem_ok, "the job ends");
   take_pages(&made.ok, &tally);
-  expect(tally.covered == TEXT_SIZE, "the pages cover the text");
+  expect(tally.covered == size, "the pages cover the text");
   CALL(braille_drop_Job(&made.ok));
   printf("%s: %ld pages, in a heap of %zu KB\n", name, (long)tally.pages, tally.most_held >> 10);
+  return tally.pages;
+}
+
+// The text is `pattern` over and over, between `first` and one last byte.
+static void run(const braille_Table *table, const char *name, const char *first,
+                const char *pattern, char last) {
+  static char text[TEXT_SIZE];
+  size_t pattern_size = strlen(pattern);
+  for (size_t at = 0; at < TEXT_SIZE; at++) text[at] = pattern[at % pattern_size];
+  memcpy(text, first, strlen(first));
+  text[TEXT_SIZE - 1] = last;
+  emboss(table, name, text, TEXT_SIZE);
 }
 
 static void add_word(char *text, const char *first, const char *middle, int count,
@@ -74,31 +81,24 @@ static void add_word(char *text, const char *first, const char *middle, int coun
   strcat(text, last);
 }
 
-// Reads the table from standard input.
-int main(void) {
-  static uint8_t source[1 << 16];
-  static braille_TableOrBadTable table;
-  size_t size = fread(source, 1, sizeof source, stdin);
-  CALL(table = braille_Table_parse((braille_Bytes){source, size}));
-  expect(table.kind == braille_TableOrBadTable_ok, "it's accepted");
-
-  run(&table.ok, "a book", "a",
+static void run_endless_texts(const braille_Table *table) {
+  run(table, "a book", "a",
       "# A Chapter\nThe keeper lit 12 lamps, and didn't sleep at the café.\n\n", 'a');
-  run(&table.ok, "one word", "a", "a", 'a');
-  run(&table.ok, "one gap", "a", " \n \t", 'a');
-  run(&table.ok, "only scene breaks", "a", " \n# \t", 'a');
-  run(&table.ok, "one scene break", "#", " ", ' ');
-  run(&table.ok, "one heading", "#", " ", 'a');
-  run(&table.ok, "only headings", "a", "\n# The Heading That Never Ends", 'a');
-  run(&table.ok, "bad bytes", "a", "\xff\xe2\x82", 'a');
-  run(&table.ok, "two bars", "||", " ", ' ');
-  run(&table.ok, "one sub-item", "||", " ", 'a');
-  run(&table.ok, "one endless item", "| ", "on and\n", 'a');
-  run(&table.ok, "one endless group", "| aa", "|| b\n", '\n');
-  run(&table.ok, "one endless list", "", "| Who kept the light?\n|| a. Tom\n|| b. Ann\n", 'a');
-  run(&table.ok, "one word in capitals", "A", "A", 'A');
-  run(&table.ok, "capitals up to the last letter", "A", "AB'", 'a');
-  run(&table.ok, "capitals with no gap", "A", "NO-GO-", 'A');
+  run(table, "one word", "a", "a", 'a');
+  run(table, "one gap", "a", " \n \t", 'a');
+  run(table, "only scene breaks", "a", " \n# \t", 'a');
+  run(table, "one scene break", "#", " ", ' ');
+  run(table, "one heading", "#", " ", 'a');
+  run(table, "only headings", "a", "\n# The Heading That Never Ends", 'a');
+  run(table, "bad bytes", "a", "\xff\xe2\x82", 'a');
+  run(table, "two bars", "||", " ", ' ');
+  run(table, "one sub-item", "||", " ", 'a');
+  run(table, "one endless item", "| ", "on and\n", 'a');
+  run(table, "one endless group", "| aa", "|| b\n", '\n');
+  run(table, "one endless list", "", "| Who kept the light?\n|| a. Tom\n|| b. Ann\n", 'a');
+  run(table, "one word in capitals", "A", "A", 'A');
+  run(table, "capitals up to the last letter", "A", "AB'", 'a');
+  run(table, "capitals with no gap", "A", "NO-GO-", 'A');
 
   // Each of these is held back to its end, and then all of its cells come at once.
   static char words[1 << 14];
@@ -107,7 +107,48 @@ int main(void) {
   add_word(words, "", "É\U000e0001", 249, "Éa ");
   add_word(words, "", "É", 499, "a ");
   add_word(words, "", "É\u00ad", 249, "ÉÉ ");
-  run(&table.ok, "the longest words that are held back", "", words, 'A');
+  run(table, "the longest words that are held back", "", words, 'A');
+}
+
+static void run_prose(const braille_Table *table) {
+  const char *line = "The keeper lit the lamps, and did not sleep until the boats came in. ";
+  static char text[1 << 11];
+  add_word(text, "", line, 25, "");
+  expect(emboss(table, "two pages of prose", text, strlen(text)) == 2, "there are two pages");
+}
+
+// Each heading fills most of a page before the words that are held back.
+static void run_awkward_headings(const braille_Table *table, bool has_word_sign) {
+  static char heading[1 << 13], text[20 << 13];
+  add_word(heading, "# ", "a b ", 200, "");
+  add_word(heading, "", "É\u00ad", 249, "ÉÉ ");
+  add_word(heading, "", "É\U000e0001", 249, "ÉÉ ");
+  add_word(heading, "", "É\U000e0001", 249, "Éa\n\n");
+  add_word(text, "", heading, 20, "");
+  int64_t pages = emboss(table, "awkward headings", text, strlen(text));
+  expect(!has_word_sign || pages == 235, "there are 235 pages");
+}
+
+// Takes the heap's limit in KB, and reads the table from standard input.
+int main(int argc, char **argv) {
+  expect(argc == 2 && atol(argv[1]) > 0, "a limit is given");
+  size_t limit = atol(argv[1]) << 10;
+  heap.limit = limit;
+
+  static char source[1 << 16];
+  static braille_TableOrBadTable table;
+  size_t size = fread(source, 1, sizeof source - 1, stdin);
+  CALL(table = braille_Table_parse((braille_Bytes){(const uint8_t *)source, size}));
+  expect(table.kind == braille_TableOrBadTable_ok, "it's accepted");
+
+  run_prose(&table.ok);
+
+  // Each of these repeats one thing, so it needs less than a mix may.
+  heap.limit = limit < ENDLESS_LIMIT ? limit : ENDLESS_LIMIT;
+  run_endless_texts(&table.ok);
+
+  heap.limit = limit;
+  run_awkward_headings(&table.ok, strstr(source, "capital_word_sign") != NULL);
 
   CALL(braille_drop_Table(&table.ok));
   expect(heap.blocks_in_use == 0, "everything was freed");
