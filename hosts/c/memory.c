@@ -8,6 +8,7 @@ enum { TEXT_SIZE = 4 << 20, ENDLESS_LIMIT = 1 << 20 };
 
 static const char *testing = "the table";
 static braille_Heap heap;
+static size_t most_ever_held;
 
 static void expect(bool is_true, const char *what) {
   if (is_true) return;
@@ -22,6 +23,7 @@ typedef struct { int64_t pages, covered; size_t most_held; } Tally;
 
 static void take_pages(braille_Job *job, Tally *tally) {
   if (heap.size > tally->most_held) tally->most_held = heap.size;
+  if (heap.size > most_ever_held) most_ever_held = heap.size;
   for (;;) {
     static braille_PageOrNoneOrProblem next;
     CALL(next = braille_Job_next_page(job));
@@ -129,6 +131,39 @@ static void run_awkward_headings(const braille_Table *table, bool has_word_sign)
   expect(!has_word_sign || pages == 235, "there are 235 pages");
 }
 
+static uint32_t draw(uint32_t below) {
+  static uint64_t state = 1;
+  state = state * 6364136223846793005u + 1442695040888963407u;
+  return (state >> 32) % below;
+}
+
+#define DRAW_FROM(...) \
+  ((const char *[]){__VA_ARGS__})[draw(sizeof (const char *[]){__VA_ARGS__} / sizeof (char *))]
+
+// Each kind of run needs blocks of other sizes and leaves other holes in the heap, so a mix of them
+// needs more than any one does.
+static void run_mix(const braille_Table *table) {
+  static char text[TEXT_SIZE + (1 << 14)];
+  size_t size = 0;
+  while (size < TEXT_SIZE) {
+    char *end = text + size;
+    *end = 0;
+    if (draw(3) == 0) {
+      // A word that's held back to its end.
+      const char *pair = DRAW_FROM("É\U000e0001", "A\U000e0001", "É\u00ad", "É\u200b", "A'", "ÉÉ");
+      add_word(end, "", pair, 249, DRAW_FROM("ÉÉ", "Éa", "É😀", "ÉÉÉ"));
+    } else {
+      const char *scrap = DRAW_FROM("a", "a ", "a b ", "A", "É", "ÉÉ ", "THE", "mother", "1a", ",",
+                                    "—", "@", "😀", "\u00ad", "\xff", "a\n\n", "a\n# ", "a\n|| ");
+      add_word(end, "", scrap, 1 + draw(draw(2) ? 1000 : 40), "");
+    }
+    strcat(end, DRAW_FROM("", " ", " ", " ", "-", "\n\n", "\n# ", "\n| ", "\n|| "));
+    size += strlen(end);
+  }
+  text[size++] = 'a';
+  emboss(table, "a mix of awkward words", text, size);
+}
+
 // Takes the heap's limit in KB, and reads the table from standard input.
 int main(int argc, char **argv) {
   expect(argc == 2 && atol(argv[1]) > 0, "a limit is given");
@@ -149,6 +184,8 @@ int main(int argc, char **argv) {
 
   heap.limit = limit;
   run_awkward_headings(&table.ok, strstr(source, "capital_word_sign") != NULL);
+  run_mix(&table.ok);
+  expect(most_ever_held <= limit / 4 * 3, "a quarter of the limit is to spare");
 
   CALL(braille_drop_Table(&table.ok));
   expect(heap.blocks_in_use == 0, "everything was freed");
