@@ -10,7 +10,7 @@ None.
 4. In a reprint, each page matches its original cell for cell, or I'm told that it can't be reprinted, or I'm told before it's embossed that it wasn't checked.
 5. Every cell can tell me the source characters and the rule that it came from.
 6. Nothing runs off the paper, and the pages are numbered in order.
-7. A whole book needs no more memory than a few pages, and nor does an endless item, group or list.
+7. A whole book needs no more memory than a few pages, and nor does an endless item, group or list. The heap limits in README.md are enough for any text.
 8. No contraction parts a letter from its accent, however the text is cut into pieces.
 9. Each item starts a row of its own, at its margin, and every runover begins further in than any item starts, however the text is cut into pieces.
 10. A group is on one page whenever it fits on one, together with the headings just above it.
