@@ -381,3 +381,14 @@ test "no page waits for the end of a word that's known not to be in capitals" {
   var job = Job(with_word_sign(), small)
   expect job.feed(0, "Z".repeat(20) + "z".repeat(2000)) < 50
 }
+
+test "a form feed is embossed by its rule, or shown and counted if it has none" {
+  text = "the end\n\u{c}the start"
+  pages = run(Job(practice_before("sign \u{c} 25-25"), usual), text)
+  expect dot_numbers(pages) == ["_ _ 2346 _ 26 145 _ 25 25 2346 _ 34 345 2345"]
+  expect pages[0].unknown_count() == 0 and pages[0].trace(0, each(7, 8))?.cell.rule_line == 156
+
+  without = run(Job(practice(), usual), text)
+  expect dot_numbers(without) == ["_ _ 2346 _ 26 145 _ 4 123456 1 12 4 123456 2346 _ 34 345 2345"]
+  expect without[0].unknown_count() == 1
+}
