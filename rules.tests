@@ -206,6 +206,25 @@ test "no rule takes the capital sign from a capital, and any other character can
   }
 }
 
+// The first plane has all of Unicode's spaces and control characters.
+test "any character but a digit, a space or a line end can be given a rule" {
+  var chars = List<Char>()
+  for code in 0..0x10000 {
+    char = Char.of(u32(code)) else continue
+    is_spacing = char is '\t' | '\n' | '\r' or unicode.category(char) == :space_separator
+    if not is_spacing and not char.is_digit() { chars.push(char) }
+  }
+
+  table = least_table(chars.map(char => "sign {char} 25\n").join("") + "capital_sign 6")
+  for index, char in chars { expect table.characters.get(char)?.rule.line == index + 1 }
+}
+
+test "a form feed is a character wherever it stands in a table, as a vertical tab is" {
+  line = each("_", "_# a", "# _", "sign_@ 1", "sign @_1", "sign @ 1_", "sign @ 1 _", "joiner _ 1")
+  expect refusal(line.replace("_", "\u{c}"))
+    == refusal(line.replace("_", "\u{b}")).replace("\u{b}", "\u{c}")
+}
+
 test "any line is either accepted or explained" (bytes: List<u8>, line: Text) {
   expect Table.parse(bytes) fails BadTable { .. }
   _ = refusal(line)
