@@ -36,7 +36,7 @@ None.
 - Any other `#` is a character, including one that's alone on its line, one after leading spaces and those of `##`.
 - Accents that are separate characters, and bytes that aren't UTF-8, count as part of a word, though an accent that the table lists as a `joiner` acts as one. Those that the table doesn't define are shown by their numbers. A word that's too long for a row may be divided between a letter and such an accent.
 - Invisible format characters count as joiners, and are shown as unknown unless the table defines them. So two soft hyphens end a word, and a zero-width space between two words makes them one.
-- A form feed, or a byte order mark after the start, is a character like any other, so a `#` or `|` after it marks nothing.
+- A form feed, or a byte order mark after the start, is a character like any other, so a `#` or `|` after it marks nothing. A form feed isn't spacing in a table either, so a line that has only that is refused.
 - A row has to have room for the table's widest rule in a runover, and for any page number, which is 18 cells with the practice table. A `capital_word_sign` of one or two cells adds nothing to that. A page has at least 2 rows, and neither side may exceed 1,000.
 - A reprint on paper that has become too narrow for its table is refused, with the width that's needed.
 - No page is reprinted after the table was edited, even if only a comment was. The text has to be run from its start.

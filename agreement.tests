@@ -56,6 +56,7 @@ table Scrap       | print: Str {
   emoji           | "😀"
   last_character  | "\u{10ffff}"
   byte_order_mark | "\u{feff}"
+  form_feed       | "\u{c}"
   hash            | "#"
   bar             | "|"
   space           | " "
@@ -126,7 +127,7 @@ fn Case.stretch(self, line: Str) -> Text {
 
 fn Case.table(self) -> Text {
   var text = practice_bytes.utf8_lossy().lines().map(line => @stretch(line) + "\n").join("")
-  text.add("sign \u{302} 45-146\njoiner \u{303} 45-12456\nletter \u{304} 4-36\n")
+  text.add("sign \u{302} 45-146\njoiner \u{303} 45-12456\nletter \u{304} 4-36\nsign \u{c} 25-25\n")
   if @word_sign is some(length) {
     // A lone 6 is the capital sign, and would be refused.
     text.add("capital_word_sign {if length == 1 { "46" } else { "6" + "-6".repeat(length - 1) }}\n")

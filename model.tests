@@ -84,7 +84,7 @@ fn has_blank_between(above: Row, below: Row) -> Bool {
 fn read_entries(table: Str) -> List<Entry> {
   var entries = List<Entry>()
   for index, line in table.lines() {
-    fields = line.words().list()
+    fields = line.split(' ').filter(field => field != "")
     if fields.is_empty() or fields[0] == "#" { continue }
     is_indicator = fields[0].ends_with("_sign")
     dots = fields[if is_indicator { 1 } else { 2 }]

@@ -15,7 +15,7 @@ export fn Table.parse(bytes: [u8]) -> Table fails BadTable {
   var draft = Draft {}
   for index, line in source.lines() {
     spaced = with_plain_spaces(line)
-    fields = spaced.words().list()
+    fields = spaced.split(' ').filter(field => not field.is_empty())
     if fields.first() is some(first) and not first.starts_with("#") {
       draft.add(Line { number: index + 1, fields: without_comment(fields) })
     }
