@@ -392,3 +392,19 @@ test "a form feed is embossed by its rule, or shown and counted if it has none" 
   expect dot_numbers(without) == ["_ _ 2346 _ 26 145 _ 4 123456 1 12 4 123456 2346 _ 34 345 2345"]
   expect without[0].unknown_count() == 1
 }
+
+test "a number that's divided doesn't get a second number sign" {
+  expect sheets("12345678901234567890", 3)
+    == [["_ _ 3456 1 12 14 145 15 124 1245 125 24 245 1 12 14 145 5", "15 124 1245 125 24 245"]]
+}
+
+test "a heading's word is divided like any other, and each of its rows is centered" {
+  expect sheets("# " + "z".repeat(20), 3)
+    == [["1356 ".repeat(17) + "5", "_ ".repeat(7) + "1356 1356 1356"]]
+}
+
+test "a word that's too long for a row may be divided between a letter and its accent" {
+  pages = run(Job(practice(), small), "z".repeat(15) + "\u{301}")
+  expect dot_numbers(pages) == ["_ _ " + "1356 ".repeat(15) + "5", "4 123456 1245 124 24 4 123456"]
+  expect pages[0].unknown_count() == 1
+}

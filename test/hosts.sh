@@ -255,3 +255,38 @@ emboss -k "$work/kept" -r 2 "$work/signed" "$work/capitals" > "$work/pages"
 tail -n +10 "$work/expected" | cmp - "$work/pages"
 emboss -t 1 "$work/signed" "$work/capitals" > "$work/trace"
 grep -qxF "$(printf '1,3\t⠠\ttext 1:1 "THE"\ttable 156: capital_word_sign 6-6')" "$work/trace"
+
+echo "A reprint uses the original's paper, and leaves its bookmarks as they were"
+emboss -k "$work/marks" practice.table "$text" > "$work/pages"
+cp "$work/marks" "$work/marks-before"
+emboss -w 40 -h 25 -k "$work/marks" -r 2 practice.table "$text" > "$work/pages"
+sed -n '10,$p' hosts/c/reading.braille | cmp - "$work/pages"
+cmp "$work/marks-before" "$work/marks"
+
+echo "A reprint is refused if the table was edited, or the page has no bookmark"
+{ cat practice.table; echo '# checked'; } > "$work/edited"
+refused -k "$work/marks" -r 2 "$work/edited" "$text" > "$work/pages"
+logged "$work/marks: the table has been edited since this page was made"
+refused -k "$work/marks" -r 4 practice.table "$text" >> "$work/pages"
+logged "$work/marks: page 4 has no bookmark"
+test ! -s "$work/pages"
+cmp "$work/marks-before" "$work/marks"
+
+echo "A trace that isn't of a reprint ignores the file after -k"
+echo "Chapter two." > "$work/other"
+emboss -t 1 practice.table "$text" > "$work/trace"
+emboss -k "$work/other" -t 1 practice.table "$text" > "$work/again"
+cmp "$work/trace" "$work/again"
+echo "Chapter two." | cmp - "$work/other"
+
+echo "A wrong option, a page past the last and a table that lacks a line are explained"
+refused -w 0 practice.table "$text" > "$work/pages"
+logged "\"0\" isn't a positive number"
+refused -r 1 practice.table "$text" >> "$work/pages"
+logged "usage: embosser [OPTION]... TABLE TEXT"
+refused -t 4 practice.table "$text" >> "$work/pages"
+logged "there are only 3 pages"
+grep -v '^number_sign' practice.table > "$work/short"
+refused "$work/short" "$text" >> "$work/pages"
+logged "$work/short: the table has no number_sign"
+test ! -s "$work/pages"

@@ -6,6 +6,7 @@
 
 enum { TEXT_SIZE = 4 << 20, ENDLESS_LIMIT = 1 << 20 };
 
+static const braille_Layout paper = {.width = 40, .height = 25};
 static const char *testing = "the table";
 static braille_Heap heap;
 static size_t most_ever_held;
@@ -47,7 +48,7 @@ static int64_t emboss(const braille_Table *table, const char *name, const char *
   testing = name;
 
   Tally tally = {0};
-  CALL(made = braille_Job_new(table, &(braille_Layout){.width = 40, .height = 25}));
+  CALL(made = braille_Job_new(table, &paper));
   expect(made.kind == braille_JobOrProblem_ok, "the job starts");
   for (volatile int64_t at = 0; at < size; at += fed.ok) {
     braille_Bytes rest = {(const uint8_t *)text + at, size - at};
@@ -164,6 +165,21 @@ static void run_mix(const braille_Table *table) {
   emboss(table, "a mix of awkward words", text, size);
 }
 
+// A call that's stopped frees all that's on its heap, so no later call can use that heap.
+static void lose_heap(braille_Bytes source) {
+  static braille_TableOrBadTable table;
+  static braille_JobOrProblem made;
+  testing = "a damaged bookmark";
+  CALL(table = braille_Table_parse(source));
+
+  braille_Bookmark erased;
+  memset(&erased, 0xff, sizeof erased);
+  expect(braille_TRY(&heap, made = braille_Job_reprint(&table.ok, &erased)) == braille_PANICKED,
+         "the reprint is stopped");
+  expect(braille_TRY(&heap, made = braille_Job_new(&table.ok, &paper)) == braille_HEAP_LOST,
+         "the heap is lost");
+}
+
 // Takes the heap's limit in KB, and reads the table from standard input.
 int main(int argc, char **argv) {
   expect(argc == 2 && atol(argv[1]) > 0, "a limit is given");
@@ -189,5 +205,7 @@ int main(int argc, char **argv) {
 
   CALL(braille_drop_Table(&table.ok));
   expect(heap.blocks_in_use == 0, "everything was freed");
+
+  lose_heap((braille_Bytes){(const uint8_t *)source, size});
   braille_free_heap(&heap);
 }
