@@ -1,5 +1,6 @@
 // An embosser's firmware, with simulated paper feed and pins. Finished sheets go to standard output
-// as Unicode braille.
+// as Unicode braille. "Driving the library" is the part to copy, and the sections after it stand in
+// for what your own machine has.
 #include <errno.h>
 #include <fcntl.h>
 #include <inttypes.h>
@@ -10,46 +11,204 @@
 #include <unistd.h>
 #include "braille.h"
 
-static const char usage[] =
-  "usage: embosser [OPTION]... TABLE TEXT\n"
-  "  -w CELLS  cells in a row (32)\n"
-  "  -h ROWS   rows on a page (25)\n"
-  "  -b BYTES  size of the pieces that the text is fed in (256)\n"
-  "  -j PAGE   jam the paper on this page, and restart from its bookmark\n"
-  "  -k FILE   keep the pages' bookmarks in this file\n"
-  "  -r PAGE   reprint from this page on, by the bookmarks that -k kept\n"
-  "  -t PAGE   emboss nothing, and trace this page's cells";
-
-static struct {
+// The command line, which never changes once it's read. A page that wasn't given is 0.
+typedef struct {
   braille_Layout layout;
   int64_t piece_size, jammed_page, reprinted_page, traced_page;
-  const char *bookmarks_path;
-} options = {.layout = {.width = 32, .height = 25}, .piece_size = 256};
+  const char *table_path, *text_path, *bookmarks_path;
+} Options;
 
-// Until a reprint has its first page, a refusal names its file, which may well be the wrong one.
-static bool is_starting_reprint;
+// How far a reprint that the transcriber asked for has got. It only moves down this list. A restart
+// after a jam doesn't move it.
+typedef enum {
+  NO_REPRINT,
+  REPRINT_STARTING,   // It has had no page yet.
+  REPRINT_CHECKING,   // Each page so far has matched its bookmark.
+  REPRINT_UNCHECKED,  // The bookmarks have run out, and she hasn't been told.
+  REPRINT_WARNED,
+} Reprint;
+
+// One text's way through the embosser. That takes one job, and another after a jam.
+typedef struct {
+  const Options *options;
+  braille_Table table;
+  FILE *text, *bookmarks;
+  Reprint reprint;
+  braille_Bookmark last_page;  // The last that a job gave, or all zeros.
+  bool has_jammed;
+} Run;
+
+// What driving the library needs from the rest of the firmware.
+static size_t read_text(const Run *run, int64_t offset, uint8_t *piece);
+static void check_replaceable(const char *path);
+static void open_bookmarks(Run *run, const char *mode);
+static bool find_bookmark(const Run *run, int64_t page, braille_Bookmark *bookmark);
+static void keep_bookmark(Run *run, const braille_Bookmark *bookmark);
+static bool emboss(Run *run, const braille_Page *page);
+static void proofread(const braille_Page *page, const braille_Table *table);
+static _Noreturn void stop_run(const Run *run, const char *format, ...);
+
+// ---- Driving the library ----
+
+static _Noreturn void refuse(const Run *run, const braille_Problem *problem) {
+  braille_Text message = braille_Problem_message(problem);
+  stop_run(run, "%.*s", (int)message.size, message.data);
+}
+
+// A bookmark from the file may have fields that are out of range, which stops the call that's given
+// it. So make that call inside braille_TRY, and pass its status here.
+static void check_stopped(const Run *run, braille_TryStatus status) {
+  if (status == braille_PANICKED) stop_run(run, "a bookmark is damaged");
+  if (status != braille_RETURNED) stop_run(run, "%s", braille_stopped());
+}
+
+// Answers a job that asks for a page's bookmark.
+static void give_bookmark(Run *run, braille_Job *job, int64_t page) {
+  braille_Bookmark original;
+  static braille_NothingOrProblem answered;
+  if (find_bookmark(run, page, &original)) {
+    check_stopped(run, braille_TRY(NULL, answered = braille_Job_check_next(job, &original)));
+  } else {
+    if (run->reprint == REPRINT_CHECKING) run->reprint = REPRINT_UNCHECKED;
+    answered = braille_Job_carry_on(job);
+  }
+  if (answered.kind == braille_NothingOrProblem_failed) refuse(run, &answered.failed);
+}
+
+static braille_PageOrNone next_page(Run *run, braille_Job *job) {
+  for (;;) {
+    braille_PageOrNoneOrProblem next = braille_Job_next_page(job);
+    if (next.kind == braille_PageOrNoneOrProblem_ok) return next.ok;
+    if (next.failed.kind != braille_Problem_bookmark_needed) refuse(run, &next.failed);
+    give_bookmark(run, job, next.failed.bookmark_needed);
+  }
+}
+
+// A lost bookmark can't be told from a page that was never made, so a reprint says where its checks
+// end. That comes before the new bookmark is kept, since a later reprint will trust it.
+static void warn_if_unchecked(Run *run, int64_t page) {
+  if (run->reprint != REPRINT_UNCHECKED) return;
+  run->reprint = REPRINT_WARNED;
+  fprintf(stderr,
+          "page %" PRId64 ": no bookmark, so this page and those after it are new and unchecked\n",
+          page);
+}
+
+// Embosses or proofreads the pages that are ready. Returns false if the paper jammed.
+static bool take_pages(Run *run, braille_Job *job) {
+  bool is_clear = true;
+  for (braille_PageOrNone next; is_clear && (next = next_page(run, job)).is_some;) {
+    if (run->reprint == REPRINT_STARTING) run->reprint = REPRINT_CHECKING;
+    braille_Page *page = &next.value;
+    run->last_page = braille_Page_bookmark(page);
+    if (!run->options->traced_page) {
+      warn_if_unchecked(run, run->last_page.number);
+      keep_bookmark(run, &run->last_page);
+      is_clear = emboss(run, page);
+    } else if (run->last_page.number == run->options->traced_page) {
+      proofread(page, &run->table);
+    }
+    braille_drop_Page(page);
+  }
+  return is_clear;
+}
+
+// The library's loop. It runs a job to the end of the text, and frees it. Returns false if the
+// paper jammed first.
+static bool run_job(Run *run, braille_JobOrProblem made) {
+  if (made.kind == braille_JobOrProblem_failed) refuse(run, &made.failed);
+  braille_Job *job = &made.ok;
+  uint8_t *piece = malloc(run->options->piece_size);
+  if (!piece) stop_run(run, "out of memory");
+
+  bool is_clear = true;
+  for (bool is_finished = false; is_clear && !is_finished;) {
+    int64_t offset = braille_Job_wanted(job);
+    size_t size = read_text(run, offset, piece);
+    is_finished = size == 0;
+    if (is_finished) {
+      braille_NothingOrProblem ended = braille_Job_finish(job, offset);
+      if (ended.kind == braille_NothingOrProblem_failed) refuse(run, &ended.failed);
+    } else {
+      // Whatever isn't taken is read again next time round.
+      braille_IntOrProblem fed = braille_Job_feed(job, offset, (braille_Bytes){piece, size});
+      if (fed.kind == braille_IntOrProblem_failed) refuse(run, &fed.failed);
+    }
+    is_clear = take_pages(run, job);
+  }
+
+  free(piece);
+  braille_drop_Job(job);
+  return is_clear;
+}
+
+static braille_JobOrProblem start_first_run(const Run *run) {
+  if (!run->options->traced_page) check_replaceable(run->options->bookmarks_path);
+  return braille_Job_new(&run->table, &run->options->layout);
+}
+
+static braille_JobOrProblem start_reprint(Run *run) {
+  int64_t page = run->options->reprinted_page;
+  open_bookmarks(run, run->options->traced_page ? "rb" : "r+b");
+  run->reprint = REPRINT_STARTING;
+  braille_Bookmark first;
+  if (!find_bookmark(run, page, &first)) stop_run(run, "page %" PRId64 " has no bookmark", page);
+
+  static braille_JobOrProblem made;
+  check_stopped(run, braille_TRY(NULL, made = braille_Job_reprint(&run->table, &first)));
+  if (first.number != page) {
+    stop_run(run, "page %" PRId64 "'s bookmark is missing or out of place", page);
+  }
+  return made;
+}
+
+// Makes the run's pages. After a jam, a new job starts from the bookmark of the page that was lost.
+static void make_pages(Run *run) {
+  const Options *options = run->options;
+  const braille_Bookmark *last = &run->last_page;
+  braille_JobOrProblem job = options->reprinted_page ? start_reprint(run) : start_first_run(run);
+  while (!run_job(run, job)) {
+    fprintf(stderr, "page %" PRId64 ": jammed, restarting at line %" PRId64 " of the text\n",
+            last->number, last->start.place.line);
+    job = braille_Job_reprint(&run->table, last);
+  }
+  if (options->traced_page > last->number) {
+    stop_run(run, "there are only %" PRId64 " pages", last->number);
+  }
+}
+
+// ---- Stopping with a message ----
+
+static void say(const char *format, va_list arguments) {
+  vfprintf(stderr, format, arguments);
+  fputc('\n', stderr);
+}
 
 static _Noreturn void die(const char *format, ...) {
-  if (is_starting_reprint) fprintf(stderr, "%s: ", options.bookmarks_path);
   va_list arguments;
   va_start(arguments, format);
-  vfprintf(stderr, format, arguments);
+  say(format, arguments);
   va_end(arguments);
-  fputc('\n', stderr);
   exit(1);
 }
 
-static _Noreturn void refuse(const braille_Problem *problem) {
-  braille_Text message = braille_Problem_message(problem);
-  die("%.*s", (int)message.size, message.data);
+// As `die`, but until a reprint has its first page, the message begins with the name of its file of
+// bookmarks, which may well be the wrong one.
+static _Noreturn void stop_run(const Run *run, const char *format, ...) {
+  if (run->reprint == REPRINT_STARTING) fprintf(stderr, "%s: ", run->options->bookmarks_path);
+  va_list arguments;
+  va_start(arguments, format);
+  say(format, arguments);
+  va_end(arguments);
+  exit(1);
 }
 
 // ---- The simulated hardware ----
 
-// The paper jams once, as this page is fed in.
-static bool feed_sheet(int64_t page) {
-  if (page != options.jammed_page) return true;
-  options.jammed_page = 0;
+// The paper jams once, as the page after -j is fed in.
+static bool feed_sheet(Run *run, int64_t page) {
+  if (page != run->options->jammed_page || run->has_jammed) return true;
+  run->has_jammed = true;
   return false;
 }
 
@@ -57,99 +216,11 @@ static void strike_pins(uint8_t dots) { printf("\xe2\xa0%c", 0x80 | dots); }
 static void feed_row(void) { putchar('\n'); }
 static void eject_sheet(void) { fputs("\f\n", stdout); }
 
-// ---- The bookmarks, which are kept in a file in the order of their pages ----
-
-static FILE *bookmarks;
-
-static void open_bookmarks(const char *mode) {
-  const char *path = options.bookmarks_path;
-  bookmarks = path ? fopen(path, mode) : tmpfile();
-  if (!bookmarks) die("can't open %s", path ? path : "a file for the bookmarks");
-}
-
-// Page 1 starts where its text does. The bookmark may be of any text, table and paper.
-static bool is_of_first_page(const braille_Bookmark *bookmark) {
-  braille_Layout paper = bookmark->layout;
-  braille_Cursor start = bookmark->start;
-  return bookmark->number == 1 && 0 < bookmark->to && bookmark->to <= INT64_C(1) << 56 &&
-         0 < paper.width && paper.width <= braille_max_side &&
-         0 < paper.height && paper.height <= braille_max_side &&
-         start.place.offset == 0 && start.place.line == 1 && start.place.column == 1 &&
-         start.style == braille_Style_paragraph && start.context == braille_Context_outside_word;
-}
-
-// A first run may replace only a file that's empty, or that has an earlier run's bookmarks.
-static void check_replaceable(void) {
-  const char *path = options.bookmarks_path;
-  if (!path) return;
-  int file = open(path, O_RDONLY | O_NONBLOCK);
-  if (file < 0 && errno == ENOENT) return;
-  if (file < 0) die("can't open %s", path);
-
-  braille_Bookmark first;
-  ssize_t size = pread(file, &first, sizeof first, 0);
-  close(file);
-  if (size < 0) die("can't read %s", path);
-  if (size > 0 && !(size == sizeof first && is_of_first_page(&first))) {
-    die("%s: this doesn't begin with a bookmark of page 1, so it won't be replaced", path);
-  }
-}
-
-// The file vouches for what's on paper, so only a page that's about to be embossed is kept, and the
-// last text's bookmarks stay until then.
-static void keep_bookmark(const braille_Bookmark *bookmark) {
-  if (!bookmarks) {
-    check_replaceable();  // It may have been saved to since the run began.
-    open_bookmarks("w+b");
-  }
-  if (fseeko(bookmarks, (bookmark->number - 1) * sizeof *bookmark, SEEK_SET) != 0 ||
-      fwrite(bookmark, sizeof *bookmark, 1, bookmarks) != 1 || fflush(bookmarks) != 0) {
-    die("can't keep a bookmark");
-  }
-}
-
-// Returns false if the page has never been made, or the file has lost its record.
-static bool find_bookmark(int64_t page, braille_Bookmark *bookmark) {
-  off_t size = fseeko(bookmarks, 0, SEEK_END) == 0 ? ftello(bookmarks) : -1;
-  if (size < 0 || size % sizeof *bookmark != 0) die("the bookmarks are damaged");
-  if (page > size / (off_t)sizeof *bookmark) return false;
-
-  if (fseeko(bookmarks, (page - 1) * sizeof *bookmark, SEEK_SET) != 0 ||
-      fread(bookmark, sizeof *bookmark, 1, bookmarks) != 1) {
-    die("can't read a bookmark");
-  }
-  return true;
-}
-
-// A bookmark from the file may have fields that are out of range, which stops the call that's given
-// it. So make that call inside braille_TRY, and pass its status here.
-static void check_stopped(braille_TryStatus status) {
-  if (status == braille_PANICKED) die("a bookmark is damaged");
-  if (status != braille_RETURNED) die("%s", braille_stopped());
-}
-
 // ---- What the firmware does with a page ----
 
-// A job has asked for a bookmark that isn't in the file, so the pages from there on are new.
-static bool is_past_bookmarks;
-
-// A lost bookmark can't be told from a page that was never made, so a reprint says where its checks
-// end. That comes before the new bookmark is kept, since a later reprint will trust it.
-static void warn_if_unchecked(int64_t page) {
-  static bool has_warned;
-  if (!options.reprinted_page || !is_past_bookmarks || has_warned) return;
-  has_warned = true;
-  fprintf(stderr,
-          "page %" PRId64 ": no bookmark, so this page and those after it are new and unchecked\n",
-          page);
-}
-
 // Returns false if the paper jammed.
-static bool emboss(const braille_Page *page) {
-  braille_Bookmark bookmark = braille_Page_bookmark(page);
-  warn_if_unchecked(bookmark.number);
-  keep_bookmark(&bookmark);
-  if (!feed_sheet(braille_Page_number(page))) return false;
+static bool emboss(Run *run, const braille_Page *page) {
+  if (!feed_sheet(run, braille_Page_number(page))) return false;
 
   int64_t unknown = braille_Page_unknown_count(page);
   if (unknown > 0) {
@@ -157,7 +228,8 @@ static bool emboss(const braille_Page *page) {
             braille_Page_number(page), unknown);
   }
 
-  for (int64_t row = 0; row < options.layout.height; row++) {
+  braille_Layout paper = braille_Page_bookmark(page).layout;
+  for (int64_t row = 0; row < paper.height; row++) {
     braille_Bytes cells = braille_Page_row(page, row).value;
     for (size_t column = 0; column < cells.size; column++) strike_pins(cells.data[column]);
     feed_row();
@@ -168,8 +240,9 @@ static bool emboss(const braille_Page *page) {
 
 // Lists each cell that has dots: its row and column, where it came from, and the table's line.
 static void proofread(const braille_Page *page, const braille_Table *table) {
-  for (int64_t row = 0; row < options.layout.height; row++) {
-    for (int64_t column = 0; column < options.layout.width; column++) {
+  braille_Layout paper = braille_Page_bookmark(page).layout;
+  for (int64_t row = 0; row < paper.height; row++) {
+    for (int64_t column = 0; column < paper.width; column++) {
       braille_Trace trace = braille_Page_trace(page, row, column).value;
       if (trace.cell.dots == 0) continue;
 
@@ -188,72 +261,73 @@ static void proofread(const braille_Page *page, const braille_Table *table) {
   }
 }
 
-// ---- Driving the library ----
+// ---- The bookmarks, which are kept in a file in the order of their pages ----
 
-// Takes the job's next page, and finds its bookmark first if a reprint asks for that.
-static braille_PageOrNone next_page(braille_Job *job) {
-  for (;;) {
-    braille_PageOrNoneOrProblem next = braille_Job_next_page(job);
-    if (next.kind == braille_PageOrNoneOrProblem_ok) return next.ok;
-    if (next.failed.kind != braille_Problem_bookmark_needed) refuse(&next.failed);
+// No place in a text is past this, as braille.h says of a bookmark's `to`.
+static const int64_t max_offset = INT64_C(1) << 56;
 
-    braille_Bookmark original;
-    static braille_NothingOrProblem answered;
-    if (find_bookmark(next.failed.bookmark_needed, &original)) {
-      check_stopped(braille_TRY(NULL, answered = braille_Job_check_next(job, &original)));
-    } else {
-      is_past_bookmarks = true;
-      answered = braille_Job_carry_on(job);
-    }
-    if (answered.kind == braille_NothingOrProblem_failed) refuse(&answered.failed);
+static void open_bookmarks(Run *run, const char *mode) {
+  const char *path = run->options->bookmarks_path;
+  run->bookmarks = path ? fopen(path, mode) : tmpfile();
+  if (!run->bookmarks) die("can't open %s", path ? path : "a file for the bookmarks");
+}
+
+// Page 1 starts where its text does. The bookmark may be of any text, table and paper.
+static bool is_of_first_page(const braille_Bookmark *bookmark) {
+  braille_Layout paper = bookmark->layout;
+  braille_Cursor start = bookmark->start;
+  return bookmark->number == 1 && 0 < bookmark->to && bookmark->to <= max_offset &&
+         0 < paper.width && paper.width <= braille_max_side &&
+         0 < paper.height && paper.height <= braille_max_side &&
+         start.place.offset == 0 && start.place.line == 1 && start.place.column == 1 &&
+         start.style == braille_Style_paragraph && start.context == braille_Context_outside_word;
+}
+
+// A first run may replace only a file that's empty, or that has an earlier run's bookmarks.
+static void check_replaceable(const char *path) {
+  if (!path) return;
+  int file = open(path, O_RDONLY | O_NONBLOCK);
+  if (file < 0 && errno == ENOENT) return;
+  if (file < 0) die("can't open %s", path);
+
+  braille_Bookmark first;
+  ssize_t size = pread(file, &first, sizeof first, 0);
+  close(file);
+  if (size < 0) die("can't read %s", path);
+  if (size > 0 && !(size == sizeof first && is_of_first_page(&first))) {
+    die("%s: this doesn't begin with a bookmark of page 1, so it won't be replaced", path);
   }
 }
 
-// Returns false if the paper jammed. `last` is left as the bookmark of the last page taken.
-static bool take_pages(braille_Job *job, const braille_Table *table, braille_Bookmark *last) {
-  bool is_clear = true;
-  for (braille_PageOrNone next; is_clear && (next = next_page(job)).is_some;) {
-    is_starting_reprint = false;
-    braille_Page *page = &next.value;
-    *last = braille_Page_bookmark(page);
-    if (options.traced_page == 0) is_clear = emboss(page);
-    else if (last->number == options.traced_page) proofread(page, table);
-    braille_drop_Page(page);
+// The file vouches for what's on paper, so only a page that's about to be embossed is kept, and the
+// last text's bookmarks stay until then.
+static void keep_bookmark(Run *run, const braille_Bookmark *bookmark) {
+  if (!run->bookmarks) {
+    check_replaceable(run->options->bookmarks_path);  // It may have been saved to in mid-run.
+    open_bookmarks(run, "w+b");
   }
-  return is_clear;
+  FILE *file = run->bookmarks;
+  if (fseeko(file, (bookmark->number - 1) * sizeof *bookmark, SEEK_SET) != 0 ||
+      fwrite(bookmark, sizeof *bookmark, 1, file) != 1 || fflush(file) != 0) {
+    stop_run(run, "can't keep a bookmark");
+  }
 }
 
-// Runs a job to the end of the text, and frees it. Returns false if the paper jammed first.
-static bool run(braille_JobOrProblem made, const braille_Table *table, FILE *text,
-                braille_Bookmark *last) {
-  if (made.kind == braille_JobOrProblem_failed) refuse(&made.failed);
-  braille_Job *job = &made.ok;
-  uint8_t *piece = malloc(options.piece_size);
-  if (!piece) die("out of memory");
+// Returns false if the page has never been made, or the file has lost its record.
+static bool find_bookmark(const Run *run, int64_t page, braille_Bookmark *bookmark) {
+  FILE *file = run->bookmarks;
+  off_t size = fseeko(file, 0, SEEK_END) == 0 ? ftello(file) : -1;
+  if (size < 0 || size % sizeof *bookmark != 0) stop_run(run, "the bookmarks are damaged");
+  if (page > size / (off_t)sizeof *bookmark) return false;
 
-  bool is_clear = true;
-  for (bool is_finished = false; is_clear && !is_finished;) {
-    int64_t offset = braille_Job_wanted(job);
-    if (fseeko(text, offset, SEEK_SET) != 0) die("can't seek in the text");
-    size_t size = fread(piece, 1, options.piece_size, text);
-    if (ferror(text)) die("can't read the text");
-
-    is_finished = size == 0;
-    if (is_finished) {
-      braille_NothingOrProblem ended = braille_Job_finish(job, offset);
-      if (ended.kind == braille_NothingOrProblem_failed) refuse(&ended.failed);
-    } else {
-      // Whatever isn't taken is read again next time round.
-      braille_IntOrProblem fed = braille_Job_feed(job, offset, (braille_Bytes){piece, size});
-      if (fed.kind == braille_IntOrProblem_failed) refuse(&fed.failed);
-    }
-    is_clear = take_pages(job, table, last);
+  if (fseeko(file, (page - 1) * sizeof *bookmark, SEEK_SET) != 0 ||
+      fread(bookmark, sizeof *bookmark, 1, file) != 1) {
+    stop_run(run, "can't read a bookmark");
   }
-
-  free(piece);
-  braille_drop_Job(job);
-  return is_clear;
+  return true;
 }
+
+// ---- The text and the table ----
 
 static FILE *open_file(const char *path) {
   FILE *file = fopen(path, "rb");
@@ -288,11 +362,12 @@ static FILE *copy_text(const char *path) {
   return copy;
 }
 
-// A file would take the place of a standard stream that's closed, and so get the pages or warnings.
-static void fill_closed_streams(void) {
-  int file;
-  do file = open("/dev/null", O_RDONLY); while (0 <= file && file <= STDERR_FILENO);
-  if (file >= 0) close(file);
+// Fills `piece` with the text from `offset` on. Returns how many bytes that is, or 0 at the end.
+static size_t read_text(const Run *run, int64_t offset, uint8_t *piece) {
+  if (fseeko(run->text, offset, SEEK_SET) != 0) stop_run(run, "can't seek in the text");
+  size_t size = fread(piece, 1, run->options->piece_size, run->text);
+  if (ferror(run->text)) stop_run(run, "can't read the text");
+  return size;
 }
 
 static braille_Table load_table(const char *path) {
@@ -314,7 +389,19 @@ static braille_Table load_table(const char *path) {
   die("%s:%" PRId64 ": %.*s", path, parsed.failed.line, (int)message.size, message.data);
 }
 
-static int64_t positive(const char *text) {
+// ---- The command line ----
+
+static const char usage[] =
+  "usage: embosser [OPTION]... TABLE TEXT\n"
+  "  -w CELLS  cells in a row (32)\n"
+  "  -h ROWS   rows on a page (25)\n"
+  "  -b BYTES  size of the pieces that the text is fed in (256)\n"
+  "  -j PAGE   jam the paper on this page, and restart from its bookmark\n"
+  "  -k FILE   keep the pages' bookmarks in this file\n"
+  "  -r PAGE   reprint from this page on, by the bookmarks that -k kept\n"
+  "  -t PAGE   emboss nothing, and trace this page's cells";
+
+static int64_t parse_positive(const char *text) {
   char *end;
   errno = 0;
   long long number = strtoll(text, &end, 10);
@@ -322,44 +409,23 @@ static int64_t positive(const char *text) {
   return number;
 }
 
-static bool is_bookmarks_file(const char *path) {
-  struct stat kept, given;
-  return options.bookmarks_path && stat(options.bookmarks_path, &kept) == 0 &&
-         stat(path, &given) == 0 && kept.st_dev == given.st_dev && kept.st_ino == given.st_ino;
+static bool is_same_file(const char *one_path, const char *other_path) {
+  struct stat one, other;
+  return stat(one_path, &one) == 0 && stat(other_path, &other) == 0 &&
+         one.st_dev == other.st_dev && one.st_ino == other.st_ino;
 }
 
-// Starts a new text, or else a reprint from the bookmarks that were kept.
-static braille_JobOrProblem start(const braille_Table *table) {
-  if (!options.reprinted_page) {
-    if (!options.traced_page) check_replaceable();
-    return braille_Job_new(table, &options.layout);
-  }
-
-  open_bookmarks(options.traced_page ? "rb" : "r+b");
-  is_starting_reprint = true;
-  braille_Bookmark first;
-  if (!find_bookmark(options.reprinted_page, &first)) {
-    die("page %" PRId64 " has no bookmark", options.reprinted_page);
-  }
-  options.layout = first.layout;
-  static braille_JobOrProblem made;
-  check_stopped(braille_TRY(NULL, made = braille_Job_reprint(table, &first)));
-  if (first.number != options.reprinted_page) {
-    die("page %" PRId64 "'s bookmark is missing or out of place", options.reprinted_page);
-  }
-  return made;
-}
-
-int main(int argc, char **argv) {
+static Options parse_options(int argc, char **argv) {
+  Options options = {.layout = {.width = 32, .height = 25}, .piece_size = 256};
   for (int option; (option = getopt(argc, argv, "w:h:b:j:k:r:t:")) != -1;) {
     switch (option) {
-      case 'w': options.layout.width = positive(optarg); break;
-      case 'h': options.layout.height = positive(optarg); break;
-      case 'b': options.piece_size = positive(optarg); break;
-      case 'j': options.jammed_page = positive(optarg); break;
+      case 'w': options.layout.width = parse_positive(optarg); break;
+      case 'h': options.layout.height = parse_positive(optarg); break;
+      case 'b': options.piece_size = parse_positive(optarg); break;
+      case 'j': options.jammed_page = parse_positive(optarg); break;
       case 'k': options.bookmarks_path = optarg; break;
-      case 'r': options.reprinted_page = positive(optarg); break;
-      case 't': options.traced_page = positive(optarg); break;
+      case 'r': options.reprinted_page = parse_positive(optarg); break;
+      case 't': options.traced_page = parse_positive(optarg); break;
       default: die(usage);
     }
   }
@@ -367,24 +433,34 @@ int main(int argc, char **argv) {
   if (options.traced_page && options.traced_page < options.reprinted_page) {
     die("page %" PRId64 " comes before the reprint", options.traced_page);
   }
-  if (is_bookmarks_file(argv[optind]) || is_bookmarks_file(argv[optind + 1])) {
+
+  options.table_path = argv[optind];
+  options.text_path = argv[optind + 1];
+  if (options.bookmarks_path && (is_same_file(options.bookmarks_path, options.table_path) ||
+                                 is_same_file(options.bookmarks_path, options.text_path))) {
     die("the bookmarks need a file of their own");
   }
+  return options;
+}
 
+// A file would take the place of a standard stream that's closed, and so get the pages or warnings.
+static void fill_closed_streams(void) {
+  int file;
+  do file = open("/dev/null", O_RDONLY); while (0 <= file && file <= STDERR_FILENO);
+  if (file >= 0) close(file);
+}
+
+int main(int argc, char **argv) {
+  const Options options = parse_options(argc, argv);
   fill_closed_streams();
-  FILE *text = copy_text(argv[optind + 1]);
-  braille_Table table = load_table(argv[optind]);
-  braille_Bookmark last = {0};
-  braille_JobOrProblem job = start(&table);
-  while (!run(job, &table, text, &last)) {
-    fprintf(stderr, "page %" PRId64 ": jammed, restarting at line %" PRId64 " of the text\n",
-            last.number, last.start.place.line);
-    job = braille_Job_reprint(&table, &last);
-  }
-  if (options.traced_page > last.number) die("there are only %" PRId64 " pages", last.number);
+  Run run = {.options = &options, .reprint = NO_REPRINT};
+  run.text = copy_text(options.text_path);
+  run.table = load_table(options.table_path);
 
-  if (bookmarks) fclose(bookmarks);
-  fclose(text);
-  braille_drop_Table(&table);
+  make_pages(&run);
+
+  if (run.bookmarks) fclose(run.bookmarks);
+  fclose(run.text);
+  braille_drop_Table(&run.table);
   if (fflush(stdout) != 0 || ferror(stdout)) die("can't write the pages");
 }
