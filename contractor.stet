@@ -37,6 +37,9 @@ pub data Cell { dots: Dots = 0, cause: Cause, rule_line: Size = 0 }
 // sign. Bookmarks that C has stored hold these by their numbers, so a new case goes last.
 pub type Context = outside_word | in_word | in_number | in_capitals
 
+// Where a unit's word has the capital word sign: nowhere, on this unit, or on an earlier one.
+type WordSign = absent | here | earlier
+
 // All that's needed to translate the text from some point on.
 pub data Cursor {
   place: Place = Place {},
@@ -104,9 +107,12 @@ pub spec fn Contractor.suits(self, table: Table) -> Bool {
     and (@run.size > 0 or @before.last()?.role != :joiner)
 }
 
+// The last unit was part of a word that got the capital word sign.
+fn Contractor.was_in_capitals(self) -> Bool { @context == :in_capitals }
+
 // The items that are still to come, if `later` is the rest of the text.
 pub spec fn Contractor.to_come(self, table: Table, later: [Glyph]) -> [Item] {
-  meaning.contracted(table, @before, @run + later, @context == :in_capitals)
+  meaning.contracted(table, @before, @run + later, @was_in_capitals())
 }
 
 pub spec fn Contractor.is_empty(self) -> Bool { @run.is_empty() }
@@ -141,7 +147,7 @@ pub fn Contractor.push(edit self, table: Table, token: Token, edit units: List<U
       @to_come(table, [glyph] + later.glyphs)
         == @to_come(table, []) + meaning.contracted(table, [], later.glyphs, false)
     } by {
-      meaning.gap_ends_word(table, @before, @run, glyph, later.glyphs, @context == :in_capitals)
+      meaning.gap_ends_word(table, @before, @run, glyph, later.glyphs, @was_in_capitals())
     }
 
     @flush(table, edit units)
@@ -165,7 +171,7 @@ pub fn Contractor.push(edit self, table: Table, token: Token, edit units: List<U
           held.before,
           held.run,
           later.glyphs,
-          held.context == :in_capitals,
+          held.was_in_capitals(),
         )
       }
 
@@ -185,15 +191,21 @@ fn Contractor.has_seen_enough(self, table: Table) -> Bool {
 // The next unit is part of a word that gets the capital word sign, if the rest of the word allows.
 fn Contractor.may_be_in_capitals(self, table: Table) -> Bool {
   table.indicators.capital_word is not none
-    and (@context == :in_capitals or (@context == :outside_word and @run[0].is_capital))
+    and (@was_in_capitals() or (@context == :outside_word and @run[0].is_capital))
 }
 
-fn Contractor.is_in_capitals(self, table: Table) -> Bool {
+// Where the next unit's word has the sign. A word needs two glyphs to get it, and one to keep it.
+fn Contractor.word_sign(self, table: Table) -> WordSign {
   require @run.size > 0
-  claim result == meaning.is_in_capitals(table, @before, @run, @context == :in_capitals)
+  claim (result != :absent) == meaning.is_in_capitals(table, @before, @run, @was_in_capitals())
 
-  least = if @context == :in_capitals { 1 } else { 2 }
-  @may_be_in_capitals(table) and words.capitals_ahead(@run) >= least
+  if not @may_be_in_capitals(table) { return :absent }
+  capitals = words.capitals_ahead(@run)
+  if @was_in_capitals() {
+    if capitals >= 1 { :earlier } else { :absent }
+  } else {
+    if capitals >= 2 { :here } else { :absent }
+  }
 }
 
 // Adds the units that were held back, when a gap or the end of the text follows them.
@@ -226,7 +238,7 @@ fn gap_unit(token: Token, gap: Gap) -> Unit {
 
 fn Contractor.take_unit(edit self, table: Table) -> Unit {
   require @run.size > 0
-  spec expected = meaning.first_item(table, old @before, old @run, old @context == :in_capitals)
+  spec expected = meaning.first_item(table, old @before, old @run, (old self).was_in_capitals())
   spec taken = expected.1
 
   // The glyphs that leave the run are the ones that the unit stands for, and it has dots to feel.
@@ -235,28 +247,40 @@ fn Contractor.take_unit(edit self, table: Table) -> Unit {
   claim @before == old @before + (old @run)[..taken]
   claim result.start.place == (old @tokens)[0].from and result.to == (old @tokens)[taken - 1].to
 
-  in_capitals = @is_in_capitals(table)
-
-  // A page begins `in_capitals` only if the rest of its word is. So if that was edited, a reprint
-  // has another bookmark and is refused, though small letters would give the same cells.
-  if @context == :in_capitals and not in_capitals { @context = :in_word }
-
-  chosen = words.choose(table.contractions, @run, @context == :outside_word, in_capitals)
-  prove chosen
-    == meaning.longest(table.contractions, @run, meaning.starts_word(@before), in_capitals)
-  size = if chosen is some(index) { table.contractions[index].letters.size } else { 1 }
+  word_sign = @word_sign(table)
+  (chosen, size) = @choose(table, word_sign)
   unit = Unit {
-    start: Cursor { place: @tokens[0].from, style: @tokens[0].style, context: @context },
+    start: @cursor(word_sign),
     to: @tokens[size - 1].to,
     print: print_of(@run[..size]),
-    cells: unit_cells(table, @run[0], chosen, @context, in_capitals),
+    cells: unit_cells(table, @run[0], chosen, word_sign, follows_digit: @context == :in_number),
   }
 
-  @context = if in_capitals { :in_capitals } else { context_after(@run, @context) }
+  @context = context_after(@run, @context, word_sign)
   @before = proof_only(@before + @run[..size])
   @run.remove_range(0, size)
   @tokens.remove_range(0, size)
   unit
+}
+
+// The next unit's contraction, if it has one, and how many glyphs the unit stands for.
+fn Contractor.choose(self, table: Table, word_sign: WordSign) -> (Size?, Size) {
+  spec in_capitals = word_sign != :absent
+
+  claim result.0
+    == meaning.longest(table.contractions, @run, meaning.starts_word(@before), in_capitals)
+
+  chosen = words.choose(table.contractions, @run, @context == :outside_word, word_sign != :absent)
+  (chosen, if chosen is some(index) { table.contractions[index].letters.size } else { 1 })
+}
+
+// Where the next unit starts, for the bookmark of a page that begins with it.
+//
+// A page begins `in_capitals` only if the rest of its word is. So if that was edited, a reprint
+// has another bookmark and is refused, though small letters would give the same cells.
+fn Contractor.cursor(self, word_sign: WordSign) -> Cursor {
+  context = if @was_in_capitals() and word_sign == :absent { :in_word } else { @context }
+  Cursor { place: @tokens[0].from, style: @tokens[0].style, context }
 }
 
 // The cells of the `chosen` contraction, or else of `first` alone, after the signs that they need.
@@ -264,16 +288,16 @@ fn unit_cells(
   table: Table,
   first: Glyph,
   chosen: Size?,
-  context: Context,
-  in_capitals: Bool,
+  word_sign: WordSign,
+  follows_digit: Bool,
 ) -> List<Cell> {
-  proved require if in_capitals {
-    table.indicators.capital_word is not none and context is :outside_word | :in_capitals
+  proved require if word_sign != :absent {
+    table.indicators.capital_word is not none and not follows_digit
   }
 
   claim 0 < result.size <= widest_unit(table) and meaning.none_blank(result)
   claim meaning.capitals_in(result)
-    == meaning.capitals_for(table, first, context == :in_capitals, in_capitals)
+    == meaning.capitals_for(table, first, word_sign == :earlier, word_sign != :absent)
   claim meaning.contraction_in(result)
     == if chosen is some(index) {
       meaning.cells_of(table.contractions[index].rule, :contraction)
@@ -282,14 +306,16 @@ fn unit_cells(
     }
 
   var cells = List<Cell>()
-  if in_capitals {
-    if context == :outside_word and table.indicators.capital_word is some(sign) {
+  match word_sign {
+    :here => if table.indicators.capital_word is some(sign) {
       add_rule(edit cells, sign, :capital_word_sign)
     }
-  } else if first.is_capital {
-    add_rule(edit cells, table.indicators.capital, :capital_sign)
-  } else if is_digit(first) and context != :in_number {
-    add_rule(edit cells, table.indicators.number, :number_sign)
+    :earlier => {}
+    :absent => if first.is_capital {
+      add_rule(edit cells, table.indicators.capital, :capital_sign)
+    } else if is_digit(first) and not follows_digit {
+      add_rule(edit cells, table.indicators.number, :number_sign)
+    }
   }
 
   if chosen is some(index) {
@@ -299,7 +325,7 @@ fn unit_cells(
   }
 
   // Without the letter sign, "3a" would be read as "31".
-  if context == :in_number and not is_digit(first) and reads_as_digit(table, cells[0]) {
+  if follows_digit and not is_digit(first) and reads_as_digit(table, cells[0]) {
     cells = rule_cells(table.indicators.letter, :letter_sign) + cells
   }
 
@@ -308,7 +334,8 @@ fn unit_cells(
 
 // The context after the unit that `run` begins with. A contraction is all letters, so its first
 // glyph decides too.
-fn context_after(run: [Glyph], before: Context) -> Context {
+fn context_after(run: [Glyph], before: Context, word_sign: WordSign) -> Context {
+  if word_sign != :absent { return :in_capitals }
   if is_digit(run[0]) { return :in_number }
   is_inside = run[0].role == :in_word or (before != :outside_word and words.word_goes_on(run, 0))
   if is_inside { :in_word } else { :outside_word }

@@ -320,25 +320,25 @@ pub proof fn gap_ends_word(
 // A student takes a letter for a capital if it comes just after a capital sign, or anywhere between
 // a capital word sign and the end of that word. She's never wrong, and misses none.
 //
-// This is one step of `contracted`. `was_under_sign` is false at the start and after a gap, and the
-// last claim gives each step what it requires of the one before.
+// This is one step of `contracted`. `was_in_capitals` is false at the start and after a gap, and
+// the last claim gives each step what it requires of the one before.
 pub proof fn signs_tell_capitals(
   table: Table,
   before: [Glyph],
   text: [Glyph],
-  was_under_sign: Bool,
+  was_in_capitals: Bool,
 ) {
   require text.size > 0
-  require not was_under_sign or can_be_under_sign(table, text)
+  require not was_in_capitals or rest_is_in_capitals(table, text)
 
-  spec signs = first_item(table, before, text, was_under_sign).0.capitals
-  spec size = first_item(table, before, text, was_under_sign).1
+  spec signs = first_item(table, before, text, was_in_capitals).0.capitals
+  spec size = first_item(table, before, text, was_in_capitals).1
   spec sign = signs.first()?.cause
-  spec is_under_sign = sign == :capital_word_sign or (was_under_sign and goes_on(text, 0))
+  spec feels_in_capitals = sign == :capital_word_sign or (was_in_capitals and goes_on(text, 0))
 
   claim every at in 0..size {
     if text[at].role == :in_word {
-      text[at].is_capital == (is_under_sign or (at == 0 and sign == :capital_sign))
+      text[at].is_capital == (feels_in_capitals or (at == 0 and sign == :capital_sign))
     }
   }
 
@@ -348,12 +348,12 @@ pub proof fn signs_tell_capitals(
       and every at in 0..word_size(text) { text[at].letter is none or text[at].is_capital }
   }
 
-  claim if was_under_sign { signs.size == 0 }
-  claim is_under_sign == is_in_capitals(table, before, text, was_under_sign)
-  claim not is_under_sign or can_be_under_sign(table, text[size..])
+  claim if was_in_capitals { signs.size == 0 }
+  claim feels_in_capitals == is_in_capitals(table, before, text, was_in_capitals)
+  claim not feels_in_capitals or rest_is_in_capitals(table, text[size..])
 }
 
-spec fn can_be_under_sign(table: Table, text: [Glyph]) -> Bool {
+spec fn rest_is_in_capitals(table: Table, text: [Glyph]) -> Bool {
   table.indicators.capital_word is not none and capitals_ahead(text) == word_size(text)
 }
 
