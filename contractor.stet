@@ -326,7 +326,9 @@ fn unit_cells(
 
   // Without the letter sign, "3a" would be read as "31".
   if follows_digit and not is_digit(first) and reads_as_digit(table, cells[0]) {
-    cells = rule_cells(table.indicators.letter, :letter_sign) + cells
+    var sign = List<Cell>()
+    add_rule(edit sign, table.indicators.letter, :letter_sign)
+    cells = sign + cells
   }
 
   cells
@@ -409,7 +411,7 @@ pub proof fn has_few_digits(number: Int, digits: Int) {
   if number >= 10 { has_few_digits(number / 10, digits - 1) }
 }
 
-fn add_rule(edit cells: List<Cell>, rule: Rule, cause: Cause) {
+pub fn add_rule(edit cells: List<Cell>, rule: Rule, cause: Cause) {
   claim cells == old cells + meaning.cells_of(rule, cause)
   claim meaning.contraction_in(cells)
     == meaning.contraction_in(old cells) + meaning.contraction_in(meaning.cells_of(rule, cause))
@@ -417,12 +419,6 @@ fn add_rule(edit cells: List<Cell>, rule: Rule, cause: Cause) {
     == meaning.capitals_in(old cells) + meaning.capitals_in(meaning.cells_of(rule, cause))
 
   for dots in rule.cells { cells.push(Cell { dots, cause, rule_line: rule.line }) }
-}
-
-pub fn rule_cells(rule: Rule, cause: Cause) -> List<Cell> {
-  claim result == meaning.cells_of(rule, cause)
-
-  rule.cells.map(dots => Cell { dots, cause, rule_line: rule.line })
 }
 
 fn print_of(glyphs: [Glyph]) -> List<u8> {

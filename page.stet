@@ -94,7 +94,7 @@ fn text_row(table: Table, width: Int, take line: Line) -> Row {
 
   var tail = List<Cell>()
   if line.is_divided {
-    tail = contractor.rule_cells(table.indicators.continuation, :continuation_sign)
+    contractor.add_rule(edit tail, table.indicators.continuation, :continuation_sign)
   }
 
   if line.style() == :heading {
@@ -110,7 +110,8 @@ fn number_row(table: Table, width: Int, number: Size) -> Row {
   proved require narrowest(table) <= width
   claim result.cells_needed() == width and result.units.is_empty()
 
-  var tail = contractor.rule_cells(table.indicators.number, :page_number)
+  var tail = List<Cell>()
+  contractor.add_rule(edit tail, table.indicators.number, :page_number)
   contractor.add_digits(edit tail, table, number, :page_number)
   proof contractor.has_few_digits(number, 17)
   if tail.size > width { lines.overflow() }
