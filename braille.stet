@@ -5,7 +5,7 @@
 
 import ./contractor { Contractor, Cursor, Unit }
 import ./lines { Breaker, Line }
-import ./meaning { Item, LaterBytes, LaterGlyphs }
+import ./meaning { Segment, LaterBytes, LaterGlyphs }
 import ./page { Bookmark, Layout, Page }
 import ./paginator { Paginator }
 import ./reader { Reader }
@@ -70,24 +70,24 @@ pub type Job {
 pub spec fn Job.waiting(self) -> [Page] { @ready.items() }
 
 // What the stages still have to put on pages, if `later` is the rest of the text.
-pub spec fn Job.held_back(self, later: [u8]) -> [Item] {
-  meaning.items_of(@paginator.held())
-    + meaning.items_of(@breaker.held())
-    + unread_items(@reader, @contractor, @table, later)
+pub spec fn Job.held_back(self, later: [u8]) -> [Segment] {
+  meaning.segments_of(@paginator.held())
+    + meaning.segments_of(@breaker.held())
+    + unread_segments(@reader, @contractor, @table, later)
 }
 
 // What has left the contractor, and hasn't been handed over.
-spec fn Job.laid_out(self) -> [Item] {
-  meaning.items_of(@paginator.units_after(@waiting())) + meaning.items_of(@breaker.held())
+spec fn Job.laid_out(self) -> [Segment] {
+  meaning.segments_of(@paginator.units_after(@waiting())) + meaning.segments_of(@breaker.held())
 }
 
 // All that the job has yet to hand over.
-pub spec fn Job.to_come(self, later: [u8]) -> [Item] {
-  claim result == @laid_out() + unread_items(@reader, @contractor, @table, later) by {
-    meaning.items_of_join(page.units_in(@waiting()), @paginator.held())
+pub spec fn Job.to_come(self, later: [u8]) -> [Segment] {
+  claim result == @laid_out() + unread_segments(@reader, @contractor, @table, later) by {
+    meaning.segments_of_join(page.units_in(@waiting()), @paginator.held())
   }
 
-  meaning.items_of(page.units_in(@waiting())) + @held_back(later)
+  meaning.segments_of(page.units_in(@waiting())) + @held_back(later)
 }
 
 pub spec fn Job.next_number(self) -> Int { @paginator.first_number(@waiting()) }
@@ -110,7 +110,7 @@ export fn Job.new(table: Table, layout: Layout) -> Job fails Problem {
       and result.next_number() == 1
       and result.paper() == layout
       and every text: LaterBytes {
-        result.to_come(text.bytes) == meaning.items(table, text.bytes)
+        result.to_come(text.bytes) == meaning.segments(table, text.bytes)
       }
   }
 
@@ -202,7 +202,7 @@ export fn Job.finish(edit self, size: Int) fails Problem {
 
   // Everything that was held back is now on a page.
   claim if succeeds {
-    meaning.items_of(page.units_in(@waiting())) == (old self).to_come([])
+    meaning.segments_of(page.units_in(@waiting())) == (old self).to_come([])
   }
 
   @check_offset(size)
@@ -306,7 +306,7 @@ fn Job.advance(edit self, is_last: Bool) {
 
   // All that one stage gives out reaches the next.
   claim if is_last {
-    meaning.items_of(page.units_in(@waiting())) == (old self).to_come([])
+    meaning.segments_of(page.units_in(@waiting())) == (old self).to_come([])
   } else {
     every later: LaterBytes { @to_come(later.bytes) == (old self).to_come(later.bytes) }
   }
@@ -326,11 +326,11 @@ fn contract(
   claim stage.suits(table) and source.wanted() == (old source).wanted()
   claim contractor.are_narrow(result, table)
   claim if is_last {
-    meaning.items_of(result) == unread_items(old source, old stage, table, [])
+    meaning.segments_of(result) == unread_segments(old source, old stage, table, [])
   } else {
     every later: LaterBytes {
-      meaning.items_of(result) + unread_items(source, stage, table, later.bytes)
-        == unread_items(old source, old stage, table, later.bytes)
+      meaning.segments_of(result) + unread_segments(source, stage, table, later.bytes)
+        == unread_segments(old source, old stage, table, later.bytes)
     }
   }
 
@@ -338,8 +338,8 @@ fn contract(
   while source.next(is_last) is some(token) {
     invariant every later: LaterBytes {
       if not is_last or later.bytes.size == 0 {
-        meaning.items_of(units) + unread_items(source, stage, table, later.bytes)
-          == unread_items(old source, old stage, table, later.bytes)
+        meaning.segments_of(units) + unread_segments(source, stage, table, later.bytes)
+          == unread_segments(old source, old stage, table, later.bytes)
       }
     }
 
@@ -350,21 +350,21 @@ fn contract(
   units
 }
 
-spec fn unread_items(source: Reader, stage: Contractor, table: Table, later: [u8]) -> [Item] {
+spec fn unread_segments(source: Reader, stage: Contractor, table: Table, later: [u8]) -> [Segment] {
   stage.to_come(table, meaning.glyphs_of(table, source.to_come(later)))
 }
 
 fn break_lines(edit stage: Breaker, take units: List<Unit>, is_last: Bool) -> List<Line> {
   proved require every unit in units { stage.has_room_for(unit) }
   claim every line in result { stage.fits(line) }
-  claim meaning.items_of(lines.units_in(result)) + meaning.items_of(stage.held())
-    == meaning.items_of((old stage).held()) + meaning.items_of(old units)
+  claim meaning.segments_of(lines.units_in(result)) + meaning.segments_of(stage.held())
+    == meaning.segments_of((old stage).held()) + meaning.segments_of(old units)
   claim if is_last { stage.held().size == 0 }
 
   var text = List<Line>()
   for index, unit in take units {
-    invariant meaning.items_of(lines.units_in(text)) + meaning.items_of(stage.held())
-      == meaning.items_of((old stage).held()) + meaning.items_of((old units)[..index])
+    invariant meaning.segments_of(lines.units_in(text)) + meaning.segments_of(stage.held())
+      == meaning.segments_of((old stage).held()) + meaning.segments_of((old units)[..index])
 
     text.append(stage.push(unit))
   }

@@ -1,7 +1,7 @@
 // Turns tokens into cells. It holds back only as many characters as the longest rule needs, or as
 // it takes to tell whether a word is in capitals.
 
-import ./meaning { Item, LaterGlyphs }
+import ./meaning { Segment, LaterGlyphs }
 import ./reader { Gap, Place, Style, Token }
 import ./rules { Dots, Rule, Table }
 import ./words { Glyph }
@@ -110,8 +110,8 @@ pub spec fn Contractor.suits(self, table: Table) -> Bool {
 // The last unit was part of a word that got the capital word sign.
 fn Contractor.was_in_capitals(self) -> Bool { @context == :in_capitals }
 
-// The items that are still to come, if `later` is the rest of the text.
-pub spec fn Contractor.to_come(self, table: Table, later: [Glyph]) -> [Item] {
+// The segments that are still to come, if `later` is the rest of the text.
+pub spec fn Contractor.to_come(self, table: Table, later: [Glyph]) -> [Segment] {
   meaning.contracted(table, @before, @run + later, @was_in_capitals())
 }
 
@@ -138,8 +138,8 @@ pub fn Contractor.push(edit self, table: Table, token: Token, edit units: List<U
   // Whatever comes later, the units are those of the whole text.
   spec glyph = words.classify(table, meaning.plain(token.symbol))
   claim every later: LaterGlyphs {
-    meaning.items_of(units) + @to_come(table, later.glyphs)
-      == meaning.items_of(old units) + (old self).to_come(table, [glyph] + later.glyphs)
+    meaning.segments_of(units) + @to_come(table, later.glyphs)
+      == meaning.segments_of(old units) + (old self).to_come(table, [glyph] + later.glyphs)
   }
 
   if token.symbol is :gap(gap) {
@@ -157,16 +157,17 @@ pub fn Contractor.push(edit self, table: Table, token: Token, edit units: List<U
     @run.push(words.classify(table, token.symbol))
     while @has_seen_enough(table) {
       invariant every later: LaterGlyphs {
-        meaning.items_of(units) + @to_come(table, later.glyphs)
-          == meaning.items_of(old units) + (old self).to_come(table, [glyph] + later.glyphs)
+        meaning.segments_of(units) + @to_come(table, later.glyphs)
+          == meaning.segments_of(old units) + (old self).to_come(table, [glyph] + later.glyphs)
       }
 
       spec held = self
       unit = @take_unit(table)
       prove every later: LaterGlyphs {
-        held.to_come(table, later.glyphs) == meaning.item_of(unit) + @to_come(table, later.glyphs)
+        held.to_come(table, later.glyphs)
+          == meaning.segment_of(unit) + @to_come(table, later.glyphs)
       } by {
-        meaning.lookahead_settles_item(
+        meaning.lookahead_settles_segment(
           table,
           held.before,
           held.run,
@@ -212,11 +213,11 @@ fn Contractor.word_sign(self, table: Table) -> WordSign {
 pub fn Contractor.flush(edit self, table: Table, edit units: List<Unit>) {
   claim @is_empty() and @before.size == 0 and @lookahead == old @lookahead
   claim if are_narrow(old units, table) { are_narrow(units, table) }
-  claim meaning.items_of(units) == meaning.items_of(old units) + (old self).to_come(table, [])
+  claim meaning.segments_of(units) == meaning.segments_of(old units) + (old self).to_come(table, [])
 
   while not @run.is_empty() {
-    invariant meaning.items_of(units) + @to_come(table, [])
-      == meaning.items_of(old units) + (old self).to_come(table, [])
+    invariant meaning.segments_of(units) + @to_come(table, [])
+      == meaning.segments_of(old units) + (old self).to_come(table, [])
 
     units.push(@take_unit(table))
   }
@@ -238,11 +239,11 @@ fn gap_unit(token: Token, gap: Gap) -> Unit {
 
 fn Contractor.take_unit(edit self, table: Table) -> Unit {
   require @run.size > 0
-  spec expected = meaning.first_item(table, old @before, old @run, (old self).was_in_capitals())
+  spec expected = meaning.first_segment(table, old @before, old @run, (old self).was_in_capitals())
   spec taken = expected.1
 
   // The glyphs that leave the run are the ones that the unit stands for, and it has dots to feel.
-  claim meaning.item_of(result) == [expected.0] and result.cells.size <= widest_unit(table)
+  claim meaning.segment_of(result) == [expected.0] and result.cells.size <= widest_unit(table)
   claim @run == (old @run)[taken..] and @tokens == (old @tokens)[taken..]
   claim @before == old @before + (old @run)[..taken]
   claim result.start.place == (old @tokens)[0].from and result.to == (old @tokens)[taken - 1].to

@@ -139,8 +139,8 @@ pub fn Breaker.push(edit self, take unit: Unit) -> List<Line> {
     identical(units_in(result) + @units, old @units + [unit])
   }
 
-  claim meaning.items_of(units_in(result)) + meaning.items_of(@units)
-    == meaning.items_of(old @units) + meaning.item_of(unit)
+  claim meaning.segments_of(units_in(result)) + meaning.segments_of(@units)
+    == meaning.segments_of(old @units) + meaning.segment_of(unit)
 
   claim every line in result { @fits(line) }
 
@@ -199,7 +199,7 @@ pub fn overflow() -> never {
   panic("cells would run off the paper")
 }
 
-pub fn take_first<T>(edit items: List<T>, count: Size) -> List<T> {
-  rest = items.split_off(count)
-  replace(edit items, rest)
+pub fn take_first<T>(edit list: List<T>, count: Size) -> List<T> {
+  rest = list.split_off(count)
+  replace(edit list, rest)
 }

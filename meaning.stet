@@ -9,10 +9,10 @@ import ./words { Glyph }
 
 // One character, bad byte or contraction. `contraction` is the cells that a contraction gave it,
 // and `capitals` is those of its capital sign or capital word sign.
-pub spec data Item { print: List<u8>, capitals: List<Cell>, contraction: List<Cell> }
+pub spec data Segment { print: List<u8>, capitals: List<Cell>, contraction: List<Cell> }
 
 // The whole of a text, as this table translates it.
-pub spec fn items(table: Table, text: [u8]) -> [Item] {
+pub spec fn segments(table: Table, text: [u8]) -> [Segment] {
   contracted(table, [], glyphs_of(table, symbols(text, 0, 1, true)), false)
 }
 
@@ -25,15 +25,15 @@ pub spec fn without_spacing(text: [u8]) -> [u8] {
   symbols(text, 0, 1, true).flat_map(symbol => bytes_of(symbol))
 }
 
-pub spec fn print_in(all: [Item]) -> [u8] { all.flat_map(item => item.print) }
+pub spec fn print_in(all: [Segment]) -> [u8] { all.flat_map(segment => segment.print) }
 
 // What some units give a reader to feel. A unit with no cells, or with a blank one, doesn't count.
-pub spec fn items_of(units: [Unit]) -> [Item] { units.flat_map(unit => item_of(unit)) }
+pub spec fn segments_of(units: [Unit]) -> [Segment] { units.flat_map(unit => segment_of(unit)) }
 
-pub spec fn item_of(unit: Unit) -> [Item] {
+pub spec fn segment_of(unit: Unit) -> [Segment] {
   if unit.gap is not none or unit.cells.size == 0 or not none_blank(unit.cells) { return [] }
   [
-    Item {
+    Segment {
       print: unit.print,
       capitals: capitals_in(unit.cells),
       contraction: contraction_in(unit.cells),
@@ -166,7 +166,7 @@ pub spec fn is_in_capitals(
   starts_word(before) and capitals_ahead(text) >= 2 and text[0].is_capital
 }
 
-// The sign for capitals, if any, of an item that begins with `first`.
+// The sign for capitals, if any, of a segment that begins with `first`.
 pub spec fn capitals_for(
   table: Table,
   first: Glyph,
@@ -209,34 +209,34 @@ pub spec fn contracted(
   before: [Glyph],
   text: [Glyph],
   was_in_capitals: Bool,
-) -> [Item] {
+) -> [Segment] {
   decreases text.size
 
   first = text.first() else return []
   if first.symbol is :gap(_) { return contracted(table, [], text[1..], false) }
   in_capitals = is_in_capitals(table, before, text, was_in_capitals)
-  (item, size) = first_item(table, before, text, was_in_capitals)
-  [item] + contracted(table, before + text[..size], text[size..], in_capitals)
+  (segment, size) = first_segment(table, before, text, was_in_capitals)
+  [segment] + contracted(table, before + text[..size], text[size..], in_capitals)
 }
 
-// The item that `text` begins with, and how many glyphs it stands for.
-pub spec fn first_item(
+// The segment that `text` begins with, and how many glyphs it stands for.
+pub spec fn first_segment(
   table: Table,
   before: [Glyph],
   text: [Glyph],
   was_in_capitals: Bool,
-) -> (Item, Int) {
+) -> (Segment, Int) {
   require text.size > 0
   claim 0 < result.1 <= text.size and result.0.print == print_of(text[..result.1])
 
   in_capitals = is_in_capitals(table, before, text, was_in_capitals)
   capitals = capitals_for(table, text[0], was_in_capitals, in_capitals)
   chosen = longest(table.contractions, text, starts_word(before), in_capitals)
-    else return (Item { print: print_of(text[..1]), capitals, contraction: [] }, 1)
+    else return (Segment { print: print_of(text[..1]), capitals, contraction: [] }, 1)
 
   (size, rule) = (table.contractions[chosen].letters.size, table.contractions[chosen].rule)
   (
-    Item { print: print_of(text[..size]), capitals, contraction: cells_of(rule, :contraction) },
+    Segment { print: print_of(text[..size]), capitals, contraction: cells_of(rule, :contraction) },
     size,
   )
 }
@@ -262,7 +262,7 @@ pub spec data LaterGlyphs { glyphs: List<Glyph> }
 
 // Once there's a gap, or room for each contraction and two glyphs more, later text changes nothing.
 // A word that may be in capitals needs the same room for the longest of those.
-pub proof fn lookahead_settles_item(
+pub proof fn lookahead_settles_segment(
   table: Table,
   before: [Glyph],
   run: [Glyph],
@@ -282,8 +282,8 @@ pub proof fn lookahead_settles_item(
   require gap_follows or not may_be_in_capitals or words.capitals_lookahead <= run.size
 
   claim is_in_capitals(table, before, run + later, was_in_capitals) == in_capitals
-  claim first_item(table, before, run + later, was_in_capitals)
-    == first_item(table, before, run, was_in_capitals)
+  claim first_segment(table, before, run + later, was_in_capitals)
+    == first_segment(table, before, run, was_in_capitals)
 
   prove every one in table.contractions {
     words.is_allowed(one, run + later, is_start, in_capitals)
@@ -310,9 +310,9 @@ pub proof fn gap_ends_word(
     == contracted(table, before, run, was_in_capitals) + contracted(table, [], later, false)
 
   if run.size > 0 {
-    lookahead_settles_item(table, before, run, [gap] + later, was_in_capitals)
+    lookahead_settles_segment(table, before, run, [gap] + later, was_in_capitals)
     in_capitals = is_in_capitals(table, before, run, was_in_capitals)
-    size = first_item(table, before, run, was_in_capitals).1
+    size = first_segment(table, before, run, was_in_capitals).1
     gap_ends_word(table, before + run[..size], run[size..], gap, later, in_capitals)
   }
 }
@@ -331,8 +331,8 @@ pub proof fn signs_tell_capitals(
   require text.size > 0
   require not was_in_capitals or rest_is_in_capitals(table, text)
 
-  spec signs = first_item(table, before, text, was_in_capitals).0.capitals
-  spec size = first_item(table, before, text, was_in_capitals).1
+  spec signs = first_segment(table, before, text, was_in_capitals).0.capitals
+  spec size = first_segment(table, before, text, was_in_capitals).1
   spec sign = signs.first()?.cause
   spec feels_in_capitals = sign == :capital_word_sign or (was_in_capitals and goes_on(text, 0))
 
@@ -381,8 +381,8 @@ pub proof fn capitals_contract_alike(
 }
 
 // No table can make a character disappear, or come twice.
-pub proof fn items_keep_print(table: Table, text: [u8]) {
-  claim print_in(items(table, text)) == without_spacing(text)
+pub proof fn segments_keep_print(table: Table, text: [u8]) {
+  claim print_in(segments(table, text)) == without_spacing(text)
 
   all = symbols(text, 0, 1, true)
   contracting_keeps_print(table, [], glyphs_of(table, all), false)
@@ -406,12 +406,12 @@ proof fn contracting_keeps_print(
 
   if text.size > 0 {
     in_capitals = is_in_capitals(table, before, text, was_in_capitals)
-    size = first_item(table, before, text, was_in_capitals).1
+    size = first_segment(table, before, text, was_in_capitals).1
     contracting_keeps_print(table, [], text[1..], false)
     contracting_keeps_print(table, before + text[..size], text[size..], in_capitals)
   }
 }
 
-pub proof fn items_of_join(first: [Unit], second: [Unit]) {
-  claim items_of(first + second) == items_of(first) + items_of(second)
+pub proof fn segments_of_join(first: [Unit], second: [Unit]) {
+  claim segments_of(first + second) == segments_of(first) + segments_of(second)
 }

@@ -7,15 +7,15 @@ import ./rules { Table }
 
 // Feeds a job `text` in pieces of these sizes, and then the rest, and returns its pages.
 pub fn emboss(table: Table, layout: Layout, text: [u8], sizes: [Size]) -> List<Page> fails Problem {
-  spec expected = meaning.items(table, text)
+  spec expected = meaning.segments(table, text)
 
   // However the text is cut, the pages hold just its characters and contractions, in order, with
   // their signs for capitals.
-  claim if succeeds { meaning.items_of(page.units_in(result)) == expected }
+  claim if succeeds { meaning.segments_of(page.units_in(result)) == expected }
 
   // Nothing but spacing and marks is missing, and nothing is doubled or moved.
   claim if succeeds {
-    meaning.print_in(meaning.items_of(page.units_in(result))) == meaning.without_spacing(text)
+    meaning.print_in(meaning.segments_of(page.units_in(result))) == meaning.without_spacing(text)
   }
 
   claim if succeeds {
@@ -27,17 +27,18 @@ pub fn emboss(table: Table, layout: Layout, text: [u8], sizes: [Size]) -> List<P
   // No text is refused, and no paper but that of an impossible size.
   claim succeeds == braille.is_possible_paper(table, layout)
 
-  proof meaning.items_keep_print(table, text)
+  proof meaning.segments_keep_print(table, text)
   var job = Job(table, layout), pages = List<Page>(), turn = 0
   while job.wanted() < text.size {
     invariant job.is_open() and job.is_new() and job.wanted() <= text.size
     invariant is_numbered(pages, job) and job.paper() == layout
-    invariant meaning.items_of(page.units_in(pages)) + job.to_come(text[job.wanted()..]) == expected
+    invariant meaning.segments_of(page.units_in(pages)) + job.to_come(text[job.wanted()..])
+      == expected
 
     at = job.wanted()
     taken = job.feed(at, text[at..].first_items(sizes.get(turn) else text.size))
     spec later = meaning.LaterBytes { bytes: text[at + taken..] }
-    prove meaning.items_of(page.units_in(pages)) + job.to_come(later.bytes) == expected
+    prove meaning.segments_of(page.units_in(pages)) + job.to_come(later.bytes) == expected
     take_pages(edit job, edit pages)
     turn += 1
   }
