@@ -3,7 +3,7 @@
 import unicode
 import ./braille { Job }
 import ./fixtures { attempt, picture, run }
-import ./model { Mark, Source }
+import ./model { Cell, Source }
 import ./page { Layout, Page }
 import ./rules { Table }
 
@@ -162,31 +162,31 @@ fn Case.pages(self, sizes: [Int] = [1 << 30]) -> List<Page> {
   run(Job(Table.parse(@table()), Layout { width: @width(), height: @height }), @text(), sizes)
 }
 
-fn marks_of(page: Page) -> List<Mark> {
-  var marks = List<Mark>(), row = 0
-  while page.row(row) is some(cells) {
-    for column, dots in cells {
+fn traced_cells(page: Page) -> List<Cell> {
+  var cells = List<Cell>(), row = 0
+  while page.row(row) is some(embossed) {
+    for column, dots in embossed {
       trace = page.trace(row, column) else panic("a cell has no trace")
       source = trace.source.map(found => {
         (from, to, print) = (found.from, found.to, found.print)
         Source { from: from.offset, to, line: from.line, column: from.column, print }
       })
 
-      marks.push(Mark { dots, cause: trace.cell.cause.name, line: trace.cell.rule_line, source })
+      cells.push(Cell { dots, cause: trace.cell.cause.name, line: trace.cell.rule_line, source })
     }
 
     row += 1
   }
 
-  marks
+  cells
 }
 
 fn expect_model(case: Case) {
   pages = case.pages()
   expected = model.pages(case.table(), case.text(), case.width(), case.height)
-  expect pages.map(marks_of) == expected
+  expect pages.map(traced_cells) == expected
   expect pages.map(page => page.unknown_count())
-    == expected.map(marks => model.unknown_count(marks))
+    == expected.map(cells => model.unknown_count(cells))
 }
 
 test "every cell and its whole trace are the model's" (case: Case) { expect_model(case) }
@@ -230,10 +230,10 @@ test "a text that's mostly capitals is the model's, however it's cut" (
 
 // This needs no model. It reads the signs as a student does, and then looks at the print.
 test "the signs tell just which letters were capitals" (case: Case) {
-  marks = each(case, case.in_capitals()).pages().flat_map(marks_of)
-  felt = marks.filter(mark => mark.dots != 0 and mark.source is not none)
+  cells = each(case, case.in_capitals()).pages().flat_map(traced_cells)
+  felt = cells.filter(cell => cell.dots != 0 and cell.source is not none)
   var is_under_sign = false, after_joiner = false, last_end = 0
-  for unit in felt.chunks_by(mark => mark.source?.from) {
+  for unit in felt.chunks_by(cell => cell.source?.from) {
     source = try unit[0].source
     if source.from != last_end { is_under_sign = false }
     last_end = source.to
@@ -242,7 +242,7 @@ test "the signs tell just which letters were capitals" (case: Case) {
       is_under_sign = true
     }
 
-    has_own_sign = unit.any(mark => mark.cause == "capital_sign")
+    has_own_sign = unit.any(cell => cell.cause == "capital_sign")
     expect not (has_own_sign and is_under_sign)
     for at, char in source.print.utf8_lossy().char_list() {
       is_joiner = char is '\'' | '\u{ad}' | '\u{feff}' | '\u{303}'
@@ -373,8 +373,8 @@ test "no contraction parts a letter from its accent, however the text is cut" (
   accent = each(Scrap.separate_accent, Scrap.sign_accent, Scrap.joiner_accent)
   accented = Case { ..case, scraps: case.scraps.flat_map(scrap => [scrap, accent, scrap]) }
   text = accented.text()
-  for mark in accented.pages([Int(size)]).flat_map(marks_of) {
-    if mark.cause == "contraction" and mark.source is some(source) {
+  for cell in accented.pages([Int(size)]).flat_map(traced_cells) {
+    if cell.cause == "contraction" and cell.source is some(source) {
       expect not text[source.to..].starts_with(accent.print)
     }
   }
@@ -407,7 +407,7 @@ test "a worksheet is laid out as the model does it, and reprints from every page
 ) {
   text = text_of(entries + entries)
   pages = worksheet(text, height)
-  expect pages.map(marks_of) == model.pages(practice_bytes.utf8_lossy(), text, 18, height)
+  expect pages.map(traced_cells) == model.pages(practice_bytes.utf8_lossy(), text, 18, height)
   for index, page in pages {
     job = Job.reprint(Table.parse(practice_bytes), page.bookmark())
     expect run(job, text, [3], pages) == pages[index..]

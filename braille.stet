@@ -312,8 +312,8 @@ fn Job.advance(edit self, is_last: Bool) {
   }
 
   units = contract(edit @reader, edit @contractor, @table, is_last)
-  text = break_lines(edit @breaker, units, is_last)
-  paginate(edit @paginator, @table, text, edit @ready, is_last)
+  new_lines = break_lines(edit @breaker, units, is_last)
+  paginate(edit @paginator, @table, new_lines, edit @ready, is_last)
 }
 
 fn contract(
@@ -361,36 +361,37 @@ fn break_lines(edit stage: Breaker, take units: List<Unit>, is_last: Bool) -> Li
     == meaning.segments_of((old stage).held()) + meaning.segments_of(old units)
   claim if is_last { stage.held().size == 0 }
 
-  var text = List<Line>()
+  var new_lines = List<Line>()
   for index, unit in take units {
-    invariant meaning.segments_of(lines.units_in(text)) + meaning.segments_of(stage.held())
+    invariant meaning.segments_of(lines.units_in(new_lines)) + meaning.segments_of(stage.held())
       == meaning.segments_of((old stage).held()) + meaning.segments_of((old units)[..index])
 
-    text.append(stage.push(unit))
+    new_lines.append(stage.push(unit))
   }
 
-  if is_last and stage.flush() is some(line) { text.push(line) }
-  text
+  if is_last and stage.flush() is some(line) { new_lines.push(line) }
+  new_lines
 }
 
 fn paginate(
   edit stage: Paginator,
   table: Table,
-  take text: List<Line>,
+  take new_lines: List<Line>,
   edit pages: Deque<Page>,
   is_last: Bool,
 ) {
-  proved require stage.suits(table, stage.width()) and page.fit_across(text, table, stage.width())
+  proved require stage.suits(table, stage.width())
+    and page.fit_across(new_lines, table, stage.width())
   claim stage.suits(table, (old stage).width())
   claim paginator.keeps_order(old stage, (old pages).items(), stage, pages.items())
-  spec all = (old stage).units_after((old pages).items()) + lines.units_in(old text)
+  spec all = (old stage).units_after((old pages).items()) + lines.units_in(old new_lines)
   claim identical(stage.units_after(pages.items()), all)
   claim if is_last { stage.held().size == 0 } else { Paginator.flush never called }
 
-  for index, line in take text {
+  for index, line in take new_lines {
     invariant identical(
       stage.units_after(pages.items()),
-      (old stage).units_after((old pages).items()) + lines.units_in((old text)[..index]),
+      (old stage).units_after((old pages).items()) + lines.units_in((old new_lines)[..index]),
     )
 
     stage.push(table, line, edit pages)

@@ -5,9 +5,9 @@
 pub data Source { from: Int, to: Int, line: Int, column: Int, print: List<u8> = [] }
 
 // A cell, why it's there, the table's line for it, and its source.
-pub data Mark { dots: Int = 0, cause: Text = "blank", line: Int = 0, source: Source? = none }
+pub data Cell { dots: Int = 0, cause: Text = "blank", line: Int = 0, source: Source? = none }
 
-type Entry { keywords: List<Text>, print: Text, cells: List<Int>, line: Int }
+type Entry { keywords: List<Text>, print: Text, dots: List<Int>, line: Int }
 
 // `char` is none for a bad byte.
 type Letter { char: Char?, source: Source }
@@ -26,13 +26,13 @@ fn Kind.is_item(self) -> Bool { self == :item or self == :sub_item }
 
 // The blocks of one group have the same `group`, and so do their rows.
 type Block { kind: Kind, is_after_blank: Bool, group: Int?, words: List<Word> }
-type Row { marks: List<Mark>, kind: Kind, is_after_blank: Bool, group: Int?, is_first: Bool }
+type Row { cells: List<Cell>, kind: Kind, is_after_blank: Bool, group: Int?, is_first: Bool }
 
 // Returns each page's cells, row after row.
-pub fn pages(table: Str, text: [u8], width: Int, height: Int) -> List<List<Mark>> {
+pub fn pages(table: Str, text: [u8], width: Int, height: Int) -> List<List<Cell>> {
   entries = read_entries(table)
   var rows = read_blocks(text).flat_map(block => rows_of(entries, block, width))
-  var all = List<List<Mark>>()
+  var all = List<List<Cell>>()
   while not rows.is_empty() {
     var count = 1
     while count < rows.size and spaced(rows[..count + 1]).size < height { count += 1 }
@@ -45,9 +45,9 @@ pub fn pages(table: Str, text: [u8], width: Int, height: Int) -> List<List<Mark>
     var sheet = spaced(rows[..count])
     while sheet.size < height - 1 { sheet.push([]) }
     number =
-      caused(marks_for(entries, "number_sign") + digits(entries, all.size + 1), "page_number")
+      caused(cells_for(entries, "number_sign") + digits(entries, all.size + 1), "page_number")
     sheet.push(blanks(width - number.size) + number)
-    all.push(sheet.flat_map(marks => marks + blanks(width - marks.size)))
+    all.push(sheet.flat_map(cells => cells + blanks(width - cells.size)))
     rows.remove_range(0, count)
   }
 
@@ -55,20 +55,20 @@ pub fn pages(table: Str, text: [u8], width: Int, height: Int) -> List<List<Mark>
 }
 
 // How many characters and bad bytes a page shows by their numbers.
-pub fn unknown_count(page: [Mark]) -> Int {
-  shown = page.filter(mark => mark.cause == "unknown_character" or mark.cause == "bad_byte")
-  Set.of(shown.filter_map(mark => mark.source?.from)).size
+pub fn unknown_count(page: [Cell]) -> Int {
+  shown = page.filter(cell => cell.cause == "unknown_character" or cell.cause == "bad_byte")
+  Set.of(shown.filter_map(cell => cell.source?.from)).size
 }
 
-fn blanks(count: Int) -> List<Mark> { List.filled(count, Mark {}) }
+fn blanks(count: Int) -> List<Cell> { List.filled(count, Cell {}) }
 
-fn caused(marks: [Mark], cause: Str) -> List<Mark> { marks.map(mark => Mark { ..mark, cause }) }
+fn caused(cells: [Cell], cause: Str) -> List<Cell> { cells.map(cell => Cell { ..cell, cause }) }
 
-fn spaced(rows: [Row]) -> List<List<Mark>> {
-  var sheet = List<List<Mark>>()
+fn spaced(rows: [Row]) -> List<List<Cell>> {
+  var sheet = List<List<Cell>>()
   for index, row in rows {
     if row.is_first and index > 0 and has_blank_between(rows[index - 1], row) { sheet.push([]) }
-    sheet.push(row.marks)
+    sheet.push(row.cells)
   }
 
   sheet
@@ -91,7 +91,7 @@ fn read_entries(table: Str) -> List<Entry> {
     entries.push(Entry {
       keywords: fields[0].replace("anywhere", "word+start+middle+end").split('+').map(k => "{k}"),
       print: if is_indicator { "" } else { fields[1] },
-      cells: dots.split('-').map(cell => cell.bytes.sum(dot => Int(2).pow(dot - '1'))),
+      dots: dots.split('-').map(cell => cell.bytes.sum(dot => Int(2).pow(dot - '1'))),
       line: index + 1,
     })
   }
@@ -99,14 +99,14 @@ fn read_entries(table: Str) -> List<Entry> {
   entries
 }
 
-fn marks_for(entries: [Entry], keyword: Str, print: Str = "") -> List<Mark> {
+fn cells_for(entries: [Entry], keyword: Str, print: Str = "") -> List<Cell> {
   entry =
     entries.first_where(e => e.print == print and e.keywords.any(k => k == keyword)) else return []
-  entry.cells.map(dots => Mark { dots, cause: keyword, line: entry.line })
+  entry.dots.map(dots => Cell { dots, cause: keyword, line: entry.line })
 }
 
-fn digits(entries: [Entry], number: Int) -> List<Mark> {
-  "{number}".char_list().flat_map(digit => marks_for(entries, "digit", "{digit}"))
+fn digits(entries: [Entry], number: Int) -> List<Cell> {
+  "{number}".char_list().flat_map(digit => cells_for(entries, "digit", "{digit}"))
 }
 
 // The text's lines, without their ends or a byte order mark at the start.
@@ -183,7 +183,7 @@ fn is_digit(word: [Letter], at: Int) -> Bool { word.get(at)?.char is some('0'..=
 fn is_accent(entries: [Entry], word: [Letter], at: Int) -> Bool {
   word.get(at)?.char is some(char)
     and char is '\u{300}'..='\u{36f}'
-    and marks_for(entries, "letter", "{char}").is_empty()
+    and cells_for(entries, "letter", "{char}").is_empty()
 }
 
 fn is_capital(letter: Letter) -> Bool { letter.char is some('A'..='Z' | 'É') }
@@ -195,7 +195,7 @@ fn small(char: Char) -> Char {
 // Where each word that gets the capital word sign begins and ends.
 fn words_in_capitals(entries: [Entry], word: [Letter]) -> Map<Int, Int> {
   var found = Map<Int, Int>()
-  if marks_for(entries, "capital_word_sign").is_empty() { return found }
+  if cells_for(entries, "capital_word_sign").is_empty() { return found }
   for from in 0..word.size {
     if is_in_word(word, from - 1) { continue }
     var to = from, letters = List<Letter>()
@@ -217,7 +217,7 @@ fn spelled(word: [Letter], from: Int, to: Int) -> Text {
 }
 
 // Returns the cells for the print at `at`, and where that print ends.
-fn translate(entries: [Entry], word: [Letter], at: Int) -> (List<Mark>, Int) {
+fn translate(entries: [Entry], word: [Letter], at: Int) -> (List<Cell>, Int) {
   char = word[at].char
     else return (
       caused(coded(entries, "bad_byte_sign", word[at].source.print[0]), "bad_byte"),
@@ -234,48 +234,48 @@ fn translate(entries: [Entry], word: [Letter], at: Int) -> (List<Mark>, Int) {
       "word"
     }
 
-    marks = marks_for(entries, part, spelled(word, at, to))
-    if not marks.is_empty() { return (caused(marks, "contraction"), to) }
+    cells = cells_for(entries, part, spelled(word, at, to))
+    if not cells.is_empty() { return (caused(cells, "contraction"), to) }
   }
 
   kinds: List<Str> = ["letter", "digit", "sign", "joiner"]
   for kind in kinds {
-    marks = marks_for(entries, kind, spelled(word, at, at + 1))
-    if not marks.is_empty() {
-      return (caused(marks, kind.replace("joiner", "sign")), at + 1)
+    cells = cells_for(entries, kind, spelled(word, at, at + 1))
+    if not cells.is_empty() {
+      return (caused(cells, kind.replace("joiner", "sign")), at + 1)
     }
   }
 
   (caused(coded(entries, "unknown_sign", Int(char)), "unknown_character"), at + 1)
 }
 
-fn coded(entries: [Entry], sign: Str, code: Int) -> List<Mark> {
-  marks_for(entries, sign) + digits(entries, code) + marks_for(entries, sign)
+fn coded(entries: [Entry], sign: Str, code: Int) -> List<Cell> {
+  cells_for(entries, sign) + digits(entries, code) + cells_for(entries, sign)
 }
 
 // A word's cells, in the groups that a line can't end inside.
-fn groups_of(entries: [Entry], take word: List<Letter>) -> List<List<Mark>> {
+fn groups_of(entries: [Entry], take word: List<Letter>) -> List<List<Cell>> {
   in_capitals = words_in_capitals(entries, word)
   for from, to in in_capitals {
     for edit letter in word[from..to] { letter.char = letter.char.map(small) }
   }
 
-  var groups = List<List<Mark>>(), at = 0
+  var groups = List<List<Cell>>(), at = 0
   while at < word.size {
     (body, to) = translate(entries, word, at)
-    var marks = copy body
-    if in_capitals.has(at) { marks = marks_for(entries, "capital_word_sign") + marks }
-    if is_capital(word[at]) { marks = marks_for(entries, "capital_sign") + marks }
+    var cells = copy body
+    if in_capitals.has(at) { cells = cells_for(entries, "capital_word_sign") + cells }
+    if is_capital(word[at]) { cells = cells_for(entries, "capital_sign") + cells }
     if is_digit(word, at) {
-      if not is_digit(word, at - 1) { marks = marks_for(entries, "number_sign") + marks }
+      if not is_digit(word, at - 1) { cells = cells_for(entries, "number_sign") + cells }
     } else if is_digit(word, at - 1) {
-      looks_like_digit = digits(entries, 1234567890).any(digit => digit.dots == marks[0].dots)
-      if looks_like_digit { marks = marks_for(entries, "letter_sign") + marks }
+      looks_like_digit = digits(entries, 1234567890).any(digit => digit.dots == cells[0].dots)
+      if looks_like_digit { cells = cells_for(entries, "letter_sign") + cells }
     }
 
     print = word[at..to].flat_map(letter => letter.source.print)
     source = Source { ..word[at].source, to: word[to - 1].source.to, print }
-    groups.push(marks.map(mark => Mark { ..mark, source }))
+    groups.push(cells.map(cell => Cell { ..cell, source }))
     at = to
   }
 
@@ -283,17 +283,17 @@ fn groups_of(entries: [Entry], take word: List<Letter>) -> List<List<Mark>> {
 }
 
 fn rows_of(entries: [Entry], block: Block, width: Int) -> List<Row> {
-  continuation = marks_for(entries, "continuation_sign")
+  continuation = cells_for(entries, "continuation_sign")
   opening = block.words[0].gap
-  indent = Mark { cause: "indent", source: opening }
-  runover = List.filled(block.kind.runover, Mark { cause: "runover" })
-  var lines = List<List<Mark>>(), line = List.filled(block.kind.indent, indent)
+  indent = Cell { cause: "indent", source: opening }
+  runover = List.filled(block.kind.runover, Cell { cause: "runover" })
+  var lines = List<List<Cell>>(), line = List.filled(block.kind.indent, indent)
   for index, word in block.words {
     groups = groups_of(entries, word.letters)
     var left = groups.sum(group => group.size)
     if index > 0 {
       if line.size + 1 + left <= width {
-        line.push(Mark { cause: "space", source: word.gap })
+        line.push(Cell { cause: "space", source: word.gap })
       } else {
         lines.push(replace(edit line, runover))
       }
@@ -311,13 +311,13 @@ fn rows_of(entries: [Entry], block: Block, width: Int) -> List<Row> {
 
   lines.push(line)
   List.filled_by(lines.size, index => {
-    centering = Mark { cause: "centering", source: if index == 0 { opening } else { none } }
+    centering = Cell { cause: "centering", source: if index == 0 { opening } else { none } }
     margin = List.filled(
       if block.kind == :heading { (width - lines[index].size) / 2 } else { 0 },
       centering,
     )
     Row {
-      marks: margin + lines[index],
+      cells: margin + lines[index],
       kind: block.kind,
       is_after_blank: block.is_after_blank,
       group: block.group,

@@ -196,41 +196,46 @@ pub proof fn margin_shows_items(page: Page, row: Size, index: Size, column: Size
 }
 
 // How many rows these lines take, if they begin a page.
-pub spec fn rows_needed(text: [Line]) -> Int {
-  if text.size == 0 { 0 } else { text.size + text[1..].count(line => line.is_set_apart()) }
+pub spec fn rows_needed(page_lines: [Line]) -> Int {
+  if page_lines.size == 0 {
+    0
+  } else {
+    page_lines.size + page_lines[1..].count(line => line.is_set_apart())
+  }
 }
 
 // If all but the last line fit on a page, so do those before a break, and those carried over it.
-pub proof fn parts_need_no_more_rows(text: [Line], count: Int) {
-  require 0 <= count < text.size
+pub proof fn parts_need_no_more_rows(page_lines: [Line], count: Int) {
+  require 0 <= count < page_lines.size
 
-  spec most = rows_needed(text[..text.size - 1])
+  spec most = rows_needed(page_lines[..page_lines.size - 1])
 
-  claim rows_needed(text[..count]) <= most
-  claim rows_needed(text[count..][..text.size - count - 1]) <= most
+  claim rows_needed(page_lines[..count]) <= most
+  claim rows_needed(page_lines[count..][..page_lines.size - count - 1]) <= most
 }
 
 // Each line, and any page's number, fits in a row of this width.
-pub spec fn fit_across(text: [Line], table: Table, width: Int) -> Bool {
-  narrowest(table) <= width and every line in text {
+pub spec fn fit_across(page_lines: [Line], table: Table, width: Int) -> Bool {
+  narrowest(table) <= width and every line in page_lines {
     line.width(table.indicators.continuation.cells.size) <= width
   }
 }
 
-pub fn Page.new(table: Table, layout: Layout, number: Size, take text: List<Line>) -> Page {
-  require text.size > 0
-  proved require fit_across(text, table, layout.width) and rows_needed(text) < layout.height
+pub fn Page.new(table: Table, layout: Layout, number: Size, take page_lines: List<Line>) -> Page {
+  require page_lines.size > 0
+  proved require fit_across(page_lines, table, layout.width)
+    and rows_needed(page_lines) < layout.height
   claim result.bookmark().layout == layout
-  claim result.number() == number and identical(result.units(), lines.units_in(old text))
+  claim result.number() == number and identical(result.units(), lines.units_in(old page_lines))
   claim result.row(layout.height - 1) is not none and result.row(layout.height) is none
 
-  start = text[0].units[0].start
-  last_units = text[text.size - 1].units
+  start = page_lines[0].units[0].start
+  last_units = page_lines[page_lines.size - 1].units
   to = last_units[last_units.size - 1].to
   var rows = List<Row>()
-  for index, line in take text {
-    invariant rows.size == rows_needed((old text)[..index])
-    invariant identical(units_on(rows), lines.units_in((old text)[..index]))
+  for index, line in take page_lines {
+    invariant rows.size == rows_needed((old page_lines)[..index])
+    invariant identical(units_on(rows), lines.units_in((old page_lines)[..index]))
     invariant every row in rows { row.cells_needed() <= layout.width and row.keeps_margin() }
 
     if has_blank_above(line, index) { rows.push(Row {}) }

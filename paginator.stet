@@ -100,19 +100,19 @@ spec fn belong_together(above: Line, below: Line) -> Bool {
 
 // If a page of `count` lines parts two that belong together, then all of its lines belong with the
 // next one, and no page could have held them.
-spec fn parts_nothing_that_fits(text: [Line], count: Int, height: Int) -> Bool {
-  if 0 < count < text.size and belong_together(text[count - 1], text[count]) {
-    (every at in 1..count { belong_together(text[at - 1], text[at]) })
-      and page.rows_needed(text[..count + 1]) >= height
+spec fn parts_nothing_that_fits(pending: [Line], count: Int, height: Int) -> Bool {
+  if 0 < count < pending.size and belong_together(pending[count - 1], pending[count]) {
+    (every at in 1..count { belong_together(pending[at - 1], pending[at]) })
+      and page.rows_needed(pending[..count + 1]) >= height
   }
 }
 
-fn rows_of(text: [Line]) -> Int {
-  claim result == page.rows_needed(text)
+fn rows_of(pending: [Line]) -> Int {
+  claim result == page.rows_needed(pending)
 
-  var rows = text.size
-  for index, line in text {
-    invariant rows == text.size - index + page.rows_needed(text[..index])
+  var rows = pending.size
+  for index, line in pending {
+    invariant rows == pending.size - index + page.rows_needed(pending[..index])
 
     rows += Int(page.has_blank_above(line, index))
   }
@@ -122,21 +122,24 @@ fn rows_of(text: [Line]) -> Int {
 
 // How many lines stay on a page that the last one overflows. A group goes over whole, and headings
 // go over with the text below them, unless that would leave the page with nothing.
-fn page_break(text: [Line]) -> Size {
-  proved require text.size >= 2
-  claim 0 < result < text.size
+fn page_break(pending: [Line]) -> Size {
+  proved require pending.size >= 2
+  claim 0 < result < pending.size
 
   // It parts lines that belong together only if there's no other place, and then fills the page.
-  claim if belong_together(text[result - 1], text[result]) {
-    result == text.size - 1 and every at in 1..text.size { belong_together(text[at - 1], text[at]) }
+  claim if belong_together(pending[result - 1], pending[result]) {
+    result == pending.size - 1
+      and every at in 1..pending.size { belong_together(pending[at - 1], pending[at]) }
   }
 
   // Only lines that belong with the last one go over.
-  claim every at in result + 1..text.size { belong_together(text[at - 1], text[at]) }
+  claim every at in result + 1..pending.size { belong_together(pending[at - 1], pending[at]) }
 
-  for count in reverse 1..text.size {
-    if text[count - 1].style() != :heading and not text[count].continues_group() { return count }
+  for count in reverse 1..pending.size {
+    if pending[count - 1].style() != :heading and not pending[count].continues_group() {
+      return count
+    }
   }
 
-  text.size - 1
+  pending.size - 1
 }
