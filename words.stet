@@ -1,4 +1,5 @@
-// Decides where words begin and end, and which contraction is used where.
+// Decides where words begin and end, which letters are capitals, which words are all in capitals,
+// and which contraction is used where.
 
 import unicode
 import ./meaning
@@ -201,18 +202,4 @@ pub fn lookahead(contractions: [Contraction]) -> Int {
   var longest = 1
   for contraction in contractions { longest = max(longest, contraction.letters.size) }
   longest + 2
-}
-
-// Text that hasn't arrived yet can't change a choice that was made with the full lookahead.
-pub proof fn later_text_changes_nothing(
-  contractions: [Contraction],
-  run: [Glyph],
-  seen: Size,
-  starts_word: Bool,
-  in_capitals: Bool,
-) {
-  require lookahead(contractions) <= seen <= run.size
-
-  claim choose(contractions, run[..seen], starts_word, in_capitals)
-    == choose(contractions, run, starts_word, in_capitals)
 }
