@@ -1,188 +1,203 @@
 #!/bin/sh
 # Gives the embosser files that change under it, or that aren't what it was told they are.
-set -eu
+. test/common.sh
+compile meddled -U_FORTIFY_SOURCE hosts/c/embosser.c test/meddler.c -Wl,--wrap=fread
 
-work=$(mktemp -d)
-trap 'rm -rf "$work"' EXIT
-stet build --lib c braille.stet -o "$work/c"
-compile() {
-  cc -O2 -Wall -Wextra -Werror -iquote "$work/c" hosts/c/embosser.c "$work/c/braille_rt.c" \
-    "$work/c/libbraille.a" -pthread "$@"
-}
-compile -o "$work/embosser"
-compile -o "$work/meddled" -U_FORTIFY_SOURCE test/meddler.c -Wl,--wrap=fread
-cp practice.table "$work/table"
-cp hosts/c/reading.bookmarks "$work/old"
-cd "$work"
+paragraphs() { seq "$1" | sed 's/.*/Line & of the reading.\n/'; }
 
-paragraphs() { seq "$1" "$2" | sed 's/.*/Line & of the reading.\n/'; }
-faults=0
-fault() {
-  echo "FAILED: $1"
-  faults=$((faults + 1))
+# attempt_meddled READ COMMAND ARGUMENT... is a run with the command just before that read.
+attempt_meddled() {
+  at_read=$1 meddling=$2
+  shift 2
+  attempt env AT_READ="$at_read" MEDDLING="$meddling" meddled "$@"
 }
 
-echo "Saving the text while the output is held up changes no page"
-paragraphs 1 3000 > original
-./embosser table original > expected
+# Runs a line of shell that could otherwise fill the disk.
+attempt_limited() { attempt sh -c "ulimit -f 4000 && $1"; }
+
+# Makes "text", with its three pages in "expected" and their bookmarks in "three".
+make_three_pages() {
+  paragraphs 60 > text
+  emboss -k three table text
+  mv pages expected
+}
+
+# A run whose file of bookmarks is "given".
+attempt_with_given() {
+  cp given before
+  attempt embosser -k given "$@"
+}
+
+spared_given() { refused && mentioned given && cmp -s before given; }
+
+# A first run has to leave the file that this command prints, even for a text with no pages.
+expect_spared() {
+  eval "$1" > given
+  for source in text /dev/null; do
+    attempt_with_given table "$source"
+    spared_given || fault "no refusal of the file from: $1"
+  done
+}
+
+# A first run has to replace "given" with bookmarks that work.
+expect_replaced() {
+  attempt embosser -k given table text
+  succeeded && gave expected && test "$(wc -c < given)" = $((3 * bookmark_size)) &&
+    attempt embosser -k given -r 1 table text && succeeded && gave expected ||
+    fault "$1 wasn't replaced"
+}
+
+# ---- The text ----
+
+section "Saving the text while the output is held up changes no page"
+paragraphs 3000 > original
+emboss table original
+mv pages expected
 for save in "tail -n +3 original" "true" "sed s/3000.of/3000\ if/ original"; do
   cp original text
 
   # The pages are several times what a pipe holds, so the embosser waits after the first few.
-  { ./embosser table text || echo "status $?"; } | {
+  { embosser table text || echo "status $?"; } | {
     dd bs=1 count=1 2> /dev/null
     eval "$save" > text
     cat
   } > pages
-  cmp -s expected pages || fault "wrong pages, with the text saved by: $save"
+  gave expected || fault "wrong pages, with the text saved by: $save"
 done
 
-echo "Pages that are added to the text's own file aren't embossed"
-cp original text
-(ulimit -f 4000 && ./embosser table text >> text) 2> log || fault "the run didn't end by itself"
-cat original expected | cmp -s - text || fault "wrong pages were added to the text"
+section "Pages that are added to the text's own file aren't embossed"
+paragraphs 3000 > text
+emboss table text
+cat text pages > expected
+attempt_limited "embosser table text >> text"
+expect succeeded
+expect cmp -s expected text
 
-echo "Whenever and however the text is saved, each page is the original's, or the run says why not"
-paragraphs 1 400 > original
-./embosser -h 100 -k all table original > pages
-bookmark_size=$(($(wc -c < all) / 5))
+section "Whenever and however the text is saved, each page is the original's, or the run says why"
+paragraphs 400 > original
+emboss -h 100 -k all table original
+expect test "$(page_count pages)" = 5
+
+# Pages 3 to 5 have no bookmarks, so nothing in the library can check them.
+prepare() {
+  cp original text
+  touch -t 202601010000 text
+  bookmarks_of all 1 2 > kept
+  rm -f saved
+}
 for options in "" "-j 2" "-r 2" "-r 2 -j 4" "-t 4"; do
-  # Pages 3 to 5 have no bookmarks, so nothing in the library can check them.
-  prepare() {
-    cp original text
-    touch -t 202601010000 text
-    head -c $((2 * bookmark_size)) all > kept
-    rm -f saved
-  }
   prepare
-  ./embosser -h 100 -k kept $options table text > expected 2> log
+  emboss -h 100 -k kept $options table text
+  mv pages expected
 
   for save in "tail -n +3 original > text" ": > text" "cat original >> text" \
     "tr g k < original 1<> text" "tr g k < original > new; mv new text"; do
     for read in $(seq 1000); do
       prepare
-      status=0
-      AT_READ=$read MEDDLING="$save; : > saved" ./meddled -h 100 -b 4000 -k kept $options \
-        table text > pages 2> log || status=$?
+      attempt_meddled "$read" "$save; : > saved" -h 100 -b 4000 -k kept $options table text
       test -e saved || break
 
-      if test "$status" = 1 && grep -q "text has changed" log; then
-        head -n $((101 * $(grep -c "$(printf '\f')" pages || true))) expected | cmp -s - pages
+      if stopped && mentioned "text has changed"; then
+        expect gave expected 1 "$(page_count pages)"
       else
-        test "$status" = 0 && cmp -s expected pages
-      fi || fault "status $status or wrong pages, with \"$save\" at read $read of: $options"
+        expect succeeded
+        expect gave expected
+      fi
     done
-    test "$read" -gt 5
+    expect test "$read" -gt 5
   done
 done
 
-echo "With a standard stream closed, nothing is written to the text's copy or the bookmarks"
-{ echo @; paragraphs 1 400; } > text
-./embosser table text > expected 2> log
+section "With a standard stream closed, nothing is written to the text's copy or the bookmarks"
+{ echo @; paragraphs 400; } > text
+emboss table text
+mv pages expected
 for closed in ">&-" "<&- >&-" "2>&-" "<&- 2>&-"; do
-  status=0
-  (ulimit -f 4000 && eval "./embosser -k kept table text $closed") > pages 2> log || status=$?
+  attempt_limited "embosser -k kept table text $closed"
   case $closed in
-    *2*) test "$status" = 0 && cmp -s expected pages ;;
-    *) test "$status" = 1 && grep -qx "can't write the pages" log ;;
-  esac && ./embosser -k kept -r 1 table text 2> log | cmp -s expected - || fault "with $closed"
+    *2*) succeeded && gave expected ;;
+    *) stopped && logged "can't write the pages" ;;
+  esac || fault "the wrong status, pages or message"
+  emboss -k kept -r 1 table text
+  gave expected || fault "wrong bookmarks were kept with $closed"
 done
 
-# Runs the embosser with the file "given" for its bookmarks.
-emboss_with_given() {
-  cp given before
-  status=0
-  ./embosser -k given "$@" > pages 2> log || status=$?
-}
-was_refused() { test "$status" = 1 && grep -q given log && test ! -s pages && cmp -s before given; }
+# ---- The file of bookmarks, in a first run ----
 
-echo "A first run doesn't replace another reading"
-paragraphs 1 60 > text
-./embosser -k three table text > expected
-echo "Chapter two." > given
-emboss_with_given table text
-was_refused || fault "a reading was taken for bookmarks"
+section "A first run doesn't replace another reading"
+make_three_pages
+expect_spared "echo 'Chapter two.'"
 
-echo "A reprint is refused if the first bookmark has been cut out"
-for page in 1 2; do
-  tail -c $((2 * bookmark_size)) three > given
-  emboss_with_given -r "$page" table text
-  was_refused || fault "-r $page wasn't refused"
-done
-
-bookmark() { tail -c +$((($1 - 1) * bookmark_size + 1)) three | head -c "$bookmark_size"; }
-filled() { head -c "$1" /dev/zero | tr '\0' "$2"; }
-
-echo "A first run leaves any file that doesn't begin with a bookmark of page 1, and says so"
-expect_spared() {
-  eval "$1" > given
-  for source in text /dev/null; do
-    emboss_with_given table "$source"
-    was_refused || fault "with $source, no refusal of the file from: $1"
-  done
-}
-for made in "cat text" "cat table" "cat expected" "cat embosser" "filled 800 '\0'" \
-  "filled 800 '\377'" "bookmark 2" "bookmark 3; cat three" "echo; cat three" \
-  "head -c 8 three; cat text" "head -c 8 three; filled 800 '\0'"; do
+section "A first run leaves any file that doesn't begin with a bookmark of page 1, and says so"
+make_three_pages
+head -c "$(bytes_of number | wc -l)" three > number-one
+for made in "cat text" "cat table" "cat expected" "cat '$work/embosser'" "filled 800 '\0'" \
+  "filled 800 '\377'" "bookmarks_of three 2 2" "bookmarks_of three 3 3; cat three" \
+  "echo; cat three" "cat number-one text" "cat number-one; filled 800 '\0'"; do
   expect_spared "$made"
 done
 for size in $(seq $((bookmark_size - 1))); do expect_spared "head -c $size three"; done
 
 # Page 1 may have any fingerprints and padding, and any low bytes in its paper's size and its end.
-for at in $(seq 0 7) $(seq 9 15) $(seq 17 49) 63; do
-  expect_spared "head -c $at three; printf '\177'; tail -c +$((at + 2)) three"
-done
+{
+  for field in number start.place start.style start.context; do bytes_of "$field"; done
+  for field in layout.width layout.height; do bytes_of "$field" | tail -n +2; done
+  bytes_of to | tail -n 1
+} > fixed-bytes
+for at in $(cat fixed-bytes); do expect_spared "with_byte three $at '\177'"; done
 
-echo "It replaces one that does, whatever text, table and paper that was for, or an empty one"
-expect_replaced() {
-  ./embosser -k given table text | cmp -s expected - &&
-    test "$(wc -c < given)" = $((3 * bookmark_size)) &&
-    ./embosser -k given -r 1 table text | cmp -s expected - || fault "$1 wasn't replaced"
-}
-{ cat table; echo 'capital_word_sign 6-6'; } > signed
+section "A first run replaces an empty file, or the bookmarks of any text, table and paper"
+make_three_pages
 for start in a 7 THE '\n\n a' '\357\273\277a' '# a' '# \n' '| a' '|| a' '\377'; do
   for paper in "-w 18 -h 2" "-w 1000 -h 1000"; do
-    { printf "$start"; paragraphs 1 9; } > other
-    rm given
-    ./embosser -k given $paper signed other > pages 2> log
+    { printf "$start"; paragraphs 9; } > other
+    rm -f given
+    emboss -k given $paper signed-table other
     expect_replaced "the file for $start with $paper"
   done
 done
-for made in true "bookmark 1" "head -c $((bookmark_size + 1)) three" "cat old"; do
+for made in true "bookmarks_of three 1 1" "head -c $((bookmark_size + 1)) three" \
+  "cat reading.bookmarks"; do
   eval "$made" > given
   expect_replaced "the file from $made"
 done
 rm given
 expect_replaced "a missing file"
 
-echo "A file that's saved there between the run's start and its first page is left too"
+section "A first run leaves a file that's saved there between its start and its first page"
+make_three_pages
 for read in 1 2 3 4; do
   rm -f given
-  status=0
-  AT_READ=$read MEDDLING="cp text given; cp text before" ./meddled -k given table text \
-    > pages 2> log || status=$?
-  was_refused || fault "a reading that was saved at read $read was taken for bookmarks"
+  attempt_meddled "$read" "cp text given; cp text before" -k given table text
+  expect spared_given
 done
 
-echo "Whatever a file has in each place, a reprint begins with its page or is refused"
-for number in 1 2 3; do bookmark "$number" > "record-$number"; done
+# ---- The file of bookmarks, in a reprint ----
+
+section "A reprint is refused if the first bookmark has been cut out"
+make_three_pages
+for page in 1 2; do
+  bookmarks_of three 2 3 > given
+  attempt_with_given -r "$page" table text
+  expect spared_given
+done
+
+section "Whatever a file has in each place, a reprint begins with its page or is refused"
+make_three_pages
+for page in 1 2 3; do bookmarks_of three "$page" "$page" > "record-$page"; done
 : > record-none
 head -c "$bookmark_size" text > record-text
 filled "$bookmark_size" '\0' > record-zeros
-head -c 9 three > record-part
+head -c $(($(bytes_of number | wc -l) + 1)) three > record-part
 for one in record-*; do
   for two in record-*; do
     for last in record-none record-1 record-3; do
       for page in 1 2 3; do
         cat "$one" "$two" "$last" > given
-        emboss_with_given -r "$page" table text
-
-        # A page is 26 lines.
-        test "$(head -n 26 pages)" = "$(tail -n +$((26 * page - 25)) expected | head -n 26)" ||
-          was_refused || fault "-r $page, with $one $two $last"
+        attempt_with_given -r "$page" table text
+        test "$(pages_of pages 1 1)" = "$(pages_of expected "$page" "$page")" || spared_given ||
+          fault "the wrong first page, with $one $two $last"
       done
     done
   done
 done
-
-test "$faults" = 0
