@@ -1,16 +1,15 @@
 #!/bin/sh
 # Checks from C that memory stays within README.md's limits, with a capital word sign and without.
-set -eu
-
-work=$(mktemp -d)
-trap 'wait; rm -rf "$work"' EXIT
-stet build --lib c braille.stet -o "$work/c"
-cc -O2 -Wall -Wextra -Werror -iquote "$work/c" hosts/c/memory.c "$work/c/braille_rt.c" \
-  "$work/c/libbraille.a" -pthread -o "$work/memory"
+. test/common.sh
+compile memory hosts/c/memory.c
 
 limit() { sed -n "s/^| $1 | \([0-9]*\) KB |$/\1/p" README.md; }
-"$work/memory" "$(limit 'The practice table')" < practice.table &
-without_sign=$!
-{ cat practice.table; echo 'capital_word_sign 6-6'; } > "$work/signed"
-"$work/memory" "$(limit 'The same with `capital_word_sign 6-6`')" < "$work/signed"
-wait "$without_sign"
+without_sign=$(limit 'The practice table')
+with_sign=$(limit 'The same with `capital_word_sign 6-6`')
+
+# expect_fit TABLE LIMIT. With either table, a text that repeats one thing gets the smaller limit.
+expect_fit() { memory "$2" "$without_sign" < "$1" || fault "memory.c failed with $1, in $2 KB"; }
+
+section "The heap limits are enough"
+expect_fit table "$without_sign" &
+expect_fit signed-table "$with_sign"

@@ -4,7 +4,7 @@
 #include <string.h>
 #include "braille.h"
 
-enum { TEXT_SIZE = 4 << 20, ENDLESS_LIMIT = 1 << 20 };
+enum { TEXT_SIZE = 4 << 20 };
 
 static const braille_Layout paper = {.width = 40, .height = 25};
 static const char *testing = "the table";
@@ -85,7 +85,14 @@ static void add_word(char *text, const char *first, const char *middle, int coun
 }
 
 static void run_endless_texts(const braille_Table *table) {
-  run(table, "a book", "a",
+  static char chapter[1 << 14];
+  const char *paragraph =
+    "The keeper lit 12 lamps, and didn't sleep until the boats came in. Mother and I waited at the "
+    "café, where we could see the light go round. \"It never stops,\" she said.\n\n";
+  add_word(chapter, "# A Chapter\n", paragraph, 60, "");
+  run(table, "a book", "", chapter, 'a');
+
+  run(table, "chapters of one line", "a",
       "# A Chapter\nThe keeper lit 12 lamps, and didn't sleep at the café.\n\n", 'a');
   run(table, "one word", "a", "a", 'a');
   run(table, "one gap", "a", " \n \t", 'a');
@@ -180,10 +187,11 @@ static void lose_heap(braille_Bytes source) {
          "the heap is lost");
 }
 
-// Takes the heap's limit in KB, and reads the table from standard input.
+// Takes the heap's limit in KB, and then its limit for the endless texts. Those each repeat one
+// thing, so they need less than a mix may. It reads the table from standard input.
 int main(int argc, char **argv) {
-  expect(argc == 2 && atol(argv[1]) > 0, "a limit is given");
-  size_t limit = atol(argv[1]) << 10;
+  expect(argc == 3 && atol(argv[1]) > 0 && atol(argv[2]) > 0, "two limits are given");
+  size_t limit = atol(argv[1]) << 10, endless_limit = atol(argv[2]) << 10;
   heap.limit = limit;
 
   static char source[1 << 16];
@@ -194,8 +202,7 @@ int main(int argc, char **argv) {
 
   run_prose(&table.ok);
 
-  // Each of these repeats one thing, so it needs less than a mix may.
-  heap.limit = limit < ENDLESS_LIMIT ? limit : ENDLESS_LIMIT;
+  heap.limit = endless_limit;
   run_endless_texts(&table.ok);
 
   heap.limit = limit;
