@@ -2,12 +2,10 @@
 
 import unicode
 import ./braille { Job }
-import ./fixtures { attempt, picture, run }
+import ./fixtures { attempt, picture, practice, practice_text, run }
 import ./model { Cell, Source }
 import ./page { Layout, Page }
 import ./rules { Table }
-
-const practice_bytes: [u8] = embed "practice.table"
 
 // Rules are made of just two letters, so that they often compete.
 table Letters | print: Str {
@@ -126,7 +124,7 @@ fn Case.stretch(self, line: Str) -> Text {
 }
 
 fn Case.table(self) -> Text {
-  var text = practice_bytes.utf8_lossy().lines().map(line => @stretch(line) + "\n").join("")
+  var text = practice_text.lines().map(line => @stretch(line) + "\n").join("")
   text.add("sign \u{302} 45-146\njoiner \u{303} 45-12456\nletter \u{304} 4-36\nsign \u{c} 25-25\n")
   if @word_sign is some(length) {
     // A lone 6 is the capital sign, and would be refused.
@@ -398,7 +396,7 @@ type Tall = Int where 2 <= it <= 9
 fn text_of(entries: [Entry]) -> Text { entries.map(entry => entry.print).join("") }
 
 fn worksheet(text: Str, height: Int, size: Int = 1 << 30) -> List<Page> {
-  run(Job(Table.parse(practice_bytes), Layout { width: 18, height }), text, [size])
+  run(Job(practice(), Layout { width: 18, height }), text, [size])
 }
 
 test "a worksheet is laid out as the model does it, and reprints from every page" (
@@ -407,9 +405,9 @@ test "a worksheet is laid out as the model does it, and reprints from every page
 ) {
   text = text_of(entries + entries)
   pages = worksheet(text, height)
-  expect pages.map(traced_cells) == model.pages(practice_bytes.utf8_lossy(), text, 18, height)
+  expect pages.map(traced_cells) == model.pages(practice_text, text, 18, height)
   for index, page in pages {
-    job = Job.reprint(Table.parse(practice_bytes), page.bookmark())
+    job = Job.reprint(practice(), page.bookmark())
     expect run(job, text, [3], pages) == pages[index..]
   }
 }
@@ -509,7 +507,7 @@ test "so can any scraps, which have far more headings" (scraps: List<Scrap>) {
 
 fn expect_read_back(text: [u8]) {
   var print = List<u8>(), at = 0
-  for page in run(Job(Table.parse(practice_bytes), Layout { width: 18, height: 3 }), text) {
+  for page in run(Job(practice(), Layout { width: 18, height: 3 }), text) {
     expect page.bookmark().start.place.offset == print.size
     for cell in 0..18 * 3 {
       trace = page.trace(cell / 18, cell % 18) else panic("a cell has no trace")

@@ -1,6 +1,4 @@
-import ./fixtures {
-  attempt, picture, practice, practice_after, practice_before, run, with_word_sign,
-}
+import ./fixtures { attempt, picture, practice, practice_with, reading, run, with_word_sign }
 import ./reader { Place }
 
 const small = Layout { width: 18, height: 3 }
@@ -68,7 +66,10 @@ test "a reprint from any page gives that page and the rest, traces and all" {
 fn second_bookmark() -> Bookmark { run(Job(practice(), small), story)[1].bookmark() }
 
 test "a reprint is refused after the table was edited" {
-  expect Job.reprint(practice_after("word price 1234"), second_bookmark()) fails :table_changed
+  expect Job.reprint(
+    practice_with(at_top: "word price 1234"),
+    second_bookmark(),
+  ) fails :table_changed
 }
 
 test "a reprint is refused if the page's text has changed, moved or gone" {
@@ -104,8 +105,6 @@ test "a refused reprint stays refused, and gives no page" {
   expect job.finish(job.wanted()) fails :page_changed
   expect job.next_page() fails :page_changed
 }
-
-const reading: [u8] = embed "hosts/c/reading.txt"
 
 fn reading_pages() -> List<Page> {
   run(Job(practice(), Layout { width: 32, height: 8 }), reading)
@@ -179,9 +178,9 @@ test "a # with only spaces after it doesn't end its paragraph" {
 
 test "a contraction doesn't take a letter whose accent the table has as a sign" {
   text = "sen\u{303}or"
-  expect dot_numbers(run(Job(practice_after("sign \u{303} 45-12456"), usual), text))
+  expect dot_numbers(run(Job(practice_with(at_top: "sign \u{303} 45-12456"), usual), text))
     == ["_ _ 234 15 1345 45 12456 135 1235"]
-  expect dot_numbers(run(Job(practice_after("letter \u{303} 45-12456"), usual), text))
+  expect dot_numbers(run(Job(practice_with(at_top: "letter \u{303} 45-12456"), usual), text))
     == ["_ _ 234 26 45 12456 135 1235"]
 }
 
@@ -235,7 +234,7 @@ test "a long word fills an item's first row, but is divided in a runover" {
 
 test "a | that marks no item is embossed, or counted if the table lacks it" {
   text = "a\n| \n||\t\n|a\n | a\n||| a\n"
-  (table, wide) = (practice_after("sign | 456"), Layout { width: 40, height: 12 })
+  (table, wide) = (practice_with(at_top: "sign | 456"), Layout { width: 40, height: 12 })
   expect run(Job(table, wide), text).map(rows_of)
     == [["_ _ 1 _ 456 _ 456 456 _ 456 1 _ 456 _ 1 _ 456 456 456 _ 1"]]
   expect run(Job(table, wide), "| # a\n").map(rows_of) == [["456 1456 _ 1"]]
@@ -346,13 +345,16 @@ test "a word in capitals doesn't get the cells of one with a single capital" {
 }
 
 test "a capital that none of the table's letters defines can be a sign" {
-  expect dot_numbers(run(Job(practice_before("sign İ 6-24\nsign Ñ 6-12456"), usual), "İ Ñ"))
+  expect dot_numbers(run(Job(practice_with(at_end: "sign İ 6-24\nsign Ñ 6-12456"), usual), "İ Ñ"))
     == ["_ _ 6 24 _ 6 12456"]
 }
 
 test "a capital word sign of two cells needs no wider paper, but a longer one does" {
   expect Job(with_word_sign(), Layout { width: 17, height: 2 }) fails :too_narrow(18)
-  expect Job(practice_after("capital_word_sign 6{"-6".repeat(19)}"), small) fails :too_narrow(36)
+  expect Job(
+    practice_with(at_top: "capital_word_sign 6{"-6".repeat(19)}"),
+    small,
+  ) fails :too_narrow(36)
 }
 
 test "a reprint can start inside a word in capitals, or one that only looks like it from there" {
@@ -384,7 +386,7 @@ test "no page waits for the end of a word that's known not to be in capitals" {
 
 test "a form feed is embossed by its rule, or shown and counted if it has none" {
   text = "the end\n\u{c}the start"
-  pages = run(Job(practice_before("sign \u{c} 25-25"), usual), text)
+  pages = run(Job(practice_with(at_end: "sign \u{c} 25-25"), usual), text)
   expect dot_numbers(pages) == ["_ _ 2346 _ 26 145 _ 25 25 2346 _ 34 345 2345"]
   expect pages[0].unknown_count() == 0 and pages[0].trace(0, each(7, 8))?.cell.rule_line == 156
 

@@ -1,5 +1,5 @@
 import unicode
-import ./fixtures { practice, practice_after, shown, units_of, with_word_sign }
+import ./fixtures { braille_of, practice, practice_with, units_of, with_word_sign }
 
 // Puts brackets around the letters that were contracted.
 fn contracted(text: [u8], table: Table = practice()) -> Text {
@@ -12,10 +12,6 @@ fn contracted(text: [u8], table: Table = practice()) -> Text {
     .join("")
 }
 
-fn braille(text: [u8], table: Table = practice()) -> Text {
-  shown(units_of(table, text).flat_map(unit => unit.cells.map(cell => cell.dots)))
-}
-
 test "a contraction is used only in the parts of a word that it names" {
   expect contracted("can cans scan (can) can-do") == "[can] cans scan ([can]) [can]-[do]"
   expect contracted("con cone bacon icons") == "con [con]e bacon icons"
@@ -26,7 +22,7 @@ test "a contraction is used only in the parts of a word that it names" {
 test "the leftmost contraction wins, and then the longest" {
   expect contracted("thin then there smother") == "[th][in] [the]n [there] s[mother]"
   expect contracted("asthma mishaps") == "a[st]hma [mishap]s"
-  expect contracted("ab abc", practice_after("anywhere ab 1\nword abc 2")) == "[ab] [abc]"
+  expect contracted("ab abc", practice_with(at_top: "anywhere ab 1\nword abc 2")) == "[ab] [abc]"
 }
 
 test "an apostrophe inside a word doesn't end it" {
@@ -66,21 +62,21 @@ test "no combining mark of any script follows a contraction, unless it's one of 
   }
 
   kind = each("# unknown", "sign", "joiner", "letter")
-  table = practice_after(marks.map(mark => "{kind} {mark} 4").join("\n"))
+  table = practice_with(at_top: marks.map(mark => "{kind} {mark} 4").join("\n"))
   longest = if kind == "letter" { "[the]" } else { "[th]e" }
   expect marks.size > 2000
   for mark in marks { expect contracted("the{mark}", table) == "{longest}{mark}" }
 }
 
 test "no contraction swallows a capital" {
-  expect braille("The tHe É") == "⠠⠮ ⠞⠠⠓⠑ ⠠⠘⠌⠑"
+  expect braille_of("The tHe É") == "⠠⠮ ⠞⠠⠓⠑ ⠠⠘⠌⠑"
   expect contracted("CAN THe") == "CAN THe"
 }
 
 test "a word of 500 characters gets the capital word sign, whatever is around it" {
   (before, after) = (each("", "'", "Oh-"), each("", "'", "' a", "''a", "-a".repeat(600)))
-  expect braille(before + "Z".repeat(498) + "'Z" + after, with_word_sign())
-    == braille(before) + "⠠⠠" + "⠵".repeat(498) + "⠄⠵" + braille(after)
+  expect braille_of(before + "Z".repeat(498) + "'Z" + after, with_word_sign())
+    == braille_of(before) + "⠠⠠" + "⠵".repeat(498) + "⠄⠵" + braille_of(after)
 }
 
 test "a longer word keeps its capital signs, and so does a long one that ends in a small letter" {
@@ -89,13 +85,13 @@ test "a longer word keeps its capital signs, and so does a long one that ends in
 }
 
 test "a number is marked, and so is what could be taken for more of it" {
-  expect braille("31 3a 3A 3k 3.1") == "⠼⠉⠁ ⠼⠉⠰⠁ ⠼⠉⠠⠁ ⠼⠉⠅ ⠼⠉⠲⠼⠁"
-  expect braille("c can") == "⠰⠉ ⠉"
+  expect braille_of("31 3a 3A 3k 3.1") == "⠼⠉⠁ ⠼⠉⠰⠁ ⠼⠉⠠⠁ ⠼⠉⠅ ⠼⠉⠲⠼⠁"
+  expect braille_of("c can") == "⠰⠉ ⠉"
 }
 
 test "what the table doesn't know is shown by its number" {
-  expect braille("@") == "⠈⠿⠋⠙⠈⠿"
-  expect braille("\u{0}") == "⠈⠿⠚⠈⠿"
-  expect braille("\u{212a}") == "⠈⠿⠓⠙⠊⠚⠈⠿"  // The Kelvin sign, whose small form is k.
-  expect braille([0xff]) == "⠘⠿⠃⠑⠑⠘⠿"
+  expect braille_of("@") == "⠈⠿⠋⠙⠈⠿"
+  expect braille_of("\u{0}") == "⠈⠿⠚⠈⠿"
+  expect braille_of("\u{212a}") == "⠈⠿⠓⠙⠊⠚⠈⠿"  // The Kelvin sign, whose small form is k.
+  expect braille_of([0xff]) == "⠘⠿⠃⠑⠑⠘⠿"
 }

@@ -7,29 +7,29 @@ import ./page { Page }
 import ./reader { Place, Reader }
 import ./rules { Dots, Table }
 
-const practice_bytes: [u8] = embed "practice.table"
+pub const practice_text: Str = embed "practice.table"
+pub const reading: [u8] = embed "hosts/c/reading.txt"
 
-pub fn practice() -> Table { Table.parse(practice_bytes) }
+pub fn practice() -> Table { Table.parse(practice_text) }
 
-// The practice table with more lines before it, so that they're numbered from 1.
-pub fn practice_after(lines: Str) -> Table { Table.parse(concat([lines, "\n", practice_bytes])) }
-
-// The practice table with more lines after it, which are numbered from 156.
-pub fn practice_before(lines: Str) -> Table { Table.parse(concat([practice_bytes, lines])) }
+// The practice table with more lines. Those at its top are numbered from 1. If there are none
+// there, those at its end are numbered from 156.
+pub fn practice_with(at_top: Str = "", at_end: Str = "") -> Table {
+  Table.parse(concat([at_top, if at_top.is_empty() { "" } else { "\n" }, practice_text, at_end]))
+}
 
 // The practice table with a capital word sign as line 156, and then these lines.
 pub fn with_word_sign(lines: Str = "") -> Table {
-  practice_before("capital_word_sign 6-6\n{lines}")
+  practice_with(at_end: "capital_word_sign 6-6\n{lines}")
 }
 
 // The practice table without the lines that begin with `keyword`.
 pub fn practice_without(keyword: Str) -> Table {
-  text = practice_bytes.utf8_lossy()
-  Table.parse(text.lines().filter(line => not line.starts_with(keyword)).join("\n"))
+  Table.parse(practice_text.lines().filter(line => not line.starts_with(keyword)).join("\n"))
 }
 
 // Shows cells as Unicode braille, with a space for a blank one.
-pub fn shown(cells: [Dots]) -> Text {
+fn shown(cells: [Dots]) -> Text {
   cells.map(dots => if dots == 0 { " " } else { "{pattern(0x2800 + u32(dots))}" }).join("")
 }
 
@@ -42,6 +42,11 @@ pub fn units_of(table: Table, text: [u8]) -> List<Unit> {
   while source.next(true) is some(token) { contractor.push(table, token, edit units) }
   contractor.flush(table, edit units)
   units
+}
+
+// A text's cells, before they're broken into lines.
+pub fn braille_of(text: [u8], table: Table = practice()) -> Text {
+  shown(units_of(table, text).flat_map(unit => unit.cells.map(cell => cell.dots)))
 }
 
 pub fn lines_of(text: [u8], width: Size, table: Table = practice()) -> List<Line> {

@@ -1,4 +1,4 @@
-import ./fixtures { lines_of, practice_after }
+import ./fixtures { lines_of, practice_with }
 
 // Each line's print, with _ for a gap and ~ where a word is divided.
 fn broken(text: Str) -> List<Text> {
@@ -47,7 +47,7 @@ test "a # alone makes a line" { expect broken("# ") == ["_#_"] }
 
 test "the narrowest line has room for the widest unit" {
   wide = "1-1-1-1-1-1-1-1-1-1-1-1-1-1-1"
-  table = practice_after(each("", "sign @ {wide}", "anywhere zz {wide}"))
+  table = practice_with(at_top: each("", "sign @ {wide}", "anywhere zz {wide}"))
   width = narrowest(table)
   mark = each("", "| ", "|| ")
   for line in lines_of("{mark}\u{10ffff}1\u{10ffff}1@1zzZz", width, table) {

@@ -1,6 +1,4 @@
-import ./fixtures { practice, run }
-
-const reading: [u8] = embed "hosts/c/reading.txt"
+import ./fixtures { practice, reading, run }
 
 // The proofs only cover calls that return.
 test "the caller that's proved gets to the end, with the pages that the tests' caller gets" (

@@ -1,14 +1,13 @@
-import ./fixtures {
-  practice, practice_after, practice_before, practice_without, units_of, with_word_sign,
-}
+import ./fixtures { braille_of, practice, practice_with, practice_without, with_word_sign }
 
-fn refusal(lines: Str) -> Text {
-  _ = practice_after(lines) catch e { return "{e.line}: {e.message}" }
+// What's said of the practice table with these lines added.
+fn refusal(at_top: Str = "", at_end: Str = "") -> Text {
+  _ = practice_with(at_top, at_end) catch e { return "{e.line}: {e.message}" }
   "accepted"
 }
 
 test "a rule keeps its letters, parts, cells and line" {
-  first = practice_after("# mine\n  middle+end ful 56-321  # a comment").contractions[0]
+  first = practice_with(at_top: "# mine\n  middle+end ful 56-321  # a comment").contractions[0]
   expect first.letters == ['f', 'u', 'l'] and first.parts == [:middle, :end]
   expect first.rule == Rule { cells: [0b110000, 0b000111], line: 2 }
 }
@@ -18,13 +17,13 @@ test "# can be defined, though it begins comments" {
 }
 
 test "a table saved with a byte order mark and CR LF gives its lines back" {
-  table = practice_after("\u{feff}word as 1356\r\n# two\r")
+  table = practice_with(at_top: "\u{feff}word as 1356\r\n# two\r")
   expect table.line(1) == "word as 1356" and table.line(2) == "# two"
   expect table.line(each(Int.min_value(), 0, 1000)) is none
 }
 
 test "a rule isn't lost in a comment that ends with CR" {
-  first = practice_after("# mine\rword tea 2345-1").contractions[0]
+  first = practice_with(at_top: "# mine\rword tea 2345-1").contractions[0]
   expect first.letters == ['t', 'e', 'a'] and first.rule.line == 2
 }
 
@@ -125,32 +124,26 @@ test "a table may have a capital word sign, which is checked like any other indi
   expect refusal("capital_word_sign 6-0").starts_with("1: \"6-0\" isn't dots")
 }
 
-// What's said of lines that are added at the end, from line 156 on.
-fn late_refusal(lines: Str) -> Text {
-  _ = practice_before(lines) catch e { return "{e.line}: {e.message}" }
-  "accepted"
-}
-
 test "a capital word sign with the capital sign's cells is refused, at the later line" {
-  expect late_refusal("capital_word_sign 6")
+  expect refusal(at_end: "capital_word_sign 6")
     == "156: line 4 already gives these cells to capital_sign"
   expect refusal("capital_word_sign 6")
     == "5: line 1 already gives these cells to capital_word_sign"
-  expect late_refusal("capital_word_sign 6-6") == "accepted"
+  expect refusal(at_end: "capital_word_sign 6-6") == "accepted"
 }
 
 test "a rule for the capital of one of the table's letters is refused, at the later line" {
   kind = each("sign", "joiner")
-  expect late_refusal("{kind} É 45-34-15")
+  expect refusal(at_end: "{kind} É 45-34-15")
     == "156: line 37 already defines \"É\", as the capital of \"é\""
-  expect late_refusal("{kind} Ñ 12456\nletter ñ 12456")
+  expect refusal(at_end: "{kind} Ñ 12456\nletter ñ 12456")
     == "157: line 156 already defines \"Ñ\", which is this letter's capital"
 }
 
 test "a character that no letter has as its capital can have a rule" {
   lines =
     each("sign ñ 1\nsign Ñ 2", "joiner Ñ 2\njoiner ñ 1", "letter ς 1\nsign Σ 2", "sign \u{212a} 2")
-  expect late_refusal(lines) == "accepted"
+  expect refusal(at_end: lines) == "accepted"
 }
 
 // A table of these lines, and then of just the other lines that every table needs.
@@ -158,10 +151,6 @@ fn least_table(lines: Str) -> Table {
   signs = ["number", "letter", "continuation", "unknown", "bad_byte"].map(name => "{name}_sign 5\n")
   digits = List.filled_by(10, digit => "digit {digit} 1\n")
   Table.parse("{lines}\n{signs.join("")}{digits.join("")}")
-}
-
-fn dots_of(table: Table, text: Str) -> List<Dots> {
-  units_of(table, text).flat_map(unit => unit.cells.map(cell => cell.dots))
 }
 
 test "any two signs for capitals are refused if they're the same, and else tell AB from Ab" {
@@ -172,7 +161,7 @@ test "any two signs for capitals are refused if they're the same, and else tell 
   if single.replace("64", "46") == whole.replace("64", "46") {
     expect least_table(lines) fails BadTable { line: 2, message } and message.starts_with("line 1 ")
   } else {
-    expect dots_of(least_table(lines), "AB") != dots_of(least_table(lines), "Ab")
+    expect braille_of("AB", least_table(lines)) != braille_of("Ab", least_table(lines))
   }
 }
 
@@ -194,13 +183,13 @@ test "no rule takes the capital sign from a capital, and any other character can
   expect pairs.size > 1400
   for (small, other) in pairs {
     (letter, rule) = ("letter {small} 1", "{kind} {other} 2")
-    is_capital = dots_of(least_table("{letter}\ncapital_sign 6"), "{other}") == [0b100000, 1]
+    is_capital = braille_of("{other}", least_table("{letter}\ncapital_sign 6")) == "⠠⠁"
     for lines in ["{letter}\n{rule}\ncapital_sign 6", "{rule}\n{letter}\ncapital_sign 6"] {
       if is_capital {
         expect least_table(lines) fails BadTable { line: 2, message }
           and message.starts_with("line 1 ")
       } else {
-        expect dots_of(least_table(lines), "{other}{small}") == [2, 1]
+        expect braille_of("{other}{small}", least_table(lines)) == "⠂⠁"
       }
     }
   }
