@@ -2,7 +2,9 @@
 
 import unicode
 import ./braille { Job }
-import ./fixtures { attempt, picture, practice, practice_text, run }
+import ./fixtures {
+  attempt, expect_every_reprint, expect_reprint, picture, practice, practice_text, run,
+}
 import ./model { Cell, Source }
 import ./page { Layout, Page }
 import ./rules { Table }
@@ -288,12 +290,7 @@ test "a line that begins with # or | is read as the model reads it, whatever is 
     each([], [:line_end], [:cr_lf], [:blank_line], [:hash], [:bar], [:bad_byte], [:soft_hyphen])
   case = Case { scraps: before + mark + spaces + after, height: 2 }
   expect_model(case)
-
-  pages = case.pages([1])
-  for index, page in pages {
-    job = Job.reprint(Table.parse(case.table()), page.bookmark())
-    expect run(job, case.text(), made: pages) == pages[index..]
-  }
+  expect_every_reprint(Table.parse(case.table()), case.text(), case.pages([1]))
 }
 
 test "any two blocks are spaced as the model spaces them, whatever parts them" {
@@ -406,10 +403,7 @@ test "a worksheet is laid out as the model does it, and reprints from every page
   text = text_of(entries + entries)
   pages = worksheet(text, height)
   expect pages.map(traced_cells) == model.pages(practice_text, text, 18, height)
-  for index, page in pages {
-    job = Job.reprint(practice(), page.bookmark())
-    expect run(job, text, [3], pages) == pages[index..]
-  }
+  expect_every_reprint(practice(), text, pages, size: 3)
 }
 
 // This needs no model. A group fits on a page if it takes just one when it's embossed by itself.
@@ -461,19 +455,16 @@ test "a finger on the margin finds each item, however the text is cut" (
   })
 }
 
-fn expect_reprint(case: Case, which: u8) {
+fn expect_one_reprint(case: Case, which: u8) {
   pages = case.pages()
   if pages.is_empty() { return }
-  index = which % pages.size
-  job = Job.reprint(Table.parse(case.table()), pages[index].bookmark())
-  expect run(job, case.text()) == pages[index..]
-  expect run(job, case.text(), made: pages) == pages[index..]
+  expect_reprint(Table.parse(case.table()), case.text(), pages, which % pages.size)
 }
 
-test "a reprint from any page matches" (case: Case, which: u8) { expect_reprint(case, which) }
+test "a reprint from any page matches" (case: Case, which: u8) { expect_one_reprint(case, which) }
 
 test "so does one of a text that's mostly capitals" (case: Case, which: u8) {
-  expect_reprint(case.in_capitals(), which)
+  expect_one_reprint(case.in_capitals(), which)
 }
 
 test "whatever is done to the text, each page is reprinted as it was, or there's a refusal" (

@@ -1,4 +1,6 @@
-import ./fixtures { attempt, picture, practice, practice_with, reading, run, with_word_sign }
+import ./fixtures {
+  attempt, expect_every_reprint, picture, practice, practice_with, reading, run, with_word_sign,
+}
 import ./reader { Place }
 
 const small = Layout { width: 18, height: 3 }
@@ -54,13 +56,7 @@ test "a reprint from any page gives that page and the rest, traces and all" {
   text =
     story + "# One\n# Two\n" + "can'" + "1".repeat(60) + "seating'can".repeat(9) + "\n\n" + story
   pages = run(Job(practice(), Layout { width: 18, height: each(2, 3, 6) }), text)
-  for index, made in pages {
-    // Either every page was made before, or the paper jammed on this one.
-    for known in [pages.size, index + 1] {
-      job = Job.reprint(practice(), made.bookmark())
-      expect run(job, text, [5], pages[..known]) == pages[index..]
-    }
-  }
+  expect_every_reprint(practice(), text, pages, size: 5)
 }
 
 fn second_bookmark() -> Bookmark { run(Job(practice(), small), story)[1].bookmark() }
@@ -360,10 +356,7 @@ test "a capital word sign of two cells needs no wider paper, but a longer one do
 test "a reprint can start inside a word in capitals, or one that only looks like it from there" {
   text = each("", "a", "7") + "THING'S".repeat(each(20, 150)) + each("", "a", "-ON")
   pages = run(Job(with_word_sign(), small), text)
-  for index, made in pages {
-    job = Job.reprint(with_word_sign(), made.bookmark())
-    expect run(job, text, [5], pages) == pages[index..]
-  }
+  expect_every_reprint(with_word_sign(), text, pages, size: 5)
 }
 
 test "a reprint from inside a word in capitals is refused if the rest of it no longer is" {

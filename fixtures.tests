@@ -103,3 +103,17 @@ pub fn run(take job: Job, text: [u8], sizes: [Int] = [1 << 30], made: [Page] = [
   if outcome.problem is some(problem) { fail problem }
   outcome.pages
 }
+
+// A reprint from `pages[index]`, fed in pieces of this size, gives that page and the rest.
+pub fn expect_reprint(table: Table, text: [u8], pages: [Page], index: Size, size: Int = 1 << 30) {
+  job = Job.reprint(table, pages[index].bookmark())
+
+  // Either every page was made before, or the paper jammed on this one.
+  for made in [pages.size, index + 1] {
+    expect run(job, text, [size], pages[..made]) == pages[index..]
+  }
+}
+
+pub fn expect_every_reprint(table: Table, text: [u8], pages: [Page], size: Int = 1 << 30) {
+  for index in 0..pages.size { expect_reprint(table, text, pages, index, size) }
+}
