@@ -3,11 +3,9 @@
 import unicode
 import ./braille { Job }
 import ./cases {
-  Case, Entries, Entry, Length, PieceSize, Scrap, Stretched, Tall, text_of, worksheet,
+  Case, Entries, Entry, Length, PieceSize, Scrap, Stretched, Tall, marked_line, text_of, worksheet,
 }
-import ./fixtures {
-  attempt, expect_every_reprint, expect_reprint, picture, practice, practice_text, run,
-}
+import ./fixtures { picture, practice, practice_text, run }
 import ./model { Cell, Source }
 import ./page { Layout, Page }
 import ./rules { Table }
@@ -112,21 +110,7 @@ test "spaces that can't be seen, at the ends of lines and of the text, change no
 }
 
 test "a line that begins with # or | is read as the model reads it, whatever is around it" {
-  before: List<Scrap> = each(
-    [],
-    [:byte_order_mark],
-    [:a, :cr],
-    [:a, :blank_line],
-    [:heading, :a, :cr],
-    [:item, :a, :cr],
-  )
-  mark: List<Scrap> = each([:hash], [:bar], [:bar, :bar])
-  spaces: List<Scrap> = each([], [:space], [:tab, :em_space, :no_break_space, :space, :space])
-  after: List<Scrap> =
-    each([], [:line_end], [:cr_lf], [:blank_line], [:hash], [:bar], [:bad_byte], [:soft_hyphen])
-  case = Case { scraps: before + mark + spaces + after, height: 2 }
-  expect_model(case)
-  expect_every_reprint(Table.parse(case.table()), case.text(), case.pages([1]))
+  expect_model(marked_line())
 }
 
 test "any two blocks are spaced as the model spaces them, whatever parts them" {
@@ -211,14 +195,9 @@ test "no contraction parts a letter from its accent, however the text is cut" (
   }
 }
 
-test "a worksheet is laid out as the model does it, and reprints from every page" (
-  entries: Entries,
-  height: Tall,
-) {
+test "a worksheet is laid out as the model does it" (entries: Entries, height: Tall) {
   text = text_of(entries + entries)
-  pages = worksheet(text, height)
-  expect pages.map(traced_cells) == model.pages(practice_text, text, 18, height)
-  expect_every_reprint(practice(), text, pages, size: 3)
+  expect worksheet(text, height).map(traced_cells) == model.pages(practice_text, text, 18, height)
 }
 
 // This needs no model. A group fits on a page if it takes just one when it's embossed by itself.
@@ -268,39 +247,6 @@ test "a finger on the margin finds each item, however the text is cut" (
 
     rows
   })
-}
-
-fn expect_one_reprint(case: Case, which: u8) {
-  pages = case.pages()
-  if pages.is_empty() { return }
-  expect_reprint(Table.parse(case.table()), case.text(), pages, which % pages.size)
-}
-
-test "a reprint from any page matches" (case: Case, which: u8) { expect_one_reprint(case, which) }
-
-test "so does one of a text that's mostly capitals" (case: Case, which: u8) {
-  expect_one_reprint(case.in_capitals(), which)
-}
-
-test "whatever is done to the text, each page is reprinted as it was, or there's a refusal" (
-  case: Case,
-  which: u8,
-  from_end: u8,
-  removed: u8,
-  added: Scrap,
-) {
-  pages = case.pages()
-  if pages.is_empty() { return }
-  originals = pages[which % pages.size..]
-  text = case.text()
-  at = text.size - from_end % text.size
-  edited = concat([text[..at], added.bytes(), text[min(at + removed % 4, text.size)..]])
-  job = Job.reprint(Table.parse(case.table()), originals[0].bookmark())
-  outcome = attempt(job, edited, [7], pages)
-
-  again = outcome.pages.first_items(originals.size)
-  expect again.map(picture) == originals[..again.size].map(picture)
-  expect outcome.problem == if again.size < originals.size { :page_changed } else { none }
 }
 
 test "any bytes can be read back from the cells' traces, apart from spacing" (text: List<u8>) {

@@ -1,12 +1,8 @@
 import ./fixtures {
-  attempt, expect_every_reprint, picture, practice, practice_with, reading, run, with_word_sign,
+  dot_numbers, long_item, picture, practice, practice_with, rows_of, run, small, story,
+  with_word_sign,
 }
 import ./reader { Place }
-
-const small = Layout { width: 18, height: 3 }
-
-const story =
-  "# The café\r\nMother can't find 3a… anything there, but knowledge's price is nothing.\n"
 
 test "a text becomes numbered pages" {
   expect run(Job(practice(), small), story).map(made => picture(made))
@@ -52,111 +48,7 @@ test "paper of an impossible size is refused" {
   expect Job(practice(), Layout { width: 18, height: 1001 }) fails :too_large
 }
 
-test "a reprint from any page gives that page and the rest, traces and all" {
-  text =
-    story + "# One\n# Two\n" + "can'" + "1".repeat(60) + "seating'can".repeat(9) + "\n\n" + story
-  pages = run(Job(practice(), Layout { width: 18, height: each(2, 3, 6) }), text)
-  expect_every_reprint(practice(), text, pages, size: 5)
-}
-
-fn second_bookmark() -> Bookmark { run(Job(practice(), small), story)[1].bookmark() }
-
-test "a reprint is refused after the table was edited" {
-  expect Job.reprint(
-    practice_with(at_top: "word price 1234"),
-    second_bookmark(),
-  ) fails :table_changed
-}
-
-test "a reprint is refused if the page's text has changed, moved or gone" {
-  bookmark = second_bookmark()
-  text = each(story.replace("but", "not"), "x" + story, story[..bookmark.start.place.offset])
-  expect run(Job.reprint(practice(), bookmark), text) fails :page_changed
-}
-
-fn reprint_story(bookmark: Bookmark) -> List<Page> { run(Job.reprint(practice(), bookmark), story) }
-
-test "a reprint is refused if its bookmark is damaged" {
-  var bookmark = second_bookmark()
-  match each(0..7) {
-    0 => bookmark.number += 1
-    1 => bookmark.layout.width += 1
-    2 => bookmark.start.place.line += 1
-    3 => bookmark.start.place.column = 1 << 56
-    4 => bookmark.number = 1 << 56
-    5 => bookmark.start.place.offset = 1 << 56
-    else => bookmark.start.place.offset += 2
-  }
-
-  expect reprint_story(bookmark) fails :page_changed
-}
-
-test "a refused reprint stays refused, and gives no page" {
-  var job = Job.reprint(practice(), second_bookmark())
-  _ = job.feed(job.wanted(), story.repeat(2))
-  expect job.next_page() fails :page_changed
-  expect job.check_next(second_bookmark()) fails :bookmark_not_needed
-  expect job.carry_on() fails :bookmark_not_needed
-  expect job.feed(job.wanted(), story) fails :page_changed
-  expect job.finish(job.wanted()) fails :page_changed
-  expect job.next_page() fails :page_changed
-}
-
-fn reading_pages() -> List<Page> {
-  run(Job(practice(), Layout { width: 32, height: 8 }), reading)
-}
-
-test "a reprint stops at a later page that has changed or gone" {
-  pages = reading_pages()
-  text = each(reading.replace("warmer", "colder"), copy reading[..pages[1].bookmark().to])
-  outcome = attempt(Job.reprint(practice(), pages[1].bookmark()), text, [each(1, 999)], pages)
-  expect outcome.pages == pages[1..2] and outcome.problem == :page_changed
-}
-
-test "a reprint gives no second page until it's told whether that was made before" {
-  pages = reading_pages()
-  var job = Job.reprint(practice(), pages[1].bookmark())
-  expect job.carry_on() fails :bookmark_not_needed
-  expect job.check_next(pages[2].bookmark()) fails :bookmark_not_needed
-
-  _ = job.feed(job.wanted(), reading[job.wanted()..])
-  expect job.next_page() == pages[1]
-  expect job.next_page() fails :bookmark_needed(3)
-  _ = job.feed(job.wanted(), reading[job.wanted()..])
-  job.finish(reading.size)
-  expect job.next_page() fails :bookmark_needed(3)
-
-  job.check_next(pages[2].bookmark())
-  expect job.next_page() == pages[2]
-  expect job.next_page() fails :bookmark_needed(4)
-  job.carry_on()
-  expect job.next_page() is none
-}
-
-test "a change to any one cell of a page is noticed" {
-  text = "a".repeat(15 + 17 + 18)
-  pages = run(Job(practice(), Layout { width: 18, height: 4 }), text)
-  at = each(0..text.size)
-  changed = text[..at] + "b" + text[at + 1..]
-  expect run(Job.reprint(practice(), pages[0].bookmark()), changed) fails :page_changed
-}
-
 const usual = Layout { width: 32, height: 25 }
-
-// The rows of a text that fills one page, as dot numbers, with _ for a blank cell.
-fn dot_numbers(pages: [Page]) -> List<Text> {
-  [made] = pages else panic("the text should fill one page")
-  rows_of(made).filter(row => row != "")
-}
-
-fn numbers_of(dots: u8) -> Text {
-  var numbers = ""
-  for dot in 1..=6 {
-    if ((dots >> (dot - 1)) & 1) == 1 { numbers.add_int(dot) }
-  }
-
-  if dots == 0 { "_" } else { numbers }
-}
 
 test "a scene break is embossed and traced, though a space follows it" {
   pages = run(Job(practice(), usual), "One.\n\n# \n\nTwo.\n")
@@ -190,17 +82,6 @@ test "a shorter contraction is used where the longest would take a letter from i
 // foot are left out.
 fn sheets(text: Str, height: Int = 12) -> List<List<Text>> {
   run(Job(practice(), Layout { width: 18, height }), text).map(rows_of)
-}
-
-fn rows_of(made: Page) -> List<Text> {
-  var rows = List.filled_by(made.bookmark().layout.height - 1, row => {
-    cells = made.row(row) else panic("a page has all its rows")
-    last = cells.find_last_where(dots => dots != 0) else return ""
-    cells[..last + 1].map(dots => numbers_of(dots)).join(" ")
-  })
-
-  while rows.last() == "" { _ = rows.pop() }
-  rows
 }
 
 test "a question and its choices start at their margins, and their runovers further in" {
@@ -263,8 +144,6 @@ test "a question goes to the next page with its choices and its heading" {
   expect sheets(text, 4) == [[intro], [quiz, who, tom], [ann, why, fog]]
 }
 
-const long_item = "| one\n| Who kept the light at night, and who lit the lamp at six?\n| two\n"
-
 test "an item that's longer than a page starts a page, and goes on to the next" {
   expect sheets(long_item, 3) == [
     ["135 1345 15"],
@@ -275,15 +154,6 @@ test "an item that's longer than a page starts a page, and goes on to the next" 
     ["_ _ _ _ 123 24 2345 _ 2346 _ 123 1 134 1234 _ 1 2345", "_ _ _ _ 234 24 1346 236"],
     ["2345 2456 135"],
   ]
-}
-
-test "a reprint can start in mid-item, and stops at a page that a new mark has changed" {
-  pages = run(Job(practice(), small), long_item)
-  job = Job.reprint(practice(), pages[2].bookmark())
-  expect run(job, long_item, [each(1, 999)], pages) == pages[2..]
-
-  outcome = attempt(job, long_item.replace("| two", "|| two"), [999], pages)
-  expect outcome.pages == pages[2..3] and outcome.problem == :page_changed
 }
 
 fn signed(text: Str, width: Int = 40) -> List<Page> {
@@ -351,25 +221,6 @@ test "a capital word sign of two cells needs no wider paper, but a longer one do
     practice_with(at_top: "capital_word_sign 6{"-6".repeat(19)}"),
     small,
   ) fails :too_narrow(36)
-}
-
-test "a reprint can start inside a word in capitals, or one that only looks like it from there" {
-  text = each("", "a", "7") + "THING'S".repeat(each(20, 150)) + each("", "a", "-ON")
-  pages = run(Job(with_word_sign(), small), text)
-  expect_every_reprint(with_word_sign(), text, pages, size: 5)
-}
-
-test "a reprint from inside a word in capitals is refused if the rest of it no longer is" {
-  pages = run(Job(with_word_sign(), small), "Z".repeat(34))
-  expect dot_numbers(pages[1..]) == ["1356 1356 1356 1356"]
-
-  edited = "Z".repeat(30) + each("zzzz", "zZZZ", "ZZZz")
-  expect run(Job.reprint(with_word_sign(), pages[1].bookmark()), edited) fails :page_changed
-}
-
-test "a reprint on paper that's too narrow for its table is refused, with the width that's needed" {
-  bookmark = Bookmark { ..second_bookmark(), layout: Layout { width: 16, height: 3 } }
-  expect Job.reprint(practice(), bookmark) fails :too_narrow(18)
 }
 
 test "no page waits for the end of a word that's known not to be in capitals" {

@@ -174,6 +174,23 @@ pub fn Case.in_capitals(self) -> Case {
   Case { ..self, word_sign: @word_sign else 2, scraps, height: 2 }
 }
 
+// A line that begins with # or |, with each of several things around that.
+pub fn marked_line() -> Case {
+  before: List<Scrap> = each(
+    [],
+    [:byte_order_mark],
+    [:a, :cr],
+    [:a, :blank_line],
+    [:heading, :a, :cr],
+    [:item, :a, :cr],
+  )
+  mark: List<Scrap> = each([:hash], [:bar], [:bar, :bar])
+  spaces: List<Scrap> = each([], [:space], [:tab, :em_space, :no_break_space, :space, :space])
+  after: List<Scrap> =
+    each([], [:line_end], [:cr_lf], [:blank_line], [:hash], [:bar], [:bad_byte], [:soft_hyphen])
+  Case { scraps: before + mark + spaces + after, height: 2 }
+}
+
 // ---- Worksheets ----
 
 // A line of a worksheet, or a blank one. A long one takes two or three rows.

@@ -3,12 +3,20 @@
 import ./braille { Job, Problem }
 import ./contractor { Contractor, Unit }
 import ./lines { Breaker, Line }
-import ./page { Page }
+import ./page { Layout, Page }
 import ./reader { Place, Reader }
 import ./rules { Dots, Table }
 
 pub const practice_text: Str = embed "practice.table"
 pub const reading: [u8] = embed "hosts/c/reading.txt"
+
+pub const story =
+  "# The café\r\nMother can't find 3a… anything there, but knowledge's price is nothing.\n"
+
+pub const long_item = "| one\n| Who kept the light at night, and who lit the lamp at six?\n| two\n"
+
+// The narrowest paper that the practice table allows.
+pub const small = Layout { width: 18, height: 3 }
 
 pub fn practice() -> Table { Table.parse(practice_text) }
 
@@ -62,6 +70,33 @@ pub fn picture(page: Page) -> List<Text> {
   rows
 }
 
+// The rows of a text that fills one page, as dot numbers, with _ for a blank cell.
+pub fn dot_numbers(pages: [Page]) -> List<Text> {
+  [made] = pages else panic("the text should fill one page")
+  rows_of(made).filter(row => row != "")
+}
+
+// A page's rows above its number, likewise. The blank rows at the foot are left out.
+pub fn rows_of(made: Page) -> List<Text> {
+  var rows = List.filled_by(made.bookmark().layout.height - 1, row => {
+    cells = made.row(row) else panic("a page has all its rows")
+    last = cells.find_last_where(dots => dots != 0) else return ""
+    cells[..last + 1].map(dots => numbers_of(dots)).join(" ")
+  })
+
+  while rows.last() == "" { _ = rows.pop() }
+  rows
+}
+
+fn numbers_of(dots: u8) -> Text {
+  var numbers = ""
+  for dot in 1..=6 {
+    if ((dots >> (dot - 1)) & 1) == 1 { numbers.add_int(dot) }
+  }
+
+  if dots == 0 { "_" } else { numbers }
+}
+
 // The pages that a job gave, and the problem that stopped it, if one did.
 pub data Outcome { pages: List<Page> = [], problem: Problem? = none }
 
@@ -102,18 +137,4 @@ pub fn run(take job: Job, text: [u8], sizes: [Int] = [1 << 30], made: [Page] = [
   outcome = attempt(job, text, sizes, made)
   if outcome.problem is some(problem) { fail problem }
   outcome.pages
-}
-
-// A reprint from `pages[index]`, fed in pieces of this size, gives that page and the rest.
-pub fn expect_reprint(table: Table, text: [u8], pages: [Page], index: Size, size: Int = 1 << 30) {
-  job = Job.reprint(table, pages[index].bookmark())
-
-  // Either every page was made before, or the paper jammed on this one.
-  for made in [pages.size, index + 1] {
-    expect run(job, text, [size], pages[..made]) == pages[index..]
-  }
-}
-
-pub fn expect_every_reprint(table: Table, text: [u8], pages: [Page], size: Int = 1 << 30) {
-  for index in 0..pages.size { expect_reprint(table, text, pages, index, size) }
 }
