@@ -1,8 +1,24 @@
+// Examples of whole texts, rule by rule. Those of reprints are in reprints.tests.
+
 import ./fixtures {
   dot_numbers, long_item, picture, practice, practice_with, rows_of, run, small, story,
   with_word_sign,
 }
 import ./reader { Place }
+
+const usual = Layout { width: 32, height: 25 }
+
+// Each page's rows above its number, as dot numbers, on the narrowest paper. The blank rows at the
+// foot are left out.
+fn sheets(text: Str, height: Int = 12) -> List<List<Text>> {
+  run(Job(practice(), Layout { width: 18, height }), text).map(rows_of)
+}
+
+fn signed(text: Str, width: Int = 40) -> List<Page> {
+  run(Job(with_word_sign(), Layout { width, height: 25 }), text)
+}
+
+// ---- Feeding a job ----
 
 test "a text becomes numbered pages" {
   expect run(Job(practice(), small), story).map(made => picture(made))
@@ -11,6 +27,10 @@ test "a text becomes numbered pages" {
       "⠼⠉⠰⠁⠈⠿⠓⠃⠉⠚⠈⠿ ⠁⠝⠽⠹⠬/⠐⠮⠂ ⠃ ⠅⠝⠪⠇⠫⠛⠑⠄⠎   /                ⠼⠃",
       "⠏⠗⠊⠉⠑ ⠊⠎ ⠝⠕⠹⠬⠲    /                  /                ⠼⠉",
     ].map(rows => rows.split('/').map(row => "{row}"))
+}
+
+test "a text without characters has no pages" {
+  expect run(Job(practice(), small), each("", " \n")).is_empty()
 }
 
 test "the pages are the same for pieces of any size" {
@@ -26,6 +46,11 @@ test "feeding stops while a page is waiting" {
   expect job.next_page()?.number() == 1 and job.next_page() is none
 }
 
+test "no page waits for the end of a word that's known not to be in capitals" {
+  var job = Job(with_word_sign(), small)
+  expect job.feed(0, "Z".repeat(20) + "z".repeat(2000)) < 50
+}
+
 test "a piece that's skipped, repeated or late is refused, and changes nothing" {
   var job = Job(practice(), small)
   expect job.feed(0, "ab") == 2
@@ -37,9 +62,7 @@ test "a piece that's skipped, repeated or late is refused, and changes nothing" 
   expect picture(try job.next_page())[0].trim() == "⠁⠃"
 }
 
-test "a text without characters has no pages" {
-  expect run(Job(practice(), small), each("", " \n")).is_empty()
-}
+// ---- The paper ----
 
 test "paper of an impossible size is refused" {
   expect Job(practice(), Layout { width: each(-1, 17), height: 2 }) fails :too_narrow(18)
@@ -48,21 +71,15 @@ test "paper of an impossible size is refused" {
   expect Job(practice(), Layout { width: 18, height: 1001 }) fails :too_large
 }
 
-const usual = Layout { width: 32, height: 25 }
-
-test "a scene break is embossed and traced, though a space follows it" {
-  pages = run(Job(practice(), usual), "One.\n\n# \n\nTwo.\n")
-  expect dot_numbers(pages) == ["_ _ 6 135 1345 15 256", "_ _ 456 1456", "_ _ 6 2345 2456 135 256"]
-
-  source = try pages[0].trace(1, each(2, 3))?.source
-  expect source.from == Place { offset: 6, line: 3, column: 1 }
-  expect source.to == 7 and source.print == "#"
+test "a capital word sign of two cells needs no wider paper, but a longer one does" {
+  expect Job(with_word_sign(), Layout { width: 17, height: 2 }) fails :too_narrow(18)
+  expect Job(
+    practice_with(at_top: "capital_word_sign 6{"-6".repeat(19)}"),
+    small,
+  ) fails :too_narrow(36)
 }
 
-test "a # with only spaces after it doesn't end its paragraph" {
-  expect dot_numbers(run(Job(practice(), usual), "One.\n# \t\nTwo.\n"))
-    == ["_ _ 6 135 1345 15 256 _ 456 1456 _ 6 2345 2456 135 256"]
-}
+// ---- Contractions and accents ----
 
 test "a contraction doesn't take a letter whose accent the table has as a sign" {
   text = "sen\u{303}or"
@@ -78,11 +95,67 @@ test "a shorter contraction is used where the longest would take a letter from i
   expect pages[0].unknown_count() == 1
 }
 
-// Each page's rows above its number, as dot numbers, on the narrowest paper. The blank rows at the
-// foot are left out.
-fn sheets(text: Str, height: Int = 12) -> List<List<Text>> {
-  run(Job(practice(), Layout { width: 18, height }), text).map(rows_of)
+// ---- Nothing disappears ----
+
+test "a scene break is embossed and traced, though a space follows it" {
+  pages = run(Job(practice(), usual), "One.\n\n# \n\nTwo.\n")
+  expect dot_numbers(pages) == ["_ _ 6 135 1345 15 256", "_ _ 456 1456", "_ _ 6 2345 2456 135 256"]
+
+  source = try pages[0].trace(1, each(2, 3))?.source
+  expect source.from == Place { offset: 6, line: 3, column: 1 }
+  expect source.to == 7 and source.print == "#"
 }
+
+test "a # with only spaces after it doesn't end its paragraph" {
+  expect dot_numbers(run(Job(practice(), usual), "One.\n# \t\nTwo.\n"))
+    == ["_ _ 6 135 1345 15 256 _ 456 1456 _ 6 2345 2456 135 256"]
+}
+
+test "a | that marks no item is embossed, or counted if the table lacks it" {
+  text = "a\n| \n||\t\n|a\n | a\n||| a\n"
+  (table, wide) = (practice_with(at_top: "sign | 456"), Layout { width: 40, height: 12 })
+  expect run(Job(table, wide), text).map(rows_of)
+    == [["_ _ 1 _ 456 _ 456 456 _ 456 1 _ 456 _ 1 _ 456 456 456 _ 1"]]
+  expect run(Job(table, wide), "| # a\n").map(rows_of) == [["456 1456 _ 1"]]
+  expect run(Job(practice(), wide), text).map(made => made.unknown_count()) == [8]
+}
+
+test "a form feed is embossed by its rule, or shown and counted if it has none" {
+  text = "the end\n\u{c}the start"
+  pages = run(Job(practice_with(at_end: "sign \u{c} 25-25"), usual), text)
+  expect dot_numbers(pages) == ["_ _ 2346 _ 26 145 _ 25 25 2346 _ 34 345 2345"]
+  expect pages[0].unknown_count() == 0 and pages[0].trace(0, each(7, 8))?.cell.rule_line == 156
+
+  without = run(Job(practice(), usual), text)
+  expect dot_numbers(without) == ["_ _ 2346 _ 26 145 _ 4 123456 1 12 4 123456 2346 _ 34 345 2345"]
+  expect without[0].unknown_count() == 1
+}
+
+// ---- Divided words ----
+
+test "a number that's divided doesn't get a second number sign" {
+  expect sheets("12345678901234567890", 3)
+    == [["_ _ 3456 1 12 14 145 15 124 1245 125 24 245 1 12 14 145 5", "15 124 1245 125 24 245"]]
+}
+
+test "a heading's word is divided like any other, and each of its rows is centered" {
+  expect sheets("# " + "z".repeat(20), 3)
+    == [["1356 ".repeat(17) + "5", "_ ".repeat(7) + "1356 1356 1356"]]
+}
+
+test "a word that's too long for a row may be divided between a letter and its accent" {
+  pages = run(Job(practice(), small), "z".repeat(15) + "\u{301}")
+  expect dot_numbers(pages) == ["_ _ " + "1356 ".repeat(15) + "5", "4 123456 1245 124 24 4 123456"]
+  expect pages[0].unknown_count() == 1
+}
+
+test "a long word fills an item's first row, but is divided in a runover" {
+  expect sheets("| " + "z".repeat(18)) == [["1356{" 1356".repeat(17)}"]]
+  expect sheets("| 1. " + "z".repeat(16))
+    == [["3456 1 256", "_ _ _ _{" 1356".repeat(13)} 5", "_ _ _ _ 1356 1356 1356"]]
+}
+
+// ---- Items and groups ----
 
 test "a question and its choices start at their margins, and their runovers further in" {
   text = "| 1. Who kept the light at\nnight?\n|| a. Tom\n|| b. a friend of the old keeper\n"
@@ -101,21 +174,6 @@ test "a question and its choices start at their margins, and their runovers furt
   source = try made.trace(0, 0)?.source
   expect source.from == Place { offset: 2, line: 1, column: 3 } and source.print == "1"
   expect made.trace(1, each(0..4))?.cell.cause == :runover
-}
-
-test "a long word fills an item's first row, but is divided in a runover" {
-  expect sheets("| " + "z".repeat(18)) == [["1356{" 1356".repeat(17)}"]]
-  expect sheets("| 1. " + "z".repeat(16))
-    == [["3456 1 256", "_ _ _ _{" 1356".repeat(13)} 5", "_ _ _ _ 1356 1356 1356"]]
-}
-
-test "a | that marks no item is embossed, or counted if the table lacks it" {
-  text = "a\n| \n||\t\n|a\n | a\n||| a\n"
-  (table, wide) = (practice_with(at_top: "sign | 456"), Layout { width: 40, height: 12 })
-  expect run(Job(table, wide), text).map(rows_of)
-    == [["_ _ 1 _ 456 _ 456 456 _ 456 1 _ 456 _ 1 _ 456 456 456 _ 1"]]
-  expect run(Job(table, wide), "| # a\n").map(rows_of) == [["456 1456 _ 1"]]
-  expect run(Job(practice(), wide), text).map(made => made.unknown_count()) == [8]
 }
 
 test "a blank row parts items from paragraphs, and stanzas from each other" {
@@ -156,9 +214,7 @@ test "an item that's longer than a page starts a page, and goes on to the next" 
   ]
 }
 
-fn signed(text: Str, width: Int = 40) -> List<Page> {
-  run(Job(with_word_sign(), Layout { width, height: 25 }), text)
-}
+// ---- Capitals ----
 
 test "a word in capitals gets one sign, in a heading or an item too" {
   expect dot_numbers(signed("# CHAPTER ONE: THE STORM")) == [
@@ -166,23 +222,6 @@ test "a word in capitals gets one sign, in a heading or an item too" {
   ]
   expect dot_numbers(signed("| 1. Which one is NOT RED?", 18))
     == ["3456 1 256 _ 6 156 24 16 _ 135 1345 15 _ 24 234", "_ _ _ _ 6 6 1345 _ 6 6 1235 1246 236"]
-}
-
-test "the capital word sign is traced to its line, and to the source of what follows it" {
-  pages = signed("THE END")
-  expect dot_numbers(pages) == ["_ _ 6 6 2346 _ 6 6 26 145"]
-
-  column = each(2, 3, 4)
-  trace = try pages[0].trace(0, column)
-  source = try trace.source
-  expect source.from == Place { offset: 0, line: 1, column: 1 } and source.print == "THE"
-  expect trace.cell.cause == if column < 4 { :capital_word_sign } else { :contraction }
-  expect trace.cell.rule_line == if column < 4 { 156 } else { 131 }
-}
-
-test "a table without the capital word sign gives each capital its own" {
-  expect dot_numbers(run(Job(practice(), Layout { width: 40, height: 25 }), "THE END"))
-    == ["_ _ 6 2345 6 125 6 15 _ 6 15 6 1345 6 145"]
 }
 
 test "a word in capitals is contracted as it would be in small letters" {
@@ -197,6 +236,10 @@ test "a word in capitals goes on over a joiner, and ends at any other sign" {
   ]
 }
 
+test "a word in capitals doesn't get the cells of one with a single capital" {
+  expect dot_numbers(signed("THE The")) == ["_ _ 6 6 2346 _ 6 2346"]
+}
+
 test "a lone capital, or a word with anything else in it, keeps its capital signs" {
   expect dot_numbers(signed("I The TVs MP3 UN's"))
     == ["_ _ 6 24 _ 6 2346 _ 6 2345 6 1236 234 _ 6 134 6 1234 3456 14 _ 6 136 6 1345 3 234"]
@@ -206,8 +249,9 @@ test "a lone capital, or a word with anything else in it, keeps its capital sign
   expect pages[0].unknown_count() == 1
 }
 
-test "a word in capitals doesn't get the cells of one with a single capital" {
-  expect dot_numbers(signed("THE The")) == ["_ _ 6 6 2346 _ 6 2346"]
+test "a table without the capital word sign gives each capital its own" {
+  expect dot_numbers(run(Job(practice(), Layout { width: 40, height: 25 }), "THE END"))
+    == ["_ _ 6 2345 6 125 6 15 _ 6 15 6 1345 6 145"]
 }
 
 test "a capital that none of the table's letters defines can be a sign" {
@@ -215,42 +259,14 @@ test "a capital that none of the table's letters defines can be a sign" {
     == ["_ _ 6 24 _ 6 12456"]
 }
 
-test "a capital word sign of two cells needs no wider paper, but a longer one does" {
-  expect Job(with_word_sign(), Layout { width: 17, height: 2 }) fails :too_narrow(18)
-  expect Job(
-    practice_with(at_top: "capital_word_sign 6{"-6".repeat(19)}"),
-    small,
-  ) fails :too_narrow(36)
-}
+test "the capital word sign is traced to its line, and to the source of what follows it" {
+  pages = signed("THE END")
+  expect dot_numbers(pages) == ["_ _ 6 6 2346 _ 6 6 26 145"]
 
-test "no page waits for the end of a word that's known not to be in capitals" {
-  var job = Job(with_word_sign(), small)
-  expect job.feed(0, "Z".repeat(20) + "z".repeat(2000)) < 50
-}
-
-test "a form feed is embossed by its rule, or shown and counted if it has none" {
-  text = "the end\n\u{c}the start"
-  pages = run(Job(practice_with(at_end: "sign \u{c} 25-25"), usual), text)
-  expect dot_numbers(pages) == ["_ _ 2346 _ 26 145 _ 25 25 2346 _ 34 345 2345"]
-  expect pages[0].unknown_count() == 0 and pages[0].trace(0, each(7, 8))?.cell.rule_line == 156
-
-  without = run(Job(practice(), usual), text)
-  expect dot_numbers(without) == ["_ _ 2346 _ 26 145 _ 4 123456 1 12 4 123456 2346 _ 34 345 2345"]
-  expect without[0].unknown_count() == 1
-}
-
-test "a number that's divided doesn't get a second number sign" {
-  expect sheets("12345678901234567890", 3)
-    == [["_ _ 3456 1 12 14 145 15 124 1245 125 24 245 1 12 14 145 5", "15 124 1245 125 24 245"]]
-}
-
-test "a heading's word is divided like any other, and each of its rows is centered" {
-  expect sheets("# " + "z".repeat(20), 3)
-    == [["1356 ".repeat(17) + "5", "_ ".repeat(7) + "1356 1356 1356"]]
-}
-
-test "a word that's too long for a row may be divided between a letter and its accent" {
-  pages = run(Job(practice(), small), "z".repeat(15) + "\u{301}")
-  expect dot_numbers(pages) == ["_ _ " + "1356 ".repeat(15) + "5", "4 123456 1245 124 24 4 123456"]
-  expect pages[0].unknown_count() == 1
+  column = each(2, 3, 4)
+  trace = try pages[0].trace(0, column)
+  source = try trace.source
+  expect source.from == Place { offset: 0, line: 1, column: 1 } and source.print == "THE"
+  expect trace.cell.cause == if column < 4 { :capital_word_sign } else { :contraction }
+  expect trace.cell.rule_line == if column < 4 { 156 } else { 131 }
 }
