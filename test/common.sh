@@ -8,7 +8,7 @@ PATH=$work:$PATH
 # ---- Checks ----
 
 # A fault doesn't end the script, but makes it fail when it does end.
-fault() { echo "FAILED: $1 (after: ${last_run-nothing})" | tee -a "$work/faults"; }
+fault() { printf 'FAILED: %s (last run: %s)\n' "$1" "${last_run-none}" | tee -a "$work/faults"; }
 expect() { "$@" || fault "$*"; }
 
 finish() {
